@@ -1,0 +1,21 @@
+// The farm's clock, which counts simulated minutes from midnight on day 1.
+
+pub const minutes_a_day = 1440
+
+pub type Minute = Int where it >= 0
+
+pub fn day(at: Minute) -> Int { at / minutes_a_day + 1 }
+
+// The hours since midnight, with their fraction.
+pub fn hour(at: Minute) -> F64 { F64(at % minutes_a_day) / 60.0 }
+
+pub fn time_of_day(at: Minute) -> Text {
+  "{(at % minutes_a_day / 60).zero_pad(2)}:{(at % 60).zero_pad(2)}"
+}
+
+pub fn day_and_time(at: Minute) -> Text { "Day {day(at)}, {time_of_day(at)}" }
+
+expect day_and_time(0) == "Day 1, 00:00"
+expect day_and_time(1439) == "Day 1, 23:59"
+expect day_and_time(1440 + 9 * 60 + 5) == "Day 2, 09:05"
+expect hour(1440 + 90) == 1.5

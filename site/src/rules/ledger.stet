@@ -1,0 +1,130 @@
+// The ledger has every dose that was ever given, and refuses any that would break a rule.
+import ./clock { Minute, minutes_a_day }
+import ./pumps { PerPump, Pump }
+
+pub const misses_to_lock_out = 3
+
+// A pump delivers any dose within this time, and the mixing time starts when it stops.
+pub const pumping_minutes = 1
+
+pub data Dose { pump: Pump, ml: Int, at: Minute }
+
+pub fn Dose.mixed_at(self) -> Int { @at + pumping_minutes + @pump.mixing_minutes }
+
+// A response is unclear if something kept the probe from showing it, such as an overflow.
+pub type Response = worked | no_effect | unclear
+
+pub type Refusal = locked_out | still_mixing | wrong_size | over_limit
+
+pub type Ledger {
+  pub readonly doses: List<Dose> = [],
+  // This is true from the start of the last dose until its response has been judged.
+  pub readonly is_waiting: Bool = false,
+  // How many of each pump's doses have shown no effect, since one worked or the pump was reset.
+  pub readonly misses: PerPump<Int> = PerPump { a: 0, b: 0, acid: 0 },
+}
+  // No dose follows another until that one's mixing time has passed.
+  claim every later in 0..@doses.size {
+    every earlier in 0..later { @doses[earlier].mixed_at() <= @doses[later].at }
+  }
+  // No pump passes its limit in any 24 hours, wherever they start.
+  claim every pump: Pump {
+    every start: Int { given_in_day_from(@doses, pump, start) <= pump.daily_limit }
+  }
+  claim every dose in @doses { dose.pump.smallest_dose <= dose.ml <= dose.pump.largest_dose }
+  claim if @is_waiting { not @doses.is_empty() }
+
+spec fn given_in_day_from(doses: [Dose], pump: Pump, start: Int) -> Int {
+  doses.sum(dose => if dose.pump == pump and start <= dose.at < start + 24 * 60 {
+    dose.ml
+  } else {
+    0
+  })
+}
+
+pub fn Ledger.new() -> Ledger {
+  claim result.doses.is_empty() and not result.is_waiting
+  claim every pump: Pump { result.misses.of(pump) == 0 }
+
+  Ledger {}
+}
+
+// The dose whose response hasn't been judged yet.
+pub fn Ledger.pending(self) -> Dose? {
+  if @is_waiting { @doses.last() } else { none }
+}
+
+pub fn Ledger.is_locked_out(self, pump: Pump) -> Bool { @misses.of(pump) >= misses_to_lock_out }
+
+// How much a pump has given in the 24 hours up to now.
+pub fn Ledger.used(self, pump: Pump, now: Minute) -> Int {
+  @doses.sum(dose => if dose.pump == pump and dose.at > now - minutes_a_day { dose.ml } else { 0 })
+}
+
+// Says why a dose can't be given, or returns none if it can.
+pub fn Ledger.refusal(self, dose: Dose) -> Refusal? {
+  pump = dose.pump
+  if @is_locked_out(pump) { return :locked_out }
+  if @is_waiting { return :still_mixing }
+  if @doses.last() is some(last) and dose.at < last.mixed_at() { return :still_mixing }
+  if not (pump.smallest_dose <= dose.ml <= pump.largest_dose) { return :wrong_size }
+  if dose.ml > pump.daily_limit - @used(pump, dose.at) { return :over_limit }
+  none
+}
+
+pub fn Ledger.give(edit self, dose: Dose) {
+  // A dose that keeps every rule is given, and no other is.
+  claim succeeds
+    == (old @misses.of(dose.pump) < 3
+      and not old @is_waiting
+      and (every other in old @doses { other.mixed_at() <= dose.at })
+      and dose.pump.smallest_dose <= dose.ml <= dose.pump.largest_dose
+      and given_in_day_from(old @doses + [dose], dose.pump, dose.at - 1439)
+        <= dose.pump.daily_limit)
+  claim if succeeds {
+    @doses == old @doses + [dose] and @is_waiting and @misses == old @misses
+  }
+
+  claim if fails { identical(self, old self) }
+
+  if @refusal(dose) is some(refusal) { fail refusal }
+  @doses.push(dose)
+  @is_waiting = true
+}
+
+// Records what the pending dose did.
+pub fn Ledger.judge(edit self, response: Response) {
+  require @is_waiting
+  spec judged = old @doses[old @doses.size - 1].pump
+  claim @doses == old @doses and not @is_waiting
+  claim if response == :worked { @misses.of(judged) == 0 }
+  claim if response == :no_effect { @misses.of(judged) == old @misses.of(judged) + 1 }
+  claim if response == :unclear { @misses == old @misses }
+  claim every pump: Pump { pump == judged or @misses.of(pump) == old @misses.of(pump) }
+
+  pump = @doses[@doses.size - 1].pump
+  match response {
+    :worked => @misses.of(pump) = 0
+    :no_effect => @misses.of(pump) += 1
+    :unclear => {}
+  }
+
+  @is_waiting = false
+}
+
+// The grower has seen to a pump. Its allowance and any mixing time stay as they were.
+pub fn Ledger.reset(edit self, pump: Pump) {
+  claim @doses == old @doses and @is_waiting == old @is_waiting
+  claim @misses.of(pump) == 0
+  claim every other: Pump { other == pump or @misses.of(other) == old @misses.of(other) }
+
+  @misses.of(pump) = 0
+}
+
+// The harm that the wait prevents is two concentrates meeting undiluted, where they turn to chalk.
+pub proof fn concentrates_never_meet(ledger: Ledger, first: Int, second: Int) {
+  require 0 <= first < ledger.doses.size and 0 <= second < ledger.doses.size
+  require ledger.doses[first].pump == :a and ledger.doses[second].pump == :b
+  claim ledger.doses[first].at + 20 < ledger.doses[second].at
+    or ledger.doses[second].at + 20 < ledger.doses[first].at
+}

@@ -1,0 +1,19 @@
+// The three pumps, and the limits that each is held to. Amounts are in whole milliliters.
+
+pub table Pump | label: Str | smallest_dose: Int | largest_dose: Int | daily_limit: Int
+    | mixing_minutes: Int {
+  a    | "Part A" | 40 | 60 | 300 | 20
+  b    | "Part B" | 40 | 60 | 300 | 20
+  acid | "Acid"   | 5  | 10 | 80  | 15
+}
+
+// A value for each pump.
+pub data PerPump<T> { a: T, b: T, acid: T }
+
+pub fn PerPump.of<T>(self, pump: Pump) -> edit T {
+  match pump {
+    :a => @a
+    :b => @b
+    :acid => @acid
+  }
+}
