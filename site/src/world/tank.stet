@@ -1,0 +1,75 @@
+// What's really in the tank and the bottles. The controller never sees this.
+import ../rules/handbook { full_liters, overflow_liters }
+import ../rules/ledger { Dose }
+import ../rules/probes { PerProbe }
+import ../rules/pumps { PerPump, Pump }
+
+pub const leak_liters_a_minute = 0.14
+
+const valve_opens_at = 188.0
+const valve_liters_a_minute = 0.6
+
+pub table bottle_size(pump: Pump) -> Int {
+  :a or :b => 2000
+  :acid    => 1000
+}
+
+// What came out of a bottle for a dose, while it spreads through the water.
+pub data Plume { pump: Pump, ml: Int, minutes: Int = 0 }
+
+// The weather during one minute.
+pub data Sky { sun: F64 = 0.0, breeze: F64 = 1.0, rain_liters: F64 = 0.0 }
+
+pub type Tank {
+  pub readonly liters: F64 = full_liters,
+  pub readonly water: PerProbe<F64> = PerProbe { ec: 1.4, ph: 6.0 },
+  pub readonly bottles: PerPump<Int>,
+  pub readonly plumes: List<Plume> = [],
+  // What the float valve let in during the last minute.
+  pub readonly tap_liters: F64 = 0.0,
+  pub is_leaking: Bool = false,
+}
+
+pub fn Tank.new() -> Tank {
+  Tank { bottles: PerPump { a: bottle_size(:a), b: bottle_size(:b), acid: bottle_size(:acid) } }
+}
+
+pub fn Tank.empty_bottle(edit self, pump: Pump) { @bottles.of(pump) = 0 }
+
+pub fn Tank.refill_bottle(edit self, pump: Pump) { @bottles.of(pump) = bottle_size(pump) }
+
+// Runs a pump, which turns just the same if its bottle is dry.
+pub fn Tank.run_pump(edit self, dose: Dose) {
+  ml = min(dose.ml, @bottles.of(dose.pump))
+  @bottles.of(dose.pump) -= ml
+  if ml > 0 { @plumes.push(Plume { pump: dose.pump, ml }) }
+}
+
+pub fn Tank.step(edit self, sky: Sky) {
+  @tap_liters = if @wants_tap_water() { valve_liters_a_minute } else { 0.0 }
+  if @is_leaking { @liters -= leak_liters_a_minute }
+
+  // A leak and the overflow take salt with their water, but the sun and the rain leave it alone.
+  salt = @water.ec * @liters + handbook.tap_ec * @tap_liters - handbook.uptake(@water.ec)
+  @liters += @tap_liters + sky.rain_liters - handbook.evaporation(sky.sun) * sky.breeze
+  @water.ec = salt / @liters
+  @water.ph += handbook.ph_rise(@water.ph, sky.sun, @tap_liters / @liters)
+  @liters = min(@liters, overflow_liters)
+  @mix()
+}
+
+// Once the valve has opened, it stays open until the tank is full.
+fn Tank.wants_tap_water(self) -> Bool {
+  @liters < (if @tap_liters > 0.0 { full_liters } else { valve_opens_at })
+}
+
+fn Tank.mix(edit self) {
+  for edit plume in @plumes {
+    before = handbook.mixed_share(plume.pump, plume.minutes)
+    plume.minutes += 1
+    ml = F64(plume.ml) * (handbook.mixed_share(plume.pump, plume.minutes) - before)
+    @water.of(handbook.probe_for(plume.pump)) += handbook.effect(plume.pump, ml, @liters)
+  }
+
+  @plumes.retain(plume => plume.minutes < plume.pump.mixing_minutes)
+}

@@ -1,0 +1,47 @@
+fn after(take tank: Tank, minutes: Int, sky: Sky = Sky {}) -> Tank {
+  for _ in 0..minutes { tank.step(sky) }
+  tank
+}
+
+// In two hours 10 L go, and the roots take 4.2 of the 280 units of salt.
+test "the sun concentrates the water" {
+  tank = after(Tank(), 120, sky: Sky { sun: 1.0 })
+  expect tank.liters.is_near(190.0, 0.001)
+  expect tank.water.ec.is_near(275.8 / 190.0, 0.002)
+  expect tank.water.ph > 6.1
+}
+
+test "rain dilutes the water, and then overflows" {
+  rain = Sky { rain_liters: 0.75 }
+  tank = after(Tank(), 40, sky: rain)
+  expect tank.liters.is_near(229.8, 0.001)
+  expect tank.water.ec.is_near(278.7 / 229.8, 0.002)
+  expect after(tank, 60, sky: rain).liters == 240.0
+}
+
+test "a leak lowers the level, and only dilutes the water once the valve makes up for it" {
+  var leaking = Tank()
+  leaking.is_leaking = true
+  tank = after(leaking, 60)
+  expect tank.liters.is_near(191.3, 0.001)
+  expect tank.water.ec.is_near(after(Tank(), 60).water.ec, 0.001)
+  later = after(tank, 50)
+  expect later.liters > 199.0 and later.water.ec < 1.3
+}
+
+test "a dose comes out of its bottle at once, and reaches the probe later" {
+  var tank = Tank()
+  tank.run_pump(Dose { pump: :b, ml: 40, at: 0 })
+  expect tank.bottles == PerPump { a: 2000, b: 1960, acid: 1000 }
+  expect after(tank, 4).water == after(Tank(), 4).water
+  expect (after(tank, 20).water.ec - after(Tank(), 20).water.ec).is_near(0.05, 0.001)
+  expect after(tank, 20).plumes.is_empty()
+}
+
+test "a pump with an empty bottle changes nothing" (pump: Pump) {
+  var tank = Tank()
+  tank.empty_bottle(pump)
+  tank.run_pump(Dose { pump, ml: pump.largest_dose, at: 0 })
+  expect tank.bottles.of(pump) == 0
+  expect after(tank, 30).water == after(Tank(), 30).water
+}
