@@ -27,6 +27,7 @@ pub type Tank {
   pub readonly plumes: List<Plume> = [],
   // What the float valve let in during the last minute.
   pub readonly tap_liters: F64 = 0.0,
+  pub readonly is_spilling: Bool = false,
   pub is_leaking: Bool = false,
 }
 
@@ -54,6 +55,7 @@ pub fn Tank.step(edit self, sky: Sky) {
   @liters += @tap_liters + sky.rain_liters - handbook.evaporation(sky.sun) * sky.breeze
   @water.ec = salt / @liters
   @water.ph += handbook.ph_rise(@water.ph, sky.sun, @tap_liters / @liters)
+  @is_spilling = @liters > overflow_liters
   @liters = min(@liters, overflow_liters)
   @mix()
 }

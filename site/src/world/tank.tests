@@ -16,7 +16,8 @@ test "rain dilutes the water, and then overflows" {
   tank = after(Tank(), 40, sky: rain)
   expect tank.liters.is_near(229.8, 0.001)
   expect tank.water.ec.is_near(278.7 / 229.8, 0.002)
-  expect after(tank, 60, sky: rain).liters == 240.0
+  brimming = after(tank, 60, sky: rain)
+  expect brimming.liters == 240.0 and brimming.is_spilling and not tank.is_spilling
 }
 
 test "a leak lowers the level, and only dilutes the water once the valve makes up for it" {
