@@ -1,0 +1,78 @@
+// Finds a drifting probe. Every minute its reading is compared with what the sun, the rain and the
+// valve should have done, and the surprises are added up. Noise cancels out, but drift doesn't.
+import ../rules/handbook
+import ../rules/probes { PerProbe, Probe, Reading }
+
+// The smallest gap that counts as drift.
+pub table threshold(probe: Probe) -> F64 {
+  :ec => 0.1
+  :ph => 0.25
+}
+
+// A small gap fades over this long, or the handbook's own errors would add up to a false alarm.
+const fading_minutes = 720.0
+
+pub type Drift {
+  probe: Probe,
+  // How much higher the probe is thought to read than the truth.
+  pub readonly gap: F64 = 0.0,
+  // This stays true until the probe is cleaned, or a measurement by hand clears it.
+  pub readonly is_suspected: Bool = false,
+}
+
+pub fn Drift.new(probe: Probe) -> Drift { Drift { probe } }
+
+// How much further the probe moved in a minute than it should have, leaving doses aside.
+pub fn Drift.surprise(self, before: Reading, after: Reading, leaked: F64) -> F64 {
+  believed = before.probes.of(@probe) - @gap
+  moved = after.probes.of(@probe) - before.probes.of(@probe)
+  match @probe {
+    // Nobody knows how much salt goes down the overflow, so any change is taken at its word.
+    :ec if after.is_spilling => 0.0
+    :ec => moved - (next_ec(believed, before, after, leaked) - believed)
+    :ph => moved - handbook.ph_rise(believed, after.sun, after.tap_liters / after.liters)
+  }
+}
+
+fn next_ec(ec: F64, before: Reading, after: Reading, leaked: F64) -> F64 {
+  salt = ec * (before.liters - leaked) + handbook.tap_ec * after.tap_liters - handbook.uptake(ec)
+  salt / after.liters
+}
+
+pub fn Drift.add(edit self, surprise: F64) {
+  if not @is_suspected { @gap -= @gap / fading_minutes }
+  @gap += surprise
+  if @gap.abs() >= threshold(@probe) { @is_suspected = true }
+}
+
+// A gap that was measured replaces the one that was worked out.
+pub fn Drift.correct(edit self, measured_gap: F64) {
+  @gap = measured_gap
+  @is_suspected = measured_gap.abs() >= threshold(@probe)
+}
+
+fn reading(ec: F64, liters: F64) -> Reading { Reading { probes: PerProbe { ec, ph: 6.0 }, liters } }
+
+test "a fall in EC is no surprise if enough water came to cause it" {
+  (drift, before) = (Drift(:ec), reading(1.4, 200.0))
+  expect drift.surprise(before, reading(1.25, 224.0), 0.0).is_near(0.0, 0.001)
+  expect drift.surprise(before, reading(1.25, 200.0), 0.0).is_near(-0.15, 0.001)
+}
+
+test "a leak isn't expected to concentrate the water, as the sun would" {
+  (drift, before, after) = (Drift(:ec), reading(1.4, 200.0), reading(1.4, 175.0))
+  expect drift.surprise(before, after, 25.0).is_near(0.0, 0.001)
+  expect drift.surprise(before, after, 0.0).is_near(-0.2, 0.001)
+}
+
+test "small surprises add up to a suspicion, which only a measurement clears" {
+  var drift = Drift(:ph)
+  for _ in 0..90 { drift.add(0.0025) }
+  expect not drift.is_suspected
+  for _ in 0..30 { drift.add(0.0025) }
+  expect drift.is_suspected
+  drift.add(-0.2)
+  expect drift.is_suspected
+  drift.correct(0.01)
+  expect not drift.is_suspected and drift.gap == 0.01
+}

@@ -1,0 +1,51 @@
+// Every dose is a small experiment. A trial follows the probe while the dose mixes, and then
+// compares what it saw with what was expected.
+import ../rules/handbook
+import ../rules/ledger { Dose, Response }
+import ../rules/probes { Probe }
+
+// A dose has worked if at least this much of its expected effect was seen.
+pub const passing_share = 0.35
+
+pub type Trial {
+  pub readonly dose: Dose,
+  pub readonly expected: F64,
+  // For each minute so far, how far the probe has moved beyond what the weather explains.
+  pub readonly trace: List<F64> = [0.0],
+  is_spoiled: Bool = false,
+}
+
+pub fn Trial.new(dose: Dose, liters: F64) -> Trial {
+  claim result.dose == dose
+
+  Trial { dose, expected: handbook.effect(dose.pump, F64(dose.ml), liters) }
+}
+
+pub fn Trial.probe(self) -> Probe { handbook.probe_for(@dose.pump) }
+
+pub fn Trial.seen(self) -> F64 { @trace.last() else panic("a trace starts with a zero") }
+
+pub fn Trial.minutes(self) -> Int { @trace.size - 1 }
+
+pub fn Trial.expected_after(self, minutes: Int) -> F64 {
+  @expected * handbook.mixed_share(@dose.pump, minutes)
+}
+
+pub fn Trial.follow(edit self, surprise: F64, is_spilling: Bool) {
+  @trace.push(@seen() + surprise)
+  if is_spilling and @probe() == :ec { @is_spoiled = true }
+}
+
+pub fn Trial.response(self) -> Response {
+  if @is_spoiled { return :unclear }
+  if @seen() / @expected >= passing_share { :worked } else { :no_effect }
+}
+
+// The part of the probe's movement that the dose doesn't account for.
+pub fn Trial.unexplained(self) -> F64 {
+  match @response() {
+    :worked => @seen() - @expected
+    :no_effect => @seen()
+    :unclear => 0.0
+  }
+}

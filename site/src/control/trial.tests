@@ -1,0 +1,29 @@
+import ../rules/pumps { Pump }
+
+fn trial_that_saw(pump: Pump, moved: F64, is_spilling: Bool = false) -> Trial {
+  var trial = Trial(Dose { pump, ml: pump.smallest_dose, at: 0 }, 200.0)
+  trial.follow(moved / 2.0, is_spilling)
+  trial.follow(moved / 2.0, false)
+  trial
+}
+
+// The smallest doses should raise EC by 0.05, and lower pH by 0.1.
+test "a dose worked if the probe went far enough in the right direction" {
+  expect trial_that_saw(:a, each(0.018, 0.05, 0.2)).response() == :worked
+  expect trial_that_saw(:acid, -0.036).response() == :worked
+}
+
+test "a dose had no effect if the probe stayed put, or went the wrong way" {
+  expect trial_that_saw(:b, each(0.017, 0.0, -0.05)).response() == :no_effect
+  expect trial_that_saw(:acid, each(-0.034, 0.0, 0.1)).response() == :no_effect
+}
+
+test "an overflow spoils the trial of a nutrient, but not of acid" {
+  expect trial_that_saw(:a, 0.0, is_spilling: true).response() == :unclear
+  expect trial_that_saw(:acid, 0.0, is_spilling: true).response() == :no_effect
+}
+
+test "a dose that never came isn't held against the probe" {
+  expect trial_that_saw(:a, 0.0).unexplained() == 0.0
+  expect trial_that_saw(:a, 0.04).unexplained().is_near(-0.01, 0.0001)
+}
