@@ -9,6 +9,11 @@ pub table threshold(probe: Probe) -> F64 {
   :ph => 0.25
 }
 
+// A measurement by hand is surer than the sums, so half the gap is enough.
+pub fn is_off(probe: Probe, measured_gap: F64) -> Bool {
+  measured_gap.abs() >= threshold(probe) / 2.0
+}
+
 // A small gap fades over this long, or the handbook's own errors would add up to a false alarm.
 const fading_minutes = 720.0
 
@@ -48,7 +53,7 @@ pub fn Drift.add(edit self, surprise: F64) {
 // A gap that was measured replaces the one that was worked out.
 pub fn Drift.correct(edit self, measured_gap: F64) {
   @gap = measured_gap
-  @is_suspected = measured_gap.abs() >= threshold(@probe)
+  @is_suspected = is_off(@probe, measured_gap)
 }
 
 fn reading(ec: F64, liters: F64) -> Reading { Reading { probes: PerProbe { ec, ph: 6.0 }, liters } }

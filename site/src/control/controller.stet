@@ -1,0 +1,151 @@
+// The controller knows only its readings, its own doses and what the grower tells it.
+import ../rules/clock { Minute }
+import ../rules/handbook
+import ../rules/ledger { Dose, Ledger }
+import ../rules/probes { PerProbe, Probe, Reading }
+import ../rules/pumps { Pump }
+import ../rules/trouble { Trouble, troubles }
+import ./drift { Drift }
+import ./planner { Plan, Situation }
+import ./trial { Trial }
+import ./water_books { WaterBooks }
+
+pub type Controller {
+  pub readonly reading: Reading,
+  pub readonly ledger: Ledger,
+  pub readonly books: WaterBooks,
+  pub readonly drift: PerProbe<Drift>,
+  pub readonly trial: Trial? = none,
+  // How many more milliliters of Part A than of Part B are thought to have gone in.
+  part_a_lead: Int = 0,
+}
+  // Every dose is on trial until it has been judged.
+  claim @trial?.dose == @ledger.pending()
+
+pub fn Controller.new(reading: Reading) -> Controller {
+  claim result.ledger.doses.is_empty()
+
+  drift = PerProbe { ec: Drift(:ec), ph: Drift(:ph) }
+  Controller { reading, ledger: Ledger(), books: WaterBooks(), drift }
+}
+
+// Takes in one minute's readings.
+pub fn Controller.observe(edit self, reading: Reading) {
+  claim identical(@ledger, old @ledger)
+
+  leaked = @books.enter(@reading, reading)
+  for probe in Probe.all {
+    surprise = @drift.of(probe).surprise(@reading, reading, leaked)
+    if edit @trial is some(trial) and trial.probe() == probe {
+      trial.follow(surprise, reading.is_spilling)
+    } else {
+      @drift.of(probe).add(surprise)
+    }
+  }
+
+  @reading = reading
+}
+
+// Judges the pending dose if its mixing time is over, and returns its trial.
+pub fn Controller.conclude(edit self, now: Minute) -> Trial? {
+  claim @ledger.doses == old @ledger.doses
+  claim (result is not none) == (old @trial is some(trial) and now >= trial.dose.mixed_at())
+  claim if result is none { identical(self, old self) }
+  claim if result is some(trial) and trial.response() == :no_effect {
+    @ledger.misses.of(trial.dose.pump) == old @ledger.misses.of(trial.dose.pump) + 1
+  }
+
+  trial = copy try @trial
+  if now < trial.dose.mixed_at() { return none }
+  response = trial.response()
+  @trial = none
+  @ledger.judge(response)
+  @drift.of(trial.probe()).add(trial.unexplained())
+  if response != :no_effect { @part_a_lead += side(trial.dose.pump) * trial.dose.ml }
+  trial
+}
+
+table side(pump: Pump) -> Int {
+  :a    => 1
+  :b    => -1
+  :acid => 0
+}
+
+// Enters a dose in the ledger, or fails with the ledger's refusal.
+pub fn Controller.begin(edit self, dose: Dose) {
+  claim if succeeds { @ledger.doses == old @ledger.doses + [dose] }
+  claim if fails { identical(self, old self) }
+
+  @ledger.give(dose)
+  @trial = Trial(dose, @reading.liters)
+}
+
+pub fn Controller.plan(self, pump: Pump, now: Minute) -> Plan {
+  probe = handbook.probe_for(pump)
+  planner.plan(Situation {
+    pump,
+    reading: @reading.probes.of(probe),
+    liters: @reading.liters,
+    allowance_left: pump.daily_limit - @ledger.used(pump, now),
+    misses: @ledger.misses.of(pump),
+    behind: -side(pump) * @part_a_lead,
+    is_partner_locked_out: pump != :acid
+      and @ledger.is_locked_out(if pump == :a { :b } else { :a }),
+    is_probe_suspected: @drift.of(probe).is_suspected,
+    is_raining: @books.is_raining(),
+  })
+}
+
+// Acid goes first, since a leak can keep the concentrates busy for hours.
+pub fn Controller.next_dose(self, now: Minute) -> Dose? {
+  if @ledger.is_waiting { return none }
+  for pump in [Pump.acid, :a, :b] {
+    if @plan(pump, now) is :dose(ml) { return Dose { pump, ml, at: now } }
+  }
+
+  none
+}
+
+// What a probe should be reading, if it's clean and the pending dose is working.
+pub fn Controller.expected(self, probe: Probe) -> F64 {
+  believed = @reading.probes.of(probe) - @drift.of(probe).gap
+  if @trial is some(trial) and trial.probe() == probe {
+    return believed - trial.seen() + trial.expected_after(trial.minutes())
+  }
+
+  believed
+}
+
+pub fn Controller.suspects(self, trouble: Trouble) -> Bool {
+  match trouble {
+    :rain => @books.is_raining()
+    :leak => @books.is_leaking
+    :fouled(probe) => @drift.of(probe).is_suspected
+    :empty(pump) => @ledger.is_locked_out(pump)
+  }
+}
+
+pub fn Controller.diagnosis(self) -> List<Trouble> {
+  troubles.filter(trouble => @suspects(trouble))
+}
+
+pub fn Controller.reset_pump(edit self, pump: Pump) {
+  claim @ledger.doses == old @ledger.doses
+
+  @ledger.reset(pump)
+}
+
+// The grower has measured the water by hand.
+pub fn Controller.hear_measurement(edit self, probe: Probe, measured: F64) {
+  claim identical(@ledger, old @ledger)
+
+  @drift.of(probe).correct(@reading.probes.of(probe) - measured)
+}
+
+// A cleaned probe's reading jumps, which mustn't be taken for drift or for a dose's effect.
+pub fn Controller.hear_of_cleaning(edit self, probe: Probe, fresh_reading: F64) {
+  claim identical(@ledger, old @ledger)
+
+  @reading.probes.of(probe) = fresh_reading
+  @drift.of(probe).correct(0.0)
+}
