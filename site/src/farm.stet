@@ -1,0 +1,62 @@
+// Joins the controller to the rooftop. Readings go one way, and doses the other.
+import ./control/controller { Controller }
+import ./control/trial { Trial }
+import ./rules/clock { Minute }
+import ./rules/ledger { Dose, Ledger }
+import ./rules/pumps { Pump }
+import ./rules/trouble { Trouble }
+import ./world/rooftop { Rooftop }
+
+pub type Farm {
+  pub readonly rooftop: Rooftop,
+  pub readonly controller: Controller,
+  // The doses that have been judged, oldest first.
+  pub readonly trials: List<Trial> = [],
+}
+
+pub fn Farm.new(seed: Int) -> Farm {
+  var rooftop = Rooftop(seed)
+  reading = rooftop.read()
+  Farm { rooftop, controller: Controller(reading) }
+}
+
+pub fn Farm.now(self) -> Minute { @rooftop.now }
+
+pub fn Farm.run(edit self, minutes: Int) {
+  for _ in 0..minutes { @step() }
+}
+
+fn Farm.step(edit self) {
+  @rooftop.step()
+  @controller.observe(@rooftop.read())
+  if @controller.conclude(@now()) is some(trial) { @trials.push(trial) }
+  if @controller.next_dose(@now()) is some(dose) {
+    @give(dose.pump, dose.ml) catch refusal { panic("the plan was refused: {refusal.name}") }
+  }
+}
+
+// Gives a dose now, or fails with the ledger's refusal. The grower's own doses come this way too.
+pub fn Farm.give(edit self, pump: Pump, ml: Int) {
+  // A pump runs once, for just the dose that the ledger has taken, which bears the true time.
+  claim before Rooftop.run_pump(roof, dose) {
+    Ledger.give(_, dose) returned _ and dose.at == roof.now
+  }
+
+  claim Rooftop.run_pump.calls.size <= 1
+  claim if fails { identical(self, old self) }
+
+  dose = Dose { pump, ml, at: @now() }
+  @controller.begin(dose)
+  @rooftop.run_pump(dose)
+}
+
+pub fn Farm.cause(edit self, trouble: Trouble) { @rooftop.cause(trouble) }
+
+pub fn Farm.mend(edit self, trouble: Trouble) {
+  @rooftop.mend(trouble)
+  if trouble is :fouled(probe) {
+    @controller.hear_of_cleaning(probe, @rooftop.read().probes.of(probe))
+  }
+}
+
+pub fn Farm.reset_pump(edit self, pump: Pump) { @controller.reset_pump(pump) }

@@ -1,0 +1,117 @@
+import ./rules/clock { minutes_a_day }
+import ./rules/probes { Probe }
+import ./rules/trouble { troubles }
+
+// What the controller blames, apart from the rain, which comes when it likes.
+fn faults_found(farm: Farm) -> List<Trouble> {
+  farm.controller.diagnosis().filter(found => found != :rain)
+}
+
+// Runs until something is blamed, or the time is up.
+fn first_faults_found(edit farm: Farm, minutes: Int) -> List<Trouble> {
+  for _ in 0..minutes {
+    farm.run(1)
+    if not faults_found(farm).is_empty() { break }
+  }
+
+  faults_found(farm)
+}
+
+// Each number gives different weather, and a different hour of the day.
+fn farm_at_some_hour(number: Int) -> Farm {
+  var farm = Farm(number)
+  farm.run(600 + 97 * number)
+  farm
+}
+
+test "a healthy farm stays near its targets for a week, with no false alarm" {
+  var farm = Farm(each(0..4))
+  for _ in 0..7 * minutes_a_day {
+    farm.run(1)
+    water = farm.rooftop.tank.water
+    expect 1.1 < water.ec < 1.65 and 5.8 < water.ph < 6.3
+    expect faults_found(farm).is_empty()
+  }
+
+  expect farm.trials.size > 40 and farm.trials.all(trial => trial.response() != :no_effect)
+}
+
+test "hours of rain are found in minutes, and are never taken for a fault" {
+  var farm = farm_at_some_hour(each(0..15))
+  for _ in 0..5 {
+    farm.cause(:rain)
+    expect first_faults_found(edit farm, 4).is_empty() and farm.controller.suspects(:rain)
+    expect first_faults_found(edit farm, 41).is_empty()
+  }
+
+  expect first_faults_found(edit farm, 600).is_empty()
+}
+
+test "a leak is found within 90 minutes, and nothing else is blamed for it" {
+  var farm = farm_at_some_hour(each(0..15))
+  farm.cause(:leak)
+  expect first_faults_found(edit farm, 90) == [:leak]
+  for _ in 0..minutes_a_day {
+    farm.run(1)
+    expect faults_found(farm) == [:leak]
+  }
+
+  farm.mend(:leak)
+  farm.run(90)
+  expect faults_found(farm).is_empty()
+}
+
+test "a fouled probe is found within four hours, before it has done harm" {
+  (number, probe) = (each(0..15), each(Probe.ec, Probe.ph))
+  var farm = farm_at_some_hour(number)
+  farm.cause(:fouled(probe))
+  expect first_faults_found(edit farm, 240) == [:fouled(probe)]
+  expect farm.rooftop.tank.water.ec < 1.65 and farm.rooftop.tank.water.ph > 5.6
+  farm.run(300)
+  farm.mend(:fouled(probe))
+  expect first_faults_found(edit farm, minutes_a_day).is_empty()
+}
+
+test "an empty bottle's pump is locked out after three doses, and gives no more" {
+  (number, pump) = (each(0..8), each(Pump.a, Pump.b, Pump.acid))
+  var farm = farm_at_some_hour(number)
+  farm.cause(:empty(pump))
+  before = farm.controller.ledger.doses.count(dose => dose.pump == pump)
+  expect first_faults_found(edit farm, 2 * minutes_a_day) == [:empty(pump)]
+  farm.run(minutes_a_day)
+  expect faults_found(farm) == [:empty(pump)]
+  expect farm.controller.ledger.doses.count(dose => dose.pump == pump) == before + 3
+}
+
+type Meddling = wait(u8) | cause(Trouble) | mend(Trouble) | dose(Pump) | reset(Pump)
+
+fn meddle(edit farm: Farm, meddling: Meddling) {
+  match meddling {
+    :wait(minutes) => farm.run(minutes)
+    :cause(trouble) => farm.cause(trouble)
+    :mend(trouble) => farm.mend(trouble)
+    :dose(pump) => farm.give(pump, pump.smallest_dose) catch _ {}
+    :reset(pump) => farm.reset_pump(pump)
+  }
+}
+
+test "whatever the grower does, the water holds one unmixed dose at most" (steps: List<Meddling>) {
+  var farm = Farm(steps.size)
+  for step in steps {
+    meddle(edit farm, step)
+    tank = farm.rooftop.tank
+    expect tank.plumes.size <= 1
+    expect 180.0 < tank.liters <= 240.0 and 0.0 < tank.water.ec < 3.0 and 3.0 < tank.water.ph < 8.3
+  }
+}
+
+test "with everything wrong at once, the farm recovers once it's all been mended" {
+  var farm = farm_at_some_hour(each(0..4))
+  for trouble in troubles { farm.cause(trouble) }
+  farm.run(minutes_a_day)
+  for trouble in troubles { farm.mend(trouble) }
+  for pump in Pump.all { farm.reset_pump(pump) }
+  farm.run(4 * minutes_a_day)
+  expect faults_found(farm).is_empty()
+  expect 1.1 < farm.rooftop.tank.water.ec < 1.65 and 5.8 < farm.rooftop.tank.water.ph < 6.3
+}

@@ -1,0 +1,62 @@
+// The whole simulated world: the time, the weather, the tank and the sensors in it.
+import random { Rng }
+import ../rules/clock { Minute }
+import ../rules/ledger { Dose }
+import ../rules/probes { Reading }
+import ../rules/trouble { Trouble }
+import ./sensors { Sensors }
+import ./tank { Sky, Tank }
+import ./weather { Weather }
+
+pub type Rooftop {
+  rng: Rng,
+  pub readonly now: Minute = 0,
+  pub readonly weather: Weather,
+  pub readonly tank: Tank,
+  pub readonly sensors: Sensors,
+}
+
+pub fn Rooftop.new(seed: Int) -> Rooftop {
+  Rooftop { rng: random.new(seed), weather: Weather(), tank: Tank(), sensors: Sensors() }
+}
+
+pub fn Rooftop.step(edit self) {
+  claim @now == old @now + 1
+
+  @weather.step(@now, edit @rng)
+  rain_liters = @weather.rain_liters(@now)
+  @now += 1
+  @tank.step(Sky { sun: @weather.sun(@now), breeze: @weather.breeze, rain_liters })
+  @sensors.step()
+}
+
+pub fn Rooftop.read(edit self) -> Reading { @sensors.read(@tank, @weather.sun(@now), edit @rng) }
+
+pub fn Rooftop.run_pump(edit self, dose: Dose) { @tank.run_pump(dose) }
+
+pub fn Rooftop.has(self, trouble: Trouble) -> Bool {
+  match trouble {
+    :rain => @weather.is_raining(@now)
+    :leak => @tank.is_leaking
+    :fouled(probe) => @sensors.is_fouled(probe)
+    :empty(pump) => @tank.bottles.of(pump) == 0
+  }
+}
+
+pub fn Rooftop.cause(edit self, trouble: Trouble) {
+  match trouble {
+    :rain => @weather.start_downpour(@now)
+    :leak => @tank.is_leaking = true
+    :fouled(probe) => @sensors.foul(probe)
+    :empty(pump) => @tank.empty_bottle(pump)
+  }
+}
+
+pub fn Rooftop.mend(edit self, trouble: Trouble) {
+  match trouble {
+    :rain => {}  // Nobody can stop the rain.
+    :leak => @tank.is_leaking = false
+    :fouled(probe) => @sensors.clean(probe)
+    :empty(pump) => @tank.refill_bottle(pump)
+  }
+}
