@@ -1,0 +1,9 @@
+/* Every animation in the picture follows --motion, so that it stops when time does. */
+.scene { --motion: running; position: relative; margin: 0; overflow: hidden; border-radius: var(--panel-radius); }
+.scene.paused { --motion: paused; }
+@media (prefers-reduced-motion: reduce) { .scene { --motion: paused; } }
+
+.scene > svg { display: block; width: 100%; height: auto; aspect-ratio: 960 / 340; }
+
+/* A phone shows just the end of the roof that has the tank. */
+@media (max-width: 640px) { .scene > svg { aspect-ratio: 520 / 340; } }

@@ -1,0 +1,45 @@
+// The page's state: the farm, and how fast its time runs.
+import ./farm { Farm }
+import ./rules/clock { minutes_a_day }
+
+pub table Speed | label: Str | minutes_a_second: Int {
+  slow          | "Slow"     | 1
+  normal        | "Normal"   | 4
+  fast          | "Fast"     | 30
+}
+
+pub var farm = opening_farm()
+pub var speed = Speed.normal
+pub var is_paused = false
+
+// The page opens on a sunny morning, with a dose mixing and yesterday's storm on the charts.
+fn opening_farm() -> Farm {
+  var opening = Farm(4)
+  opening.run(minutes_a_day + 9 * 60 + 45)
+  opening
+}
+
+task keep_time {
+  run while not @is_paused
+
+  var last_frame = await Window.next_frame(), minutes_due = 0.0
+  loop {
+    frame = await Window.next_frame()
+
+    // A hidden tab gets no frames, so a long gap counts as a short one.
+    minutes_due += min(frame - last_frame, 250.0) / 1000.0 * F64(@speed.minutes_a_second)
+    last_frame = frame
+    whole = minutes_due.floor()
+    minutes_due -= whole
+    if whole > 0.0 { @farm.run(whole.to_int_clamped()) }
+  }
+}
+
+pub fn toggle_pause() { @is_paused = not @is_paused }
+
+pub fn play_at(chosen: Speed) {
+  @speed = chosen
+  @is_paused = false
+}
+
+pub fn skip_an_hour() { @farm.run(60) }

@@ -1,0 +1,12 @@
+.top-bar { display: flex; flex-wrap: wrap; align-items: center; justify-content: space-between; gap: 8px 24px; }
+h1 { display: flex; align-items: center; gap: 8px; font-size: 1.45rem; }
+h1 :global(svg) { width: 1.1em; height: 1.1em; color: var(--primary-text); }
+hgroup p { margin: 0; color: var(--muted-foreground); }
+
+.time { display: flex; flex-wrap: wrap; align-items: center; gap: 8px; }
+[role=timer] { margin: 0 8px 0 0; font-size: 1.15rem; font-weight: 650; font-variant-numeric: tabular-nums; }
+
+/* The controls for time are wanted beside every panel, so they stay in view where there's room. */
+@media (min-width: 1100px) {
+  .top-bar { position: sticky; top: 0; z-index: 5; margin-block: -12px; padding-block: 12px; background: var(--page); }
+}
