@@ -9,7 +9,12 @@
   --panel-radius: 14px;
 }
 
-body { background: var(--page); }
+/* Each pump has one color wherever it's shown. */
+.pump-a { --pump: #e08a1e; }
+.pump-b { --pump: #8b6ce6; }
+.pump-acid { --pump: #e2517f; }
+
+html, body { background: var(--page); }
 
 .console { display: grid; grid-template-columns: minmax(0, 1fr); gap: 16px; max-width: 1480px; margin-inline: auto; padding: 16px 20px 40px; }
 

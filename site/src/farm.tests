@@ -115,3 +115,11 @@ test "with everything wrong at once, the farm recovers once it's all been mended
   expect faults_found(farm).is_empty()
   expect 1.1 < farm.rooftop.tank.water.ec < 1.65 and 5.8 < farm.rooftop.tank.water.ph < 6.3
 }
+
+test "the lettuce wilts if its bottle stays empty for days" {
+  var fed = Farm(4), starved = Farm(4)
+  starved.cause(:empty(:a))
+  fed.run(3 * minutes_a_day)
+  starved.run(3 * minutes_a_day)
+  expect fed.rooftop.vigor > 0.9 and starved.rooftop.vigor < 0.2
+}

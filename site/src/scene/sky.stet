@@ -41,7 +41,7 @@ pub view Sky(now: Minute, cloud: F64) {
 // The sun and the moon take turns along the same arc.
 view SunOrMoon(now: Minute) {
   live across = (clock.hour(now) - 7.0).floor_mod(12.0) / 12.0
-  live place = "translate({20.0 + 920.0 * @across} {270.0 - 228.0 * sun_height(now).abs()})"
+  live place = "translate({20.0 + 920.0 * @across} {270.0 - 228.0 * sun_height(now).abs().sqrt()})"
 
   if sun_height(now) > 0.0 {
     <g class="sun" transform={@place}>

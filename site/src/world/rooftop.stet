@@ -2,11 +2,14 @@
 import random { Rng }
 import ../rules/clock { Minute }
 import ../rules/ledger { Dose }
-import ../rules/probes { Reading }
+import ../rules/probes { Probe, Reading }
 import ../rules/trouble { Trouble }
 import ./sensors { Sensors }
 import ./tank { Sky, Tank }
 import ./weather { Weather }
+
+// Lettuce wilts or recovers over about this many minutes.
+const crop_minutes = 600.0
 
 pub type Rooftop {
   rng: Rng,
@@ -14,6 +17,8 @@ pub type Rooftop {
   pub readonly weather: Weather,
   pub readonly tank: Tank,
   pub readonly sensors: Sensors,
+  // How well the lettuce is, from 0 to 1.
+  pub readonly vigor: F64 = 1.0,
 }
 
 pub fn Rooftop.new(seed: Int) -> Rooftop {
@@ -28,6 +33,8 @@ pub fn Rooftop.step(edit self) {
   @now += 1
   @tank.step(Sky { sun: @weather.sun(@now), breeze: @weather.breeze, rain_liters })
   @sensors.step()
+  is_good_water = Probe.all.all(probe => probe.low <= @tank.water.of(probe) <= probe.high)
+  @vigor += ((if is_good_water { 1.0 } else { 0.0 }) - @vigor) / crop_minutes
 }
 
 pub fn Rooftop.read(edit self) -> Reading { @sensors.read(@tank, @weather.sun(@now), edit @rng) }
