@@ -2,12 +2,22 @@
 import widgets/tooltips
 import ./scene/scene { Scene }
 import ./session
+import ./views/diagnosis { Diagnosis }
+import ./views/mischief { Mischief }
 import ./views/top_bar { TopBar }
 
 view Page() {
   <main class="console">
     <TopBar/>
-    <Scene farm={session.farm} is_paused={session.is_paused}/>
+    <div class="desk">
+      <div class="watching">
+        <Scene farm={session.farm} is_paused={session.is_paused}/>
+      </div>
+      <div class="inquiring">
+        <Mischief/>
+        <Diagnosis/>
+      </div>
+    </div>
     <tooltips.Tooltips/>
   </main>
 }

@@ -17,3 +17,5 @@ pub fn text_of(tab: BrowserTab, selector: Str) -> Text {
   [text] = tab.texts(css(selector)) else panic("{selector} should match just one element")
   text
 }
+
+pub fn verdict(tab: BrowserTab) -> Text { text_of(tab, ".verdict strong") }

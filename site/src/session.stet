@@ -1,6 +1,7 @@
 // The page's state: the farm, and how fast its time runs.
 import ./farm { Farm }
 import ./rules/clock { minutes_a_day }
+import ./rules/trouble { Trouble }
 
 pub table Speed | label: Str | minutes_a_second: Int {
   slow          | "Slow"     | 1
@@ -43,3 +44,7 @@ pub fn play_at(chosen: Speed) {
 }
 
 pub fn skip_an_hour() { @farm.run(60) }
+
+pub fn cause(trouble: Trouble) { @farm.cause(trouble) }
+
+pub fn mend(trouble: Trouble) { @farm.mend(trouble) }

@@ -1,0 +1,95 @@
+// Puts the controller's reasoning into words.
+import ./control/controller { Controller }
+import ./control/drift
+import ./control/water_books { WaterBooks, leak_threshold, rain_threshold, rain_window }
+import ./rules/ledger { Ledger, misses_to_lock_out }
+import ./rules/probes { Probe }
+import ./rules/pumps { Pump }
+import ./rules/trouble { Trouble }
+
+// The lines of inquiry. Each has its own evidence, and its own way to be checked by hand.
+pub table Suspect | label: Str     | hand_check: Str {
+  rain            | "Rain"         | "Read the gauge"
+  leak            | "Leak"         | "Hold a cup under"
+  ec_drift        | "EC drift"     | "Dip the EC pen"
+  ph_drift        | "pH drift"     | "Dip the pH pen"
+  bottles         | "Empty bottle" | "Weigh the bottles"
+}
+
+pub fn Suspect.troubles(self) -> List<Trouble> {
+  match self {
+    :rain => [:rain]
+    :leak => [:leak]
+    :ec_drift => [:fouled(:ec)]
+    :ph_drift => [:fouled(:ph)]
+    :bottles => [:empty(:a), :empty(:b), :empty(:acid)]
+  }
+}
+
+// The strength goes from 0 to 100, and is 100 once the controller is convinced.
+pub data Evidence { strength: Int, words: Text }
+
+pub fn against(suspect: Suspect, controller: Controller) -> Evidence {
+  (share, words) = match suspect {
+    :rain => of_rain(controller.books)
+    :leak => of_leak(controller.books)
+    :ec_drift => of_drift(:ec, controller.drift.ec.gap)
+    :ph_drift => of_drift(:ph, controller.drift.ph.gap)
+    :bottles => of_misses(controller.ledger)
+  }
+
+  is_convinced = suspect.troubles().any(trouble => controller.suspects(trouble))
+  Evidence {
+    strength: if is_convinced { 100 } else { (share * 100.0).to_int_clamped(0, 99) },
+    words,
+  }
+}
+
+fn of_rain(books: WaterBooks) -> (F64, Text) {
+  if books.is_spilling() { return (1.0, "Water is going down the overflow.") }
+  gain = books.gain()
+  if gain == 0.0 { return (0.0, "No water has come from nowhere.") }
+  (
+    gain / rain_threshold,
+    "{gain.to_fixed(1)} L came in {rain_window} minutes, and not through the valve.",
+  )
+}
+
+fn of_leak(books: WaterBooks) -> (F64, Text) {
+  loss = books.loss_an_hour()
+  if loss < 1.0 { return (0.0, "The sun explains all the water that's gone.") }
+  (loss / leak_threshold, "{loss.to_fixed(1)} L an hour is going, beyond the sun's share.")
+}
+
+fn of_drift(probe: Probe, gap: F64) -> (F64, Text) {
+  share = gap.abs() / drift.threshold(probe)
+  if share < 0.2 { return (0.0, "The probe follows the weather and the doses.") }
+  (
+    share,
+    "The probe reads {gap.abs().to_fixed(2)} {if gap < 0.0 { "lower" } else { "higher" }} than it should.",
+  )
+}
+
+fn of_misses(ledger: Ledger) -> (F64, Text) {
+  worst = Pump.all.max_by(pump => ledger.misses.of(pump)) else panic("there are pumps")
+  misses = ledger.misses.of(worst)
+  if misses == 0 { return (0.0, "No pump has a miss against it.") }
+  words = "{worst.label} has had no effect {if misses == 1 { "once" } else { "{misses} times in a row" }}."
+  (F64(misses) / F64(misses_to_lock_out), words)
+}
+
+pub fn headline(trouble: Trouble) -> Text {
+  match trouble {
+    :rain => "Rain is diluting the tank"
+    :leak => "The tank is leaking"
+    :fouled(probe) => "The {probe.label} probe is drifting"
+    :empty(pump) => "{pump.label} is locked out"
+  }
+}
+
+pub table advice(trouble: Trouble) -> Str {
+  :rain      => "Nothing is broken. Dosing waits until the rain has passed."
+  :leak      => "Dosing goes on within its limits, but nutrients are running onto the roof."
+  :fouled(_) => "The water didn't change as the probe says it did, so no dose relies on it now."
+  :empty(_)  => "Its doses did nothing, so its bottle may be empty. Refill it, and reset the pump."
+}

@@ -1,0 +1,19 @@
+.verdict { --tone: var(--good); display: flex; gap: 10px; min-height: 88px; padding: 10px 12px; border-radius: 10px; background: color-mix(in srgb, var(--tone) 13%, transparent); }
+.verdict.wet { --tone: var(--wet); }
+.verdict.bad { --tone: var(--bad); }
+.verdict > :global(svg) { flex: none; width: 24px; height: 24px; color: var(--tone); }
+.verdict strong { font-size: 1.1rem; color: var(--tone); }
+.verdict p { margin: 0; font-size: 0.9rem; }
+.verdict .also { font-weight: 600; }
+
+ul { margin: 0; padding: 0; list-style: none; }
+li { display: grid; grid-template-columns: 6.2rem 1fr auto; align-items: center; gap: 1px 10px; margin: 0; padding-block: 8px; }
+li + li { border-top: 1px solid var(--border); }
+li:last-child { padding-bottom: 0; }
+li p { grid-column: 1 / -1; margin: 0; font-size: 0.87rem; }
+.evidence { color: var(--muted-foreground); }
+
+.bar { --fill: var(--doubt); }
+.convinced .bar { --fill: var(--bad); }
+.convinced.suspect-rain .bar { --fill: var(--wet); }
+.convinced .evidence { color: inherit; }

@@ -1,0 +1,59 @@
+// What the controller thinks is going on, and its evidence against each suspect.
+import icons { Icon }
+import ../evidence { Suspect }
+import ../session
+
+pub view Diagnosis() {
+  <section class="panel diagnosis" aria-labelledby="diagnosis-title">
+    <h2 id="diagnosis-title">"The controller's diagnosis"</h2>
+    <Verdict/>
+    <ul>
+      for suspect in Suspect.all { <Inquiry suspect={suspect}/> }
+    </ul>
+  </section>
+}
+
+view Verdict() {
+  live found = session.farm.controller.diagnosis()
+
+  <div
+    class="verdict"
+    role="status"
+    class.wet={@found == [:rain]}
+    class.bad={@found.any(it => it != :rain)}
+  >
+    if @found.first() is some(first) {
+      <Icon name={if first == :rain { icons.cloud_rain } else { icons.triangle_alert }}/>
+      <div>
+        <strong>{evidence.headline(first)}</strong>
+        <p>{evidence.advice(first)}</p>
+        for other in @found[1..].map(evidence.headline) { <p class="also">"{other}, too."</p> }
+      </div>
+    } else {
+      <Icon name={icons.circle_check}/>
+      <div>
+        <strong>"Nothing found"</strong>
+        <p>
+          "It has no rain gauge and can't see the roof. It works everything out from its readings."
+        </p>
+      </div>
+    }
+  </div>
+}
+
+view Inquiry(suspect: Suspect) {
+  live case = evidence.against(suspect, session.farm.controller)
+
+  <li class="suspect-{suspect.name}" class.convinced={@case.strength == 100}>
+    <h3>{suspect.label}</h3>
+    <div
+      class="bar"
+      role="meter"
+      aria-label="Evidence of {suspect.label}"
+      aria-valuenow={@case.strength}
+    >
+      <div style.width="{@case.strength}%"></div>
+    </div>
+    <p class="evidence">{@case.words}</p>
+  </li>
+}

@@ -1,0 +1,69 @@
+import test_tabs { BrowserTab, css, wait }
+import ../helpers { open_paused, skip_hours, text_of, verdict }
+
+with test_tabs
+
+fn strengths(tab: BrowserTab) -> List<Text> {
+  Suspect.all.map(
+    suspect => tab.attribute(css(".suspect-{suspect.name} .bar"), "aria-valuenow") else ""
+  )
+}
+
+test "a healthy farm has no evidence against anything" {
+  tab = open_paused()
+  expect verdict(tab) == "Nothing found" and strengths(tab) == ["0", "0", "0", "0", "0"]
+}
+
+// The rain brings 0.75 L a minute, and the level sensor's noise takes 0.1 off the total here.
+test "a downpour is diagnosed as rain, until it has passed" {
+  tab = open_paused()
+  tab.click("Call a downpour")
+  expect tab.is_disabled("Call a downpour") and tab.count(css(".rain")) == 1
+  expect verdict(tab) == "Nothing found"
+  tab.click("Play")
+  wait(5s)
+  tab.click("Pause")
+  expect verdict(tab) == "Rain is diluting the tank"
+    and strengths(tab) == ["100", "0", "0", "0", "0"]
+  expect text_of(tab, ".suspect-rain .evidence")
+    == "7.4 L came in 10 minutes, and not through the valve."
+  skip_hours(tab, 1)
+  expect verdict(tab) == "Nothing found" and tab.count(css(".rain")) == 0
+}
+
+// The leak lets out 8.4 L an hour, today's breeze takes 0.3 extra, and noise adds 0.1.
+test "a leak is diagnosed and sized, until it's patched" {
+  tab = open_paused()
+  tab.click("Open a leak")
+  expect tab.count(css(".puddle")) == 1
+  skip_hours(tab, 1)
+  expect verdict(tab) == "The tank is leaking" and strengths(tab) == ["0", "100", "0", "0", "0"]
+  expect text_of(tab, ".suspect-leak .evidence")
+    == "8.8 L an hour is going, beyond the sun's share."
+  tab.click("Patch the leak")
+  skip_hours(tab, 1)
+  expect verdict(tab) == "Nothing found" and tab.count(css(".puddle")) == 0
+}
+
+// The film adds 0.15 to the pH each hour, of which the controller lets 4% fade.
+test "evidence builds against a fouled probe, and cleaning it clears the charge" {
+  tab = open_paused()
+  tab.click("Foul pH probe")
+  skip_hours(tab, 1)
+  expect verdict(tab) == "Nothing found"
+  expect text_of(tab, ".suspect-ph_drift .evidence")
+    == "The probe reads 0.14 higher than it should."
+  skip_hours(tab, 1)
+  expect verdict(tab) == "The pH probe is drifting" and tab.count(css(".slime")) == 1
+  tab.click("Clean pH probe")
+  expect verdict(tab) == "Nothing found" and tab.count(css(".slime")) == 0
+}
+
+test "several faults are all named" {
+  tab = open_paused()
+  for button in ["Open a leak", "Foul EC probe", "Empty Acid"] { tab.click(button) }
+  skip_hours(tab, 4)
+  expect verdict(tab) == "The tank is leaking"
+  expect tab.texts(css(".also")) == ["The EC probe is drifting, too.", "Acid is locked out, too."]
+  expect text_of(tab, ".suspect-bottles .evidence") == "Acid has had no effect 3 times in a row."
+}
