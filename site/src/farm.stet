@@ -1,6 +1,8 @@
 // Joins the controller to the rooftop. Readings go one way, and doses the other.
 import ./control/controller { Controller }
 import ./control/trial { Trial }
+import ./evidence { Suspect }
+import ./hand_check { HandCheck }
 import ./rules/clock { Minute }
 import ./rules/ledger { Dose, Ledger }
 import ./rules/pumps { Pump }
@@ -12,6 +14,8 @@ pub type Farm {
   pub readonly controller: Controller,
   // The doses that have been judged, oldest first.
   pub readonly trials: List<Trial> = [],
+  // The latest check of each suspect.
+  pub readonly hand_checks: Map<Suspect, HandCheck> = Map(),
 }
 
 pub fn Farm.new(seed: Int) -> Farm {
@@ -60,3 +64,11 @@ pub fn Farm.mend(edit self, trouble: Trouble) {
 }
 
 pub fn Farm.reset_pump(edit self, pump: Pump) { @controller.reset_pump(pump) }
+
+// The controller is told what a pen read, but only after its own diagnosis has been compared.
+pub fn Farm.check_by_hand(edit self, suspect: Suspect) {
+  @hand_checks[suspect] = hand_check.make(suspect, @rooftop, @controller)
+  if suspect.troubles() is [:fouled(probe)] {
+    @controller.hear_measurement(probe, @rooftop.pen(probe))
+  }
+}

@@ -1,4 +1,5 @@
 // The page's state: the farm, and how fast its time runs.
+import ./evidence { Suspect }
 import ./farm { Farm }
 import ./rules/clock { minutes_a_day }
 import ./rules/trouble { Trouble }
@@ -48,3 +49,5 @@ pub fn skip_an_hour() { @farm.run(60) }
 pub fn cause(trouble: Trouble) { @farm.cause(trouble) }
 
 pub fn mend(trouble: Trouble) { @farm.mend(trouble) }
+
+pub fn check_by_hand(suspect: Suspect) { @farm.check_by_hand(suspect) }

@@ -1,5 +1,6 @@
 // Tells rain from a leak by keeping accounts of the water. The valve is metered and the sun's share
 // can be worked out, so whatever is left over came from the sky or went onto the roof.
+import ../recent
 import ../rules/handbook
 import ../rules/probes { Reading }
 
@@ -20,7 +21,7 @@ const wet_minute_liters = 0.35
 pub type Balance = dry(lost: F64) | wet(gained: F64) | spilling
 
 pub type WaterBooks {
-  recent: List<Balance> = [],
+  balances: List<Balance> = [],
   // Rain hides a leak, so a leak is judged by the latest dry minutes alone.
   dry_losses: List<F64> = [],
   pub readonly is_leaking: Bool = false,
@@ -38,24 +39,19 @@ fn balance(before: Reading, after: Reading) -> Balance {
 // Enters a minute, and returns the liters that are thought to have leaked during it.
 pub fn WaterBooks.enter(edit self, before: Reading, after: Reading) -> F64 {
   latest = balance(before, after)
-  push_keeping(edit @recent, latest, rain_window)
+  recent.push(edit @balances, latest, rain_window)
   :dry(lost) = latest else return if @is_leaking { @loss_an_hour() / 60.0 } else { 0.0 }
-  push_keeping(edit @dry_losses, lost, leak_window)
+  recent.push(edit @dry_losses, lost, leak_window)
   @is_leaking = @loss_an_hour() >= (if @is_leaking { leak_over_below } else { leak_threshold })
   lost
 }
 
-fn push_keeping<T>(edit items: List<T>, take item: T, most: Int) {
-  items.push(item)
-  if items.size > most { _ = items.remove(0) }
-}
-
 // The liters that have lately arrived from nowhere.
 pub fn WaterBooks.gain(self) -> F64 {
-  @recent.sum(minute => if minute is :wet(gained) { gained } else { 0.0 })
+  @balances.sum(minute => if minute is :wet(gained) { gained } else { 0.0 })
 }
 
-pub fn WaterBooks.is_spilling(self) -> Bool { @recent.has(:spilling) }
+pub fn WaterBooks.is_spilling(self) -> Bool { @balances.has(:spilling) }
 
 pub fn WaterBooks.is_raining(self) -> Bool { @gain() >= rain_threshold or @is_spilling() }
 

@@ -10,10 +10,16 @@ ul { margin: 0; padding: 0; list-style: none; }
 li { display: grid; grid-template-columns: 6.2rem 1fr auto; align-items: center; gap: 1px 10px; margin: 0; padding-block: 8px; }
 li + li { border-top: 1px solid var(--border); }
 li:last-child { padding-bottom: 0; }
-li p { grid-column: 1 / -1; margin: 0; font-size: 0.87rem; }
+li button { width: 9.2rem; }
+.evidence, .result { grid-column: 1 / -1; margin: 0; font-size: 0.87rem; }
 .evidence { color: var(--muted-foreground); }
 
 .bar { --fill: var(--doubt); }
 .convinced .bar { --fill: var(--bad); }
 .convinced.suspect-rain .bar { --fill: var(--wet); }
 .convinced .evidence { color: inherit; }
+
+.checked { --tone: var(--good); margin: 3px 0 0; padding: 2px 8px; border-inline-start: 3px solid var(--tone); background: color-mix(in srgb, var(--tone) 9%, transparent); }
+.checked.missed, .checked.contradicted { --tone: var(--doubt); }
+.checked strong { color: var(--tone); }
+.checked time { color: var(--muted-foreground); }

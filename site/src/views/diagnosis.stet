@@ -1,7 +1,10 @@
 // What the controller thinks is going on, and its evidence against each suspect.
 import icons { Icon }
 import ../evidence { Suspect }
+import ../rules/clock
 import ../session
+
+const minutes_a_check_is_shown = 180
 
 pub view Diagnosis() {
   <section class="panel diagnosis" aria-labelledby="diagnosis-title">
@@ -54,6 +57,17 @@ view Inquiry(suspect: Suspect) {
     >
       <div style.width="{@case.strength}%"></div>
     </div>
+    <button class="small" on.click={session.check_by_hand(suspect)}>{suspect.hand_check}</button>
     <p class="evidence">{@case.words}</p>
+    <div class="result" aria-live="polite">
+      if session.farm.hand_checks.get(suspect) is some(made)
+          and session.farm.now() - made.at < minutes_a_check_is_shown {
+        <p class="checked {made.outcome.name}">
+          <time>{clock.time_of_day(made.at)}</time>
+          " {made.measured} "
+          <strong>{made.outcome.words}</strong>
+        </p>
+      }
+    </div>
   </li>
 }

@@ -1,5 +1,6 @@
 // The whole simulated world: the time, the weather, the tank and the sensors in it.
 import random { Rng }
+import ../recent
 import ../rules/clock { Minute }
 import ../rules/ledger { Dose }
 import ../rules/probes { Probe, Reading }
@@ -11,6 +12,8 @@ import ./weather { Weather }
 // Lettuce wilts or recovers over about this many minutes.
 const crop_minutes = 600.0
 
+const gauge_minutes = 10
+
 pub type Rooftop {
   rng: Rng,
   pub readonly now: Minute = 0,
@@ -19,6 +22,8 @@ pub type Rooftop {
   pub readonly sensors: Sensors,
   // How well the lettuce is, from 0 to 1.
   pub readonly vigor: F64 = 1.0,
+  // The rain that fell in each of the last few minutes.
+  gauge: List<F64> = [],
 }
 
 pub fn Rooftop.new(seed: Int) -> Rooftop {
@@ -30,6 +35,7 @@ pub fn Rooftop.step(edit self) {
 
   @weather.step(@now, edit @rng)
   rain_liters = @weather.rain_liters(@now)
+  recent.push(edit @gauge, rain_liters, gauge_minutes)
   @now += 1
   @tank.step(Sky { sun: @weather.sun(@now), breeze: @weather.breeze, rain_liters })
   @sensors.step()
@@ -38,6 +44,11 @@ pub fn Rooftop.step(edit self) {
 }
 
 pub fn Rooftop.read(edit self) -> Reading { @sensors.read(@tank, @weather.sun(@now), edit @rng) }
+
+// A hand-held pen is true to two places.
+pub fn Rooftop.pen(self, probe: Probe) -> F64 { @tank.water.of(probe).round_to(2) }
+
+pub fn Rooftop.gauge_mm(self) -> F64 { @gauge.sum() }
 
 pub fn Rooftop.run_pump(edit self, dose: Dose) { @tank.run_pump(dose) }
 

@@ -1,0 +1,62 @@
+import test_tabs { BrowserTab, css, wait }
+import ./helpers { open_paused, skip_hours, text_of, verdict }
+
+with test_tabs
+
+fn check_by_hand(tab: BrowserTab, suspect: Suspect) -> Text {
+  tab.click(suspect.hand_check)
+  text_of(tab, ".suspect-{suspect.name} .checked")
+}
+
+// So far each concentrate has given 60 + 40 + 40 mL, and the acid ten doses of 5 mL and one of 6.
+test "on a healthy farm, every check agrees with the controller" {
+  tab = open_paused()
+  expect Suspect.all.map(suspect => check_by_hand(tab, suspect)) == [
+    "09:45 The gauge is dry. All clear, as diagnosed.",
+    "09:45 The cup stays dry. All clear, as diagnosed.",
+    "09:45 Pen 1.37, probe 1.37. All clear, as diagnosed.",
+    "09:45 Pen 6.10, probe 6.09. All clear, as diagnosed.",
+    "09:45 Part A 1860 mL, Part B 1860 mL, Acid 944 mL. All clear, as diagnosed.",
+  ]
+}
+
+test "the cup is ahead of the controller, both when a leak starts and when it stops" {
+  tab = open_paused()
+  tab.click("Open a leak")
+  expect check_by_hand(tab, :leak)
+    == "09:45 The cup caught 140 mL in a minute. The controller hadn't found this."
+  skip_hours(tab, 1)
+  expect check_by_hand(tab, :leak)
+    == "10:45 The cup caught 140 mL in a minute. Diagnosis confirmed."
+  tab.click("Patch the leak")
+  expect check_by_hand(tab, :leak) == "10:45 The cup stays dry. That contradicts the diagnosis."
+}
+
+test "the gauge confirms rain" {
+  tab = open_paused()
+  tab.click("Call a downpour")
+  tab.click("Play")
+  wait(5.1s)
+  expect check_by_hand(tab, :rain)
+    == "10:05 The gauge caught 7.5 mm in 10 minutes. Diagnosis confirmed."
+}
+
+// After an hour the film adds 0.15.
+test "a pen that catches a probe out early convinces the controller" {
+  tab = open_paused()
+  tab.click("Foul pH probe")
+  skip_hours(tab, 1)
+  expect check_by_hand(tab, :ph_drift)
+    == "10:45 Pen 5.94, probe 6.09. The controller hadn't found this."
+  expect verdict(tab) == "The pH probe is drifting"
+  expect check_by_hand(tab, :ph_drift) == "10:45 Pen 5.94, probe 6.09. Diagnosis confirmed."
+}
+
+test "a check goes from the panel once it's three hours old" {
+  tab = open_paused()
+  tab.click("Read the gauge")
+  skip_hours(tab, 2)
+  expect tab.count(css(".checked")) == 1
+  skip_hours(tab, 1)
+  expect tab.count(css(".checked")) == 0
+}
