@@ -35,7 +35,7 @@ pub view Sky(now: Minute, cloud: F64) {
   <SunOrMoon now={now}/>
   <rect class="fades" width="960" height="340" fill="#3f4b5e" opacity={cloud * 0.8}/>
   <Clouds now={now} cloud={cloud}/>
-  <Skyline daylight={daylight(now)}/>
+  <Skyline daylight={daylight(now) * (1.0 - 0.55 * cloud)}/>
 }
 
 // The sun and the moon take turns along the same arc.
@@ -65,7 +65,7 @@ view Clouds(now: Minute, cloud: F64) {
 
   <g fill="hsl(215 16% {@lightness}%)">
     for number in 0..9 {
-      x = (number * 427 + now) % 1280 - 160
+      x = (number * 569 + now) % 1280 - 160
       size = if number < 3 { 0.7 + 0.7 * cloud } else { 1.5 }
       <path
         class="fades"
