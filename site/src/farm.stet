@@ -3,6 +3,7 @@ import ./control/controller { Controller }
 import ./control/trial { Trial }
 import ./evidence { Suspect }
 import ./hand_check { HandCheck }
+import ./history { History }
 import ./rules/clock { Minute }
 import ./rules/ledger { Dose, Ledger }
 import ./rules/pumps { Pump }
@@ -12,6 +13,7 @@ import ./world/rooftop { Rooftop }
 pub type Farm {
   pub readonly rooftop: Rooftop,
   pub readonly controller: Controller,
+  pub readonly history: History = History(),
   // The doses that have been judged, oldest first.
   pub readonly trials: List<Trial> = [],
   // The latest check of each suspect.
@@ -34,6 +36,7 @@ fn Farm.step(edit self) {
   @rooftop.step()
   @controller.observe(@rooftop.read())
   if @controller.conclude(@now()) is some(trial) { @trials.push(trial) }
+  @history.record(@rooftop, @controller)
   if @controller.next_dose(@now()) is some(dose) {
     @give(dose.pump, dose.ml) catch refusal { panic("the plan was refused: {refusal.name}") }
   }
@@ -70,5 +73,6 @@ pub fn Farm.check_by_hand(edit self, suspect: Suspect) {
   @hand_checks[suspect] = hand_check.make(suspect, @rooftop, @controller)
   if suspect.troubles() is [:fouled(probe)] {
     @controller.hear_measurement(probe, @rooftop.pen(probe))
+    @history.mark_pen(probe, @rooftop.pen(probe))
   }
 }

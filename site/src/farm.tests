@@ -123,3 +123,14 @@ test "the lettuce wilts if its bottle stays empty for days" {
   starved.run(3 * minutes_a_day)
   expect fed.rooftop.vigor > 0.9 and starved.rooftop.vigor < 0.2
 }
+
+test "the history keeps one day, in which the expected EC follows the truth and not a fouled probe" {
+  var farm = Farm(4)
+  farm.run(2000)
+  farm.cause(:fouled(:ec))
+  farm.run(300)
+  samples = farm.history.since(0)
+  expect samples.size == 1441 and samples[0].at == 860 and farm.history.since(2299).size == 2
+  expect samples.all(it => it.probes.ec.expected?.is_near(it.probes.ec.truth, 0.04) == true)
+  expect samples[1440].probes.ec.reading < samples[1440].probes.ec.truth - 0.2
+}
