@@ -38,6 +38,7 @@ html, body { background: var(--page); }
 @media (max-width: 1000px) {
   .desk { grid-template-columns: minmax(0, 1fr); }
   .watching, .inquiring { display: contents; }
+  .charts { order: 1; }
 }
 
 @media (max-width: 640px) { .console { gap: 12px; padding-inline: 10px; } }

@@ -1,5 +1,6 @@
 // A console for a simulated rooftop farm. This file lays the page out.
 import widgets/tooltips
+import ./charts/charts { Charts }
 import ./scene/scene { Scene }
 import ./session
 import ./views/diagnosis { Diagnosis }
@@ -12,6 +13,7 @@ view Page() {
     <div class="desk">
       <div class="watching">
         <Scene farm={session.farm} is_paused={session.is_paused}/>
+        <Charts farm={session.farm}/>
       </div>
       <div class="inquiring">
         <Mischief/>

@@ -63,6 +63,7 @@ pub fn Farm.mend(edit self, trouble: Trouble) {
   @rooftop.mend(trouble)
   if trouble is :fouled(probe) {
     @controller.hear_of_cleaning(probe, @rooftop.read().probes.of(probe))
+    @history.record(@rooftop, @controller)
   }
 }
 
@@ -74,5 +75,6 @@ pub fn Farm.check_by_hand(edit self, suspect: Suspect) {
   if suspect.troubles() is [:fouled(probe)] {
     @controller.hear_measurement(probe, @rooftop.pen(probe))
     @history.mark_pen(probe, @rooftop.pen(probe))
+    @history.record(@rooftop, @controller)
   }
 }

@@ -21,8 +21,9 @@ pub type History { pub readonly samples: List<Sample> = [] }
 
 pub fn History.new() -> History { History {} }
 
+// If this minute already has a sample, it's brought up to date and keeps what the pens read.
 pub fn History.record(edit self, rooftop: Rooftop, controller: Controller) {
-  sample = Sample {
+  var sample = Sample {
     at: rooftop.now,
     probes: PerProbe { ec: values(:ec, rooftop, controller), ph: values(:ph, rooftop, controller) },
     level: Values {
@@ -32,6 +33,10 @@ pub fn History.record(edit self, rooftop: Rooftop, controller: Controller) {
     },
     sun: controller.reading.sun,
     diagnosis: controller.diagnosis(),
+  }
+
+  if @samples.last()?.at == sample.at and @samples.pop() is some(replaced) {
+    for probe in Probe.all { sample.probes.of(probe).pen = replaced.probes.of(probe).pen }
   }
 
   recent.push(edit @samples, sample, minutes_a_day + 1)

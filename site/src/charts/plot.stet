@@ -20,6 +20,17 @@ pub fn Measure.of(self, sample: Sample) -> Values {
   if probe_of(self) is some(probe) { sample.probes.of(probe) } else { sample.level }
 }
 
+// The lines of a chart, from back to front.
+pub type Series = truth | expected | reading
+
+pub fn Series.of(self, values: Values) -> F64? {
+  match self {
+    :truth => values.truth
+    :expected => values.expected
+    :reading => values.reading
+  }
+}
+
 pub data Timeline { start: Int, end: Int }
 
 pub fn Timeline.x(self, at: Int) -> F64 {

@@ -35,7 +35,7 @@ pub view Sky(now: Minute, cloud: F64) {
   <SunOrMoon now={now}/>
   <rect class="fades" width="960" height="340" fill="#3f4b5e" opacity={cloud * 0.8}/>
   <Clouds now={now} cloud={cloud}/>
-  <Skyline daylight={daylight(now) * (1.0 - 0.55 * cloud)}/>
+  <Skyline daylight={daylight(now) * (1.0 - 0.3 * cloud)}/>
 }
 
 // The sun and the moon take turns along the same arc.

@@ -1,0 +1,75 @@
+import test_tabs { BrowserTab, css }
+import ../helpers { open_paused, skip_hours, text_of }
+
+with test_tabs
+
+fn points(tab: BrowserTab, selector: Str) -> List<(F64, F64)> {
+  text = tab.attribute(css(selector), "points") else panic("no line at {selector}")
+  text.split(' ').list().map(point => {
+    (x, some(y)) = point.cut(',') else panic("{point} isn't a point")
+    (x.to_float() else panic("bad x"), y.to_float() else panic("bad y"))
+  })
+}
+
+// Whether a line ends at the right edge, at the height of `value` on a scale from `low` to `high`.
+fn ends_at(tab: BrowserTab, selector: Str, value: F64, low: F64, high: F64) -> Bool {
+  (x, y) = points(tab, selector).last() else return false
+  x == 100.0 and y.is_near(100.0 * (high - value) / (high - low), 1.0)
+}
+
+test "each chart ends at its own sensor's reading" {
+  tab = open_paused()
+  expect tab.texts(css(".readout-column strong")) == ["1.37", "6.09", "206"]
+  expect ends_at(tab, ".ec .reading", 1.37, 1.1, 1.7)
+  expect ends_at(tab, ".ph .reading", 6.09, 5.5, 6.5)
+  expect ends_at(tab, ".level .reading", 206.0, 180.0, 240.0)
+}
+
+test "the charts show yesterday's storm and doses, unless they're cut to six hours" {
+  tab = open_paused()
+  expect tab.count(css(".level .of-rain")) == 1 and tab.count(css(".of-leak")) == 0
+  expect tab.count(css(".ec .dose-mark")) == 4 and tab.count(css(".ph .dose-mark")) == 9
+  tab.click("6 hours")
+  expect tab.texts(css(".ticks span")) == ["04:00", "05:00", "06:00", "07:00", "08:00", "09:00"]
+  expect tab.count(css(".of-rain")) == 0
+  expect tab.count(css(".ec .dose-mark")) == 0 and tab.count(css(".ph .dose-mark")) == 2
+}
+
+// Three hours of film take 11.25% off the probe's reading, so it shows 1.55 as 1.37.
+test "a fouled probe parts from the expected line, which stays near the truth" {
+  tab = open_paused()
+  tab.click("Foul EC probe")
+  skip_hours(tab, 3)
+  expect tab.count(css(".truth")) == 0
+  tab.click("Show the truth")
+  expect text_of(tab, ".ec .readout-column strong") == "1.37"
+  expect tab.texts(css(".ec .figure")) == ["expected 1.52", "truly 1.55"]
+  expect ends_at(tab, ".ec .reading", 1.372, 1.1, 1.7)
+  expect ends_at(tab, ".ec .expected", 1.52, 1.1, 1.7)
+  expect ends_at(tab, ".ec .truth", 1.55, 1.1, 1.7)
+  expect tab.count(css(".ec .of-drift")) == 1 and tab.count(css(".ph .of-drift")) == 0
+}
+
+test "a pen and a cleaning show on the chart at once, even while time is paused" {
+  tab = open_paused()
+  tab.click("Foul EC probe")
+  skip_hours(tab, 3)
+  tab.click("Dip the EC pen")
+  expect tab.texts(css(".ec .figure")) == ["expected 1.55"]
+  tab.click("Clean EC probe")
+
+  // The pen rounded 1.546 up, and the probe has noise.
+  expect text_of(tab, ".ec .readout-column strong") == "1.54"
+  expect tab.count(css(".ec .pen")) == 1 and tab.count(css(".ph .pen")) == 0
+}
+
+test "pointing at a chart reads it at that time" {
+  tab = open_paused()
+  skip_hours(tab, 3)
+  tab.click("6 hours")
+  tab.hover(css(".ph .plot"))
+  expect text_of(tab, "#charts-title") == "Readings at 09:45"
+  expect tab.texts(css(".readout-column strong")) == ["1.37", "6.09", "206"]
+  tab.hover(css("h1"))
+  expect text_of(tab, "#charts-title") == "Readings"
+}
