@@ -24,6 +24,7 @@ html, body { background: var(--page); }
 
 .desk { display: grid; grid-template-columns: minmax(0, 1fr) 410px; gap: 16px; }
 .watching, .inquiring { display: grid; grid-template-columns: minmax(0, 1fr); grid-template-rows: auto 1fr; gap: 16px; }
+.dosing { display: grid; grid-template-columns: minmax(0, 2.2fr) repeat(3, minmax(0, 1fr)); gap: 16px; }
 
 .panel { display: flex; flex-direction: column; gap: 10px; min-width: 0; padding: 14px 16px; border: 1px solid var(--border); border-radius: var(--panel-radius); background: var(--panel); }
 .panel h2 { margin: 0; font-size: 1.05rem; }
@@ -39,6 +40,8 @@ html, body { background: var(--page); }
   .desk { grid-template-columns: minmax(0, 1fr); }
   .watching, .inquiring { display: contents; }
   .charts { order: 1; }
+  .dosing { grid-template-columns: repeat(auto-fit, minmax(210px, 1fr)); }
+  .response { grid-column: 1 / -1; }
 }
 
 @media (max-width: 640px) { .console { gap: 12px; padding-inline: 10px; } }

@@ -1,10 +1,15 @@
 // A console for a simulated rooftop farm. This file lays the page out.
+import widgets/toasts
 import widgets/tooltips
 import ./charts/charts { Charts }
+import ./charts/response { Response }
+import ./rules/pumps { Pump }
 import ./scene/scene { Scene }
 import ./session
 import ./views/diagnosis { Diagnosis }
 import ./views/mischief { Mischief }
+import ./views/pump_card { PumpCard }
+import ./views/records { Records }
 import ./views/top_bar { TopBar }
 
 view Page() {
@@ -20,6 +25,12 @@ view Page() {
         <Diagnosis/>
       </div>
     </div>
+    <div class="dosing">
+      <Response farm={session.farm}/>
+      for pump in Pump.all { <PumpCard pump={pump}/> }
+    </div>
+    <Records/>
+    <toasts.ToastList/>
     <tooltips.Tooltips/>
   </main>
 }

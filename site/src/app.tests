@@ -26,7 +26,7 @@ test "skipping ahead brings the night, and then the next day" {
 
 test "the picture opens on a sunny morning, with acid spreading through the tank" {
   tab = open_paused()
-  expect tab.texts(css("figcaption span")) == ["Sunny", "The lettuce is thriving"]
+  expect tab.texts(css(".weather, .crop")) == ["Sunny", "The lettuce is thriving"]
   expect tab.texts(css(".readout")) == ["1.37", "6.09"] and text_of(tab, ".volume") == "206 L"
   expect tab.count(css(".plume")) == 1 and tab.count(css(".plume.pump-acid")) == 1
   skip_hours(tab, 1)

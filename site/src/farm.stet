@@ -4,17 +4,22 @@ import ./control/trial { Trial }
 import ./evidence { Suspect }
 import ./hand_check { HandCheck }
 import ./history { History }
+import ./journal { Event, Journal }
+import ./recent
 import ./rules/clock { Minute }
 import ./rules/ledger { Dose, Ledger }
 import ./rules/pumps { Pump }
 import ./rules/trouble { Trouble }
 import ./world/rooftop { Rooftop }
 
+const most_trials = 200
+
 pub type Farm {
   pub readonly rooftop: Rooftop,
   pub readonly controller: Controller,
   pub readonly history: History = History(),
-  // The doses that have been judged, oldest first.
+  pub readonly journal: Journal = Journal(),
+  // The latest doses to have been judged, oldest first.
   pub readonly trials: List<Trial> = [],
   // The latest check of each suspect.
   pub readonly hand_checks: Map<Suspect, HandCheck> = Map(),
@@ -35,8 +40,8 @@ pub fn Farm.run(edit self, minutes: Int) {
 fn Farm.step(edit self) {
   @rooftop.step()
   @controller.observe(@rooftop.read())
-  if @controller.conclude(@now()) is some(trial) { @trials.push(trial) }
-  @history.record(@rooftop, @controller)
+  if @controller.conclude(@now()) is some(trial) { recent.push(edit @trials, trial, most_trials) }
+  @update_records()
   if @controller.next_dose(@now()) is some(dose) {
     @give(dose.pump, dose.ml) catch refusal { panic("the plan was refused: {refusal.name}") }
   }
@@ -57,24 +62,44 @@ pub fn Farm.give(edit self, pump: Pump, ml: Int) {
   @rooftop.run_pump(dose)
 }
 
-pub fn Farm.cause(edit self, trouble: Trouble) { @rooftop.cause(trouble) }
+pub fn Farm.cause(edit self, trouble: Trouble) {
+  @rooftop.cause(trouble)
+  @note(:caused(trouble))
+}
 
 pub fn Farm.mend(edit self, trouble: Trouble) {
   @rooftop.mend(trouble)
   if trouble is :fouled(probe) {
     @controller.hear_of_cleaning(probe, @rooftop.read().probes.of(probe))
-    @history.record(@rooftop, @controller)
   }
+
+  @note(:mended(trouble))
 }
 
-pub fn Farm.reset_pump(edit self, pump: Pump) { @controller.reset_pump(pump) }
+pub fn Farm.reset_pump(edit self, pump: Pump) {
+  @controller.reset_pump(pump)
+  @note(:reset(pump))
+}
 
 // The controller is told what a pen read, but only after its own diagnosis has been compared.
 pub fn Farm.check_by_hand(edit self, suspect: Suspect) {
-  @hand_checks[suspect] = hand_check.make(suspect, @rooftop, @controller)
+  made = hand_check.make(suspect, @rooftop, @controller)
+  @hand_checks[suspect] = made
   if suspect.troubles() is [:fouled(probe)] {
     @controller.hear_measurement(probe, @rooftop.pen(probe))
     @history.mark_pen(probe, @rooftop.pen(probe))
-    @history.record(@rooftop, @controller)
   }
+
+  @note(:checked(made))
+}
+
+// Writes down what the grower did, and then anything that it changed.
+fn Farm.note(edit self, take event: Event) {
+  @journal.write(@now(), event)
+  @update_records()
+}
+
+fn Farm.update_records(edit self) {
+  @history.record(@rooftop, @controller)
+  @journal.follow(@now(), @controller.diagnosis())
 }

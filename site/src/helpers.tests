@@ -1,5 +1,5 @@
 // Steps that the page tests share.
-import test_tabs { BrowserTab, css, open_tab }
+import test_tabs { BrowserTab, css, open_tab, wait }
 
 // The page opens on day 2 at 09:45, and stays there until the test moves it on.
 pub fn open_paused() -> BrowserTab {
@@ -10,6 +10,12 @@ pub fn open_paused() -> BrowserTab {
 
 pub fn skip_hours(tab: BrowserTab, hours: Int) {
   for _ in 0..hours { tab.click("Skip an hour") }
+}
+
+pub fn play_minutes(tab: BrowserTab, minutes: Int) {
+  tab.click("Normal")
+  wait(250ms * minutes + 125ms)
+  tab.click("Pause")
 }
 
 // The text of the one element that matches a selector.

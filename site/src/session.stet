@@ -1,7 +1,10 @@
 // The page's state: the farm, and how fast its time runs.
+import widgets/toasts
+import ./dose_words
 import ./evidence { Suspect }
 import ./farm { Farm }
 import ./rules/clock { minutes_a_day }
+import ./rules/pumps { Pump }
 import ./rules/trouble { Trouble }
 
 pub table Speed | label: Str | minutes_a_second: Int {
@@ -51,3 +54,11 @@ pub fn cause(trouble: Trouble) { @farm.cause(trouble) }
 pub fn mend(trouble: Trouble) { @farm.mend(trouble) }
 
 pub fn check_by_hand(suspect: Suspect) { @farm.check_by_hand(suspect) }
+
+pub fn dose_by_hand(pump: Pump) {
+  @farm.give(pump, pump.smallest_dose) catch why {
+    toasts.show(dose_words.refusal(why, pump, @farm.controller.ledger), kind: :warning)
+  }
+}
+
+pub fn reset_pump(pump: Pump) { @farm.reset_pump(pump) }

@@ -61,14 +61,15 @@ pub fn Ledger.used(self, pump: Pump, now: Minute) -> Int {
   @doses.sum(dose => if dose.pump == pump and dose.at > now - minutes_a_day { dose.ml } else { 0 })
 }
 
-// Says why a dose can't be given, or returns none if it can.
+// Says why a dose can't be given, or returns none if it can. Mixing comes last, since it's the
+// reason that will be over soonest.
 pub fn Ledger.refusal(self, dose: Dose) -> Refusal? {
   pump = dose.pump
   if @is_locked_out(pump) { return :locked_out }
-  if @is_waiting { return :still_mixing }
-  if @doses.last() is some(last) and dose.at < last.mixed_at() { return :still_mixing }
   if not (pump.smallest_dose <= dose.ml <= pump.largest_dose) { return :wrong_size }
   if dose.ml > pump.daily_limit - @used(pump, dose.at) { return :over_limit }
+  if @is_waiting { return :still_mixing }
+  if @doses.last() is some(last) and dose.at < last.mixed_at() { return :still_mixing }
   none
 }
 

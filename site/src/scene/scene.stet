@@ -1,4 +1,5 @@
 // The picture of the rooftop.
+import ../dose_words
 import ../farm { Farm }
 import ../world/weather { sun_height }
 import ./channels { Channels }
@@ -22,6 +23,12 @@ pub view Scene(farm: Farm, is_paused: Bool) {
     <figcaption>
       <span class="weather">{weather_words(farm)}</span>
       <span class="crop">{crop_words(farm.rooftop.vigor)}</span>
+      if farm.controller.ledger.pending() is some(dose) {
+        <span class="mixing pump-{dose.pump.name}">
+          <i class="dot"></i>
+          " {dose.pump.label} is mixing, {dose_words.minutes_left(dose, farm.now())}"
+        </span>
+      }
     </figcaption>
   </figure>
 }

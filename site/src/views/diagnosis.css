@@ -4,6 +4,7 @@
 .verdict > :global(svg) { flex: none; width: 24px; height: 24px; color: var(--tone); }
 .verdict strong { font-size: 1.1rem; color: var(--tone); }
 .verdict p { margin: 0; font-size: 0.9rem; }
+.verdict button { margin: 6px 6px 0 0; background: var(--panel); }
 .verdict .also { font-weight: 600; }
 
 ul { margin: 0; padding: 0; list-style: none; }

@@ -2,6 +2,7 @@
 import icons { Icon }
 import ../evidence { Suspect }
 import ../rules/clock
+import ../rules/pumps { Pump }
 import ../session
 
 const minutes_a_check_is_shown = 180
@@ -31,6 +32,9 @@ view Verdict() {
         <strong>{evidence.headline(first)}</strong>
         <p>{evidence.advice(first)}</p>
         for other in @found[1..].map(evidence.headline) { <p class="also">"{other}, too."</p> }
+        for pump in Pump.all.filter(it => @found.has(:empty(it))) {
+          <button class="small" on.click={session.reset_pump(pump)}>"Reset {pump.label}"</button>
+        }
       </div>
     } else {
       <Icon name={icons.circle_check}/>

@@ -1,0 +1,71 @@
+// What the grower did and what the controller concluded, so that the two can be compared.
+import ./evidence
+import ./hand_check { HandCheck }
+import ./recent
+import ./rules/clock { Minute }
+import ./rules/pumps { Pump }
+import ./rules/trouble { Trouble }
+
+const most_entries = 200
+
+pub type Event =
+  | caused(Trouble)
+  | mended(Trouble)
+  | reset(Pump)
+  | checked(HandCheck)
+  | found(Trouble)
+  | cleared(Trouble)
+
+pub data Entry { key number: Int, at: Minute, event: Event }
+
+pub type Journal { pub readonly entries: List<Entry> = [], diagnosis: List<Trouble> = [] }
+
+pub fn Journal.new() -> Journal { Journal {} }
+
+pub fn Journal.write(edit self, at: Minute, take event: Event) {
+  number = (@entries.last()?.number else 0) + 1
+  recent.push(edit @entries, Entry { number, at, event }, most_entries)
+}
+
+// Writes down whatever has changed since the last diagnosis.
+pub fn Journal.follow(edit self, at: Minute, take diagnosis: List<Trouble>) {
+  earlier = replace(edit @diagnosis, copy diagnosis)
+  for trouble in earlier {
+    if not diagnosis.has(trouble) { @write(at, :cleared(trouble)) }
+  }
+
+  for trouble in diagnosis {
+    if not earlier.has(trouble) { @write(at, :found(trouble)) }
+  }
+}
+
+pub fn Event.is_controllers(self) -> Bool { self is :found(_) | :cleared(_) }
+
+pub fn Event.words(self) -> Text {
+  match self {
+    :caused(:rain) => "Called a downpour."
+    :caused(:leak) => "Opened a leak."
+    :caused(:fouled(probe)) => "Fouled the {probe.label} probe."
+    :caused(:empty(pump)) => "Emptied the {pump.label} bottle."
+    :mended(:rain) => "Waited for the rain to stop."
+    :mended(:leak) => "Patched the leak."
+    :mended(:fouled(probe)) => "Cleaned the {probe.label} probe."
+    :mended(:empty(pump)) => "Refilled the {pump.label} bottle."
+    :reset(pump) => "Reset the {pump.label} pump."
+    :checked(made) => "{made.measured} {made.outcome.words}"
+    :found(trouble) => "{evidence.headline(trouble)}."
+    :cleared(:rain) => "The rain has stopped."
+    :cleared(:leak) => "The leak has stopped."
+    :cleared(:fouled(probe)) => "The {probe.label} probe is trusted again."
+    :cleared(:empty(pump)) => "{pump.label} can dose again."
+  }
+}
+
+test "a diagnosis is written once when it's made, and once when it ends" {
+  var journal = Journal()
+  journal.follow(1, [:rain])
+  journal.follow(2, [:rain])
+  journal.follow(3, [:leak])
+  expect journal.entries.map(entry => (entry.at, entry.event))
+    == [(1, :found(:rain)), (3, :cleared(:rain)), (3, :found(:leak))]
+}

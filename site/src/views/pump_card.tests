@@ -1,0 +1,89 @@
+import test_tabs { BrowserTab, css }
+import ../helpers { open_paused, play_minutes, skip_hours, text_of, verdict }
+
+with test_tabs
+
+fn allowances(tab: BrowserTab) -> List<Text> { tab.texts(css(".used")) }
+
+// Since yesterday morning each concentrate has given 60 + 40 mL, and the acid 8 × 5 + 6.
+test "each pump says what it's doing, and what it has used" {
+  tab = open_paused()
+  expect tab.texts(css(".doing")) == ["Not needed now", "Not needed now", "Mixing, 11 min left"]
+  expect allowances(tab)
+    == ["100 of 300 mL in 24 hours", "100 of 300 mL in 24 hours", "46 of 80 mL in 24 hours"]
+  expect text_of(tab, "figcaption .mixing") == "Acid is mixing, 11 min left"
+}
+
+test "a dose by hand waits for the mixing time like any other, however often it's pressed" {
+  tab = open_paused()
+  tab.click("Dose 40 mL of Part A")
+  expect tab.has_text(css(".toast"), "Acid is still mixing, so nothing can go in before 09:56.")
+  play_minutes(tab, 11)
+  for _ in 0..2 { tab.click("Dose 40 mL of Part A") }
+  tab.click("Dose 40 mL of Part B")
+  expect tab.has_text(css(".toast"), "Part A is still mixing, so nothing can go in before 10:17.")
+  expect allowances(tab)[..2] == ["140 of 300 mL in 24 hours", "100 of 300 mL in 24 hours"]
+  expect tab.count(css(".plume")) == 1 and tab.count(css(".doser.pump-a.running")) == 1
+}
+
+// 5 mL of acid in 206 L should take 0.097 off the pH. The probe's noise is about 0.004.
+test "the latest dose is followed as it mixes, and then judged" {
+  tab = open_paused()
+  expect text_of(tab, "#response-title") == "Latest dose: 5 mL of Acid at 09:40"
+  expect text_of(tab, ".response .badge") == "11 min left"
+  expect tab.attribute(css(".elapsed"), "width") == "31.25"
+  play_minutes(tab, 11)
+  expect text_of(tab, ".response .badge") == "Worked"
+  expect tab.texts(css(".figures span")) == ["Expected pH −0.097", "Seen −0.103"]
+  expect last_height(tab, ".seen").is_near(last_height(tab, "polyline.hoped"), 5.0)
+}
+
+fn last_height(tab: BrowserTab, selector: Str) -> F64 {
+  points = tab.attribute(css(selector), "points") else panic("no line at {selector}")
+  points.cut_last(',').1?.to_float() else panic("no points")
+}
+
+test "an empty bottle's pump is locked out, and refilling it isn't enough without a reset" {
+  tab = open_paused()
+  tab.click("Empty Part A")
+  play_minutes(tab, 11)
+  tab.click("Dose 40 mL of Part A")
+  play_minutes(tab, 21)
+  expect text_of(tab, ".pump-a .misses") == "1 of 3 misses" and tab.count(css(".plume")) == 0
+  play_minutes(tab, 42)
+  expect verdict(tab) == "Part A is locked out" and text_of(tab, ".response .badge") == "No effect"
+  expect last_height(tab, ".seen") > 70.0 and last_height(tab, "polyline.hoped") < 20.0
+  expect tab.texts(css(".doing"))[..2] == ["Locked out", "Held: its partner is locked out"]
+  tab.click("Weigh the bottles")
+  expect tab.has_text(
+    css(".checked"),
+    "Part A 0 mL, Part B 1860 mL, Acid 944 mL. Diagnosis confirmed.",
+  )
+
+  tab.click("Refill Part A")
+  tab.click("Dose 40 mL of Part A")
+  expect tab.has_text(css(".toast"), "Part A is locked out until you reset it.")
+  tab.click("Reset the Part A pump")
+  expect verdict(tab) == "Nothing found" and allowances(tab)[0] == "220 of 300 mL in 24 hours"
+}
+
+test "a pump that's reset with its bottle still empty is locked out again" {
+  tab = open_paused()
+  tab.click("Empty Acid")
+  skip_hours(tab, 3)
+  tab.click("Reset Acid")
+  expect verdict(tab) == "Nothing found"
+  skip_hours(tab, 1)
+  expect verdict(tab) == "Acid is locked out"
+}
+
+// The 20 mL that are left wouldn't make the smallest dose.
+test "a leak runs the pumps up to their limits, and no further" {
+  tab = open_paused()
+  tab.click("Open a leak")
+  skip_hours(tab, 15)
+  expect text_of(tab, ".pump-a .doing") == "Held by its daily limit"
+  expect allowances(tab)[0] == "280 of 300 mL in 24 hours"
+  tab.click("Dose 40 mL of Part A")
+  expect tab.has_text(css(".toast"), "That would take Part A past 300 mL in 24 hours.")
+}
