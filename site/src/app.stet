@@ -7,6 +7,7 @@ import ./rules/pumps { Pump }
 import ./scene/scene { Scene }
 import ./session
 import ./views/diagnosis { Diagnosis }
+import ./views/guessing { Guessing, Reveal }
 import ./views/mischief { Mischief }
 import ./views/pump_card { PumpCard }
 import ./views/records { Records }
@@ -17,11 +18,15 @@ view Page() {
     <TopBar/>
     <div class="desk">
       <div class="watching">
-        <Scene farm={session.farm} is_paused={session.is_paused}/>
-        <Charts farm={session.farm}/>
+        <Scene
+          farm={session.farm}
+          is_paused={session.is_paused}
+          hides_faults={session.is_guessing}
+        />
+        <Charts farm={session.farm} hides_truth={session.is_guessing}/>
       </div>
       <div class="inquiring">
-        <Mischief/>
+        if session.is_guessing { <Guessing/> } else { <Mischief/> }
         <Diagnosis/>
       </div>
     </div>
@@ -30,6 +35,7 @@ view Page() {
       for pump in Pump.all { <PumpCard pump={pump}/> }
     </div>
     <Records/>
+    if session.solution is some(solution) { <Reveal solution={solution}/> }
     <toasts.ToastList/>
     <tooltips.Tooltips/>
   </main>

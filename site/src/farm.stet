@@ -67,6 +67,11 @@ pub fn Farm.cause(edit self, trouble: Trouble) {
   @note(:caused(trouble))
 }
 
+pub fn Farm.cause_in_secret(edit self, trouble: Trouble) {
+  @rooftop.cause(trouble)
+  @note(:hid_a_fault)
+}
+
 pub fn Farm.mend(edit self, trouble: Trouble) {
   @rooftop.mend(trouble)
   if trouble is :fouled(probe) {

@@ -10,6 +10,7 @@ const most_entries = 200
 
 pub type Event =
   | caused(Trouble)
+  | hid_a_fault
   | mended(Trouble)
   | reset(Pump)
   | checked(HandCheck)
@@ -47,6 +48,7 @@ pub fn Event.words(self) -> Text {
     :caused(:leak) => "Opened a leak."
     :caused(:fouled(probe)) => "Fouled the {probe.label} probe."
     :caused(:empty(pump)) => "Emptied the {pump.label} bottle."
+    :hid_a_fault => "Had a fault hidden on the rooftop."
     :mended(:rain) => "Waited for the rain to stop."
     :mended(:leak) => "Patched the leak."
     :mended(:fouled(probe)) => "Cleaned the {probe.label} probe."

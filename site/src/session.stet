@@ -1,8 +1,9 @@
-// The page's state: the farm, and how fast its time runs.
+// The page's state: the farm, how fast its time runs, and any mystery that's being played.
 import widgets/toasts
 import ./dose_words
 import ./evidence { Suspect }
 import ./farm { Farm }
+import ./mystery { Mystery, Solution }
 import ./rules/clock { minutes_a_day }
 import ./rules/pumps { Pump }
 import ./rules/trouble { Trouble }
@@ -16,6 +17,11 @@ pub table Speed | label: Str | minutes_a_second: Int {
 pub var farm = opening_farm()
 pub var speed = Speed.normal
 pub var is_paused = false
+pub var solution: Solution? = none
+
+var unsolved: Mystery? = none
+
+pub live is_guessing = @unsolved is not none
 
 // The page opens on a sunny morning, with a dose mixing and yesterday's storm on the charts.
 fn opening_farm() -> Farm {
@@ -53,7 +59,10 @@ pub fn cause(trouble: Trouble) { @farm.cause(trouble) }
 
 pub fn mend(trouble: Trouble) { @farm.mend(trouble) }
 
-pub fn check_by_hand(suspect: Suspect) { @farm.check_by_hand(suspect) }
+pub fn check_by_hand(suspect: Suspect) {
+  @farm.check_by_hand(suspect)
+  if edit @unsolved is some(played) { played.hand_checks += 1 }
+}
 
 pub fn dose_by_hand(pump: Pump) {
   @farm.give(pump, pump.smallest_dose) catch why {
@@ -62,3 +71,35 @@ pub fn dose_by_hand(pump: Pump) {
 }
 
 pub fn reset_pump(pump: Pump) { @farm.reset_pump(pump) }
+
+pub fn begin_mystery() {
+  if not mystery.can_begin(@farm) {
+    toasts.show("First mend what's wrong, and let the diagnosis clear.", kind: :warning)
+    return
+  }
+
+  fault = mystery.faults[Random.below(mystery.faults.size)]
+  @farm.cause_in_secret(fault)
+  @unsolved = Mystery { fault, since: @farm.now() }
+}
+
+pub fn guess(fault: Trouble) {
+  played = @unsolved.take() else return
+  @solution = played.solve(fault, @farm)
+}
+
+pub fn close_mystery(mends: Bool = false) {
+  solved = @solution.take() else return
+  return_focus()
+  if not mends { return }
+  @farm.mend(solved.fault)
+  if solved.fault is :empty(pump) { @farm.reset_pump(pump) }
+}
+
+// The answer that had the focus is gone, so the dialog has nowhere to put it back.
+action return_focus() {
+  restart if running
+
+  await next_draw()
+  Window.focus("hide-a-fault")
+}

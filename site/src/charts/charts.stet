@@ -5,13 +5,14 @@ import ../rules/clock
 import ./plot { Measure, Timeline }
 import ./strip { DoseMarks, Plot }
 
-pub view Charts(farm: Farm) {
+pub view Charts(farm: Farm, hides_truth: Bool) {
   var hours = 24
-  var shows_truth = false
+  var wants_truth = false
 
   // How far across the charts the pointer is, from 0 to 1.
   var pointer: F64? = none
 
+  live shows_truth = @wants_truth and not hides_truth
   live timeline = Timeline { start: farm.now() - 60 * @hours, end: farm.now() }
   live samples = copy farm.history.since(@timeline.start)
   live doses = farm.controller.ledger.doses.filter(dose => dose.at >= @timeline.start)
@@ -24,7 +25,14 @@ pub view Charts(farm: Farm) {
       </h2>
       <div class="row">
         <label>
-          <input type="checkbox" role="switch" checked={edit @shows_truth}/>"Show the truth"
+          <input
+            type="checkbox"
+            role="switch"
+            disabled={hides_truth}
+            checked={@shows_truth}
+            on.change={@wants_truth = checked}
+          />
+          "Show the truth"
         </label>
         <div class="segmented" role="group" aria-label="Time shown">
           for choice in [6, 24] {

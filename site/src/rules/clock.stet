@@ -15,6 +15,11 @@ pub fn time_of_day(at: Minute) -> Text {
 
 pub fn day_and_time(at: Minute) -> Text { "Day {day(at)}, {time_of_day(at)}" }
 
+pub fn span(minutes: Int) -> Text {
+  if minutes < 60 { "{minutes} min" } else { "{minutes / 60} h {minutes % 60} min" }
+}
+
+expect span(59) == "59 min" and span(664) == "11 h 4 min"
 expect day_and_time(0) == "Day 1, 00:00"
 expect day_and_time(1439) == "Day 1, 23:59"
 expect day_and_time(1440 + 9 * 60 + 5) == "Day 2, 09:05"

@@ -22,6 +22,7 @@ text { font-weight: 650; font-variant-numeric: tabular-nums; text-anchor: middle
 
 .tube { stroke: var(--pump); stroke-width: 3; }
 .liquid { fill: var(--pump); }
+.opaque .wall { fill: #56646f; }
 .sticker { fill: #fff; stroke: #c3ccd3; }
 .housing { fill: #31434f; stroke: var(--pump); stroke-width: 3; }
 .rotor, .cross { stroke: #e8eef2; stroke-width: 3.5; stroke-linecap: round; }

@@ -12,11 +12,11 @@ fn level_y(liters: F64) -> F64 { floor - liters * 0.55 }
 // Where a pump's tube ends, above the water.
 fn outlet_x(pump: Pump) -> Int { 708 - 13 * Int(pump) }
 
-pub view Rig(farm: Farm) {
+pub view Rig(farm: Farm, hides_faults: Bool) {
   live tank = farm.rooftop.tank
   live surface = level_y(@tank.liters)
 
-  if @tank.is_leaking {
+  if @tank.is_leaking and not hides_faults {
     <g class="leak">
       <ellipse class="puddle" cx="640" cy="329" rx="74" ry="7"/>
       <path class="stream" d="M 622 318 v 11 M 630 318 v 13"/>
@@ -24,21 +24,23 @@ pub view Rig(farm: Farm) {
   }
   <rect class="wall" x="560" y="170" width="184" height={floor - 170.0} rx="8"/>
   <rect class="water" x="563" y={@surface} width="178" height={floor - 3.0 - @surface} rx="4"/>
-  for i, plume in @tank.plumes key i { <Cloud plume={plume} surface={@surface}/> }
+  if not hides_faults {
+    for i, plume in @tank.plumes key i { <Cloud plume={plume} surface={@surface}/> }
+  }
   <text class="volume" x="732" y="306">"{farm.controller.reading.liters.to_fixed(0)} L"</text>
   <Plumbing surface={@surface} is_filling={@tank.tap_liters > 0.0} is_spilling={@tank.is_spilling}/>
   for probe in Probe.all {
     <Stick
       probe={probe}
       reading={farm.controller.reading.probes.of(probe)}
-      is_fouled={farm.rooftop.has(:fouled(probe))}
+      is_fouled={farm.rooftop.has(:fouled(probe)) and not hides_faults}
     />
   }
   <rect class="board" x="776" y="176" width="164" height="46" rx="7"/>
   for pump in Pump.all {
     <Doser
       pump={pump}
-      ml_left={@tank.bottles.of(pump)}
+      ml_left={if hides_faults { none } else { @tank.bottles.of(pump) }}
       is_running={
         farm.controller.trial is some(trial) and trial.dose.pump == pump and trial.minutes() < 2
       }
@@ -88,9 +90,9 @@ view Stick(probe: Probe, reading: F64, is_fouled: Bool) {
   </g>
 }
 
-view Doser(pump: Pump, ml_left: Int, is_running: Bool, is_locked_out: Bool) {
+// A bottle whose contents aren't given is drawn opaque.
+view Doser(pump: Pump, ml_left: Int?, is_running: Bool, is_locked_out: Bool) {
   live x = 802 + 56 * Int(pump)
-  live depth = 60 * ml_left / bottle_size(pump)
 
   <g class="doser pump-{pump.name}" class.running={is_running} class.locked={is_locked_out}>
     <path class="tube" d="M {@x} 250 V {148 - 9 * Int(pump)} H {outlet_x(pump)} V 178"/>
@@ -99,12 +101,15 @@ view Doser(pump: Pump, ml_left: Int, is_running: Bool, is_locked_out: Bool) {
       <path class="rotor" d="M 0 0 v -9 M 0 0 l 7.8 4.5 M 0 0 l -7.8 4.5"/>
       if is_locked_out { <path class="cross" d="M -7 -7 l 14 14 m 0 -14 l -14 14"/> }
     </g>
-    <g transform="translate({@x} {floor})">
+    <g class.opaque={ml_left is none} transform="translate({@x} {floor})">
       <path
         class="wall"
         d="M -7 -82 h 14 v 10 q 15 2 15 12 v 55 q 0 5 -5 5 h -34 q -5 0 -5 -5 v -55 q 0 -10 15 -12 z"
       />
-      <rect class="liquid" x="-19" y={-3 - @depth} width="38" height={@depth} rx="4"/>
+      if ml_left is some(ml) {
+        depth = 60 * ml / bottle_size(pump)
+        <rect class="liquid" x="-19" y={-3 - depth} width="38" height={depth} rx="4"/>
+      }
       <rect class="sticker" x="-17" y="-40" width="34" height="18" rx="3"/>
       <text class="letter" y="-26.5">{pump.label.replace("Part ", "")}</text>
     </g>

@@ -6,7 +6,7 @@ import ./channels { Channels }
 import ./rig { Rig }
 import ./sky
 
-pub view Scene(farm: Farm, is_paused: Bool) {
+pub view Scene(farm: Farm, is_paused: Bool, hides_faults: Bool) {
   <figure class="scene" class.paused={is_paused}>
     <svg
       viewBox="0 0 960 340"
@@ -17,7 +17,7 @@ pub view Scene(farm: Farm, is_paused: Bool) {
       <sky.Sky now={farm.now()} cloud={farm.rooftop.weather.cloud}/>
       <Roof daylight={sky.daylight(farm.now())}/>
       <Channels vigor={farm.rooftop.vigor} daylight={sky.daylight(farm.now())}/>
-      <Rig farm={farm}/>
+      <Rig farm={farm} hides_faults={hides_faults}/>
       if farm.rooftop.has(:rain) { <sky.Rain/> }
     </svg>
     <figcaption>

@@ -7,7 +7,17 @@ import ../session
 
 pub view Mischief() {
   <section class="panel mischief" aria-labelledby="mischief-title">
-    <h2 id="mischief-title">"Make trouble"</h2>
+    <header>
+      <h2 id="mischief-title">"Make trouble"</h2>
+      <button
+        id="hide-a-fault"
+        class="small primary"
+        data-tip="Something breaks in secret, and you work out what"
+        on.click={session.begin_mystery()}
+      >
+        <Icon name={icons.dices}/>"Hide a fault"
+      </button>
+    </header>
     <div class="buttons">
       <button disabled={session.farm.rooftop.has(:rain)} on.click={session.cause(:rain)}>
         <Icon name={icons.cloud_rain}/>"Call a downpour"

@@ -1,0 +1,74 @@
+import test_tabs { BrowserTab, css }
+import ./helpers { open_paused, play_minutes, skip_hours, text_of, verdict }
+
+with test_tabs
+
+table fault_behind(headline: Str) -> Str {
+  "The tank is leaking"      => "A leak"
+  "The EC probe is drifting" => "Fouled EC probe"
+  "The pH probe is drifting" => "Fouled pH probe"
+  "Part A is locked out"     => "Part A is empty"
+  "Part B is locked out"     => "Part B is empty"
+  "Acid is locked out"       => "Acid is empty"
+  else                       => ""
+}
+
+// Lets time pass until the controller blames a fault, and returns the matching answer.
+fn wait_for_diagnosis(tab: BrowserTab) -> Text {
+  for _ in 0..24 {
+    skip_hours(tab, 1)
+    expect tab.count(css(".puddle, .slime, .liquid, .plume, .truth, .faulty")) == 0
+    answer = fault_behind(verdict(tab))
+    if answer != "" { return answer }
+  }
+
+  panic("nothing was diagnosed in a day")
+}
+
+test "nothing gives a mystery away, and trusting the diagnosis wins it, round after round" {
+  set_time_limit(120s)
+  tab = open_paused()
+  tab.click("Show the truth")
+  for _ in 0..4 {
+    tab.click("Hide a fault")
+    expect tab.is_disabled("Show the truth")
+    expect tab.texts(css(".journal .event"))[0] == "Had a fault hidden on the rooftop."
+    answer = wait_for_diagnosis(tab)
+    tab.click(answer)
+    expect text_of(tab, "#reveal-title") == "You're right"
+      and text_of(tab, ".fault strong") == answer
+    expect tab.has_text(css(".timing"), "The controller suspected it by then.")
+    tab.click("Mend it")
+    skip_hours(tab, 2)
+    expect tab.count(css(".faulty")) == 0 and tab.count(css(".liquid")) == 3
+  }
+}
+
+test "a wrong answer reveals the fault, which can be left for later" {
+  tab = open_paused()
+  tab.click("Hide a fault")
+  answer = wait_for_diagnosis(tab)
+  tab.click(if answer == "A leak" { "Acid is empty" } else { "A leak" })
+  expect text_of(tab, "#reveal-title") == "Not this time"
+    and text_of(tab, ".fault strong") == answer
+  tab.press("escape")
+  expect tab.count(css(".faulty")) == 1 and tab.is_focused("Hide a fault")
+}
+
+test "a mystery counts only its own time and checks" {
+  tab = open_paused()
+  tab.click("Read the gauge")
+  tab.click("Hide a fault")
+  tab.click("Read the gauge")
+  play_minutes(tab, 5)
+  tab.click("A leak")
+  expect text_of(tab, ".timing")
+    == "You answered after 5 min, with 1 check by hand. The controller didn't suspect it yet."
+}
+
+test "a mystery can't begin while something is already wrong" {
+  tab = open_paused()
+  tab.click("Open a leak")
+  tab.click("Hide a fault")
+  expect tab.has_text(css(".toast"), "First mend what's wrong") and tab.is_visible("Patch the leak")
+}
