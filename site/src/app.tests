@@ -1,4 +1,4 @@
-import test_tabs { css, wait }
+import test_tabs { css, open_tab, wait }
 import ./helpers { open_paused, skip_hours, text_of }
 
 with test_tabs
@@ -31,4 +31,23 @@ test "the picture opens on a sunny morning, with acid spreading through the tank
   expect tab.count(css(".plume")) == 1 and tab.count(css(".plume.pump-acid")) == 1
   skip_hours(tab, 1)
   expect tab.count(css(".plume")) == 0
+}
+
+test "the page fits a small phone, even with everything wrong" {
+  set_time_limit(120s)
+  tab = open_paused()
+  tab.resize(360, 740)
+  for button in ["Open a leak", "Foul EC probe", "Empty Acid"] { tab.click(button) }
+  skip_hours(tab, 3)
+  tab.click("Weigh the bottles")
+  for part in ["html", ".time", ".mischief", ".diagnosis"] {
+    expect not tab.overflows_horizontally(css(part))
+  }
+}
+
+test "no run of clicks breaks the page" {
+  set_time_limit(120s)
+  tab = open_tab("/")
+  tab.set_frame_rate(4)
+  tab.run_random_steps(60)
 }

@@ -43,7 +43,8 @@ fn weather_words(farm: Farm) -> Str {
   if farm.rooftop.has(:rain) { return "Downpour" }
   if farm.rooftop.weather.cloud > 0.4 { return "Storm clouds" }
   height = sun_height(farm.now())
-  if height > 0.75 { "Hot sun" } else if height > 0.0 { "Sunny" } else { "Night" }
+  if height <= 0.0 { return "Night" }
+  if height > 0.75 { "Hot sun" } else if height > 0.25 { "Sunny" } else { "Low sun" }
 }
 
 fn crop_words(vigor: F64) -> Str {

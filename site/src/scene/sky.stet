@@ -83,7 +83,7 @@ view Skyline(daylight: F64) {
       <path d="M 3 4 h 4 v 4 h -4 z M 14 4 h 4 v 4 h -4 z M 14 17 h 4 v 4 h -4 z" fill="#ffe9a8"/>
     </pattern>
   </defs>
-  <g fill="currentColor" style.color="hsl(212 30% {15.0 + 57.0 * daylight}%)">
+  <g fill="currentColor" style.color="hsl(212 32% {24.0 + 46.0 * daylight}%)">
     for i, (x, width, height) in blocks key i {
       <rect x={x} y={ground - height} width={width} height={height}/>
       <rect
@@ -92,7 +92,7 @@ view Skyline(daylight: F64) {
         width={width - 8}
         height={height}
         fill="url(#windows)"
-        opacity={0.85 - 0.5 * daylight}
+        opacity={0.6 - 0.3 * daylight}
       />
     }
     // These are Marina Bay Sands and the Singapore Flyer.

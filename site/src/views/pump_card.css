@@ -1,6 +1,6 @@
 .pump-card { --fill: var(--pump); }
 .pump-card small { font-size: 0.85rem; font-variant-numeric: tabular-nums; }
-.doing { margin: 0; font-weight: 600; font-variant-numeric: tabular-nums; }
+.doing { margin: 0; font-size: 0.93rem; font-weight: 600; font-variant-numeric: tabular-nums; }
 .locked-out { border-color: var(--bad); }
 .locked-out .doing { color: var(--bad); }
 
@@ -9,4 +9,5 @@
 .misses i:last-of-type { margin-right: 3px; }
 .misses .missed { border-color: var(--bad); background: var(--bad); }
 
-footer { display: flex; flex-wrap: wrap; gap: 8px; margin-top: auto; }
+footer { display: flex; flex-wrap: wrap; gap: 6px; margin-top: auto; }
+footer button { padding-inline: 9px; }

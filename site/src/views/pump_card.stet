@@ -6,9 +6,9 @@ import ../rules/pumps { Pump }
 import ../session
 
 table contents(pump: Pump) -> Str {
-  :a    => "Calcium and iron. Raises EC."
-  :b    => "Phosphate and sulfate. Raises EC."
-  :acid => "Phosphoric acid. Lowers pH."
+  :a    => "Calcium mix, to raise EC"
+  :b    => "Phosphate mix, to raise EC"
+  :acid => "Corrector, to lower pH"
 }
 
 pub view PumpCard(pump: Pump) {

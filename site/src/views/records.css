@@ -3,6 +3,6 @@
 .journal li + li { border-top: 1px solid var(--border); }
 time { color: var(--muted-foreground); font-size: 0.9rem; font-variant-numeric: tabular-nums; }
 
-.doses { display: grid; grid-template-columns: minmax(0, 1fr); gap: 8px; }
+.doses { display: grid; grid-template-columns: minmax(0, 1fr); gap: 8px; --background: var(--panel); }
 
 @media (max-width: 640px) { .event { grid-column: 1 / -1; } }

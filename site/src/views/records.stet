@@ -71,7 +71,7 @@ fn row_for(trial: Trial) -> DoseRow {
 
 view Doses(trials: [Trial]) {
   live columns = [
-    data_table.column("at", "Time"),
+    data_table.column("at", "Time", width: 130),
     data_table.column("pump", "Pump", filter: true),
     data_table.column("ml", "mL"),
     data_table.column("expected", "Expected"),

@@ -6,7 +6,18 @@ hgroup p { margin: 0; color: var(--muted-foreground); }
 .time { display: flex; flex-wrap: wrap; align-items: center; gap: 8px; }
 [role=timer] { margin: 0 8px 0 0; font-size: 1.15rem; font-weight: 650; font-variant-numeric: tabular-nums; }
 
-/* The controls for time are wanted beside every panel, so they stay in view where there's room. */
-@media (min-width: 1100px) {
+/* The controls for time are wanted beside every panel, so they always stay in view. */
+@media (min-width: 1001px) {
   .top-bar { position: sticky; top: 0; z-index: 5; margin-block: -12px; padding-block: 12px; background: var(--page); }
+}
+@media (min-width: 1001px) and (max-width: 1180px) { hgroup p { max-width: 26rem; } }
+
+@media (max-width: 1000px) {
+  .time { position: fixed; inset: auto 0 0; z-index: 5; flex-wrap: nowrap; gap: 6px; padding: 8px 10px; border-top: 1px solid var(--border); background: var(--panel); }
+  [role=timer] { margin-inline-end: auto; font-size: 1rem; white-space: nowrap; }
+}
+
+@media (max-width: 520px) {
+  .words { display: none; }
+  .time button { padding-inline: 8px; }
 }

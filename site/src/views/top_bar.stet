@@ -31,8 +31,8 @@ pub view TopBar() {
           </button>
         }
       </div>
-      <button on.click={session.skip_an_hour()}>
-        <Icon name={icons.fast_forward}/>"Skip an hour"
+      <button aria-label="Skip an hour" on.click={session.skip_an_hour()}>
+        <Icon name={icons.fast_forward}/><span class="words">"Skip an hour"</span>
       </button>
     </div>
   </header>
