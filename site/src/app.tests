@@ -16,6 +16,13 @@ test "time stands still while paused, and runs at the speed that's chosen" {
   expect text_of(tab, "[role=timer]") == "Day 2, 09:56"
 }
 
+test "the fast speed runs half an hour a second" {
+  tab = open_paused()
+  tab.click("Fast")
+  wait(2.05s)
+  expect text_of(tab, "[role=timer]") is "Day 2, 10:45" | "Day 2, 10:46"
+}
+
 test "skipping ahead brings the night, and then the next day" {
   tab = open_paused()
   expect tab.count(css(".sun")) == 1 and tab.count(css(".moon")) == 0

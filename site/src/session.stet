@@ -55,7 +55,17 @@ pub fn play_at(chosen: Speed) {
 
 pub fn skip_an_hour() { @farm.run(60) }
 
-pub fn cause(trouble: Trouble) { @farm.cause(trouble) }
+pub fn cause(trouble: Trouble) {
+  @farm.cause(trouble)
+
+  // These faults are slow to show, and a newcomer might think that nothing had happened.
+  match trouble {
+    :fouled(_) => toasts.show("A film builds slowly. Give it two or three hours.")
+    :empty(pump) =>
+      toasts.show("This won't show until {pump.label} next doses. You can dose it by hand below.")
+    :rain | :leak => {}
+  }
+}
 
 pub fn mend(trouble: Trouble) { @farm.mend(trouble) }
 

@@ -46,6 +46,7 @@ fn last_height(tab: BrowserTab, selector: Str) -> F64 {
 test "an empty bottle's pump is locked out, and refilling it isn't enough without a reset" {
   tab = open_paused()
   tab.click("Empty Part A")
+  expect tab.has_text(css(".toast"), "This won't show until Part A next doses.")
   play_minutes(tab, 11)
   tab.click("Dose 40 mL of Part A")
   play_minutes(tab, 21)
