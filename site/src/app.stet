@@ -3,6 +3,7 @@ import widgets/toasts
 import widgets/tooltips
 import ./charts/charts { Charts }
 import ./charts/response { Response }
+import ./farm { Farm }
 import ./rules/pumps { Pump }
 import ./scene/scene { Scene }
 import ./session
@@ -12,6 +13,10 @@ import ./views/mischief { Mischief }
 import ./views/pump_card { PumpCard }
 import ./views/records { Records }
 import ./views/top_bar { TopBar }
+import ./world/tank { Tank }
+
+// No handler can run a pump except by way of the ledger.
+claim never uses Tank.run_pump except [Farm.give]
 
 view Page() {
   <main class="console">

@@ -24,6 +24,8 @@ pub type Farm {
   // The latest check of each suspect.
   pub readonly hand_checks: Map<Suspect, HandCheck> = Map(),
 }
+  // The pumps have made just the runs that are in the ledger, so its rules hold for the real water.
+  claim @rooftop.tank.runs == @controller.ledger.doses
 
 pub fn Farm.new(seed: Int) -> Farm {
   var rooftop = Rooftop(seed)
@@ -34,6 +36,9 @@ pub fn Farm.new(seed: Int) -> Farm {
 pub fn Farm.now(self) -> Minute { @rooftop.now }
 
 pub fn Farm.run(edit self, minutes: Int) {
+  // The controller never ends a lockout by itself.
+  claim never uses Ledger.reset
+
   for _ in 0..minutes { @step() }
 }
 
@@ -49,12 +54,10 @@ fn Farm.step(edit self) {
 
 // Gives a dose now, or fails with the ledger's refusal. The grower's own doses come this way too.
 pub fn Farm.give(edit self, pump: Pump, ml: Int) {
-  // A pump runs once, for just the dose that the ledger has taken, which bears the true time.
-  claim before Rooftop.run_pump(roof, dose) {
-    Ledger.give(_, dose) returned _ and dose.at == roof.now
+  claim if succeeds {
+    @rooftop.tank.runs == old @rooftop.tank.runs + [Dose { pump, ml, at: @now() }]
   }
 
-  claim Rooftop.run_pump.calls.size <= 1
   claim if fails { identical(self, old self) }
 
   dose = Dose { pump, ml, at: @now() }

@@ -25,14 +25,21 @@ pub type Ledger {
 }
   // No dose follows another until that one's mixing time has passed.
   claim every later in 0..@doses.size {
-    every earlier in 0..later { @doses[earlier].mixed_at() <= @doses[later].at }
+    every earlier in 0..later { safe_from(@doses[earlier]) <= @doses[later].at }
   }
   // No pump passes its limit in any 24 hours, wherever they start.
   claim every pump: Pump {
     every start: Int { given_in_day_from(@doses, pump, start) <= pump.daily_limit }
   }
   claim every dose in @doses { dose.pump.smallest_dose <= dose.ml <= dose.pump.largest_dose }
-  claim if @is_waiting { not @doses.is_empty() }
+  claim if @is_waiting {
+    not @doses.is_empty() and @misses.of(@doses[@doses.size - 1].pump) < 3
+  }
+
+// The claims spell these times out again, so that a slip in the code's can't change them too.
+spec fn safe_from(dose: Dose) -> Int {
+  dose.at + 1 + (if dose.pump == :acid { 15 } else { 20 })
+}
 
 spec fn given_in_day_from(doses: [Dose], pump: Pump, start: Int) -> Int {
   doses.sum(dose => if dose.pump == pump and start <= dose.at < start + 24 * 60 {
@@ -78,7 +85,7 @@ pub fn Ledger.give(edit self, dose: Dose) {
   claim succeeds
     == (old @misses.of(dose.pump) < 3
       and not old @is_waiting
-      and (every other in old @doses { other.mixed_at() <= dose.at })
+      and (every other in old @doses { safe_from(other) <= dose.at })
       and dose.pump.smallest_dose <= dose.ml <= dose.pump.largest_dose
       and given_in_day_from(old @doses + [dose], dose.pump, dose.at - 1439)
         <= dose.pump.daily_limit)
@@ -98,6 +105,12 @@ pub fn Ledger.judge(edit self, response: Response) {
   require @is_waiting
   spec judged = old @doses[old @doses.size - 1].pump
   claim @doses == old @doses and not @is_waiting
+
+  // No response can end a lockout. Only a reset does.
+  claim every pump: Pump {
+    if old @is_locked_out(pump) { @is_locked_out(pump) }
+  }
+
   claim if response == :worked { @misses.of(judged) == 0 }
   claim if response == :no_effect { @misses.of(judged) == old @misses.of(judged) + 1 }
   claim if response == :unclear { @misses == old @misses }

@@ -28,6 +28,8 @@ pub type Tank {
   // What the float valve let in during the last minute.
   pub readonly tap_liters: F64 = 0.0,
   pub readonly is_spilling: Bool = false,
+  // Every run that a pump has made.
+  pub readonly runs: List<Dose> = [],
   pub is_leaking: Bool = false,
 }
 
@@ -41,6 +43,10 @@ pub fn Tank.refill_bottle(edit self, pump: Pump) { @bottles.of(pump) = bottle_si
 
 // Runs a pump, which turns just the same if its bottle is dry.
 pub fn Tank.run_pump(edit self, dose: Dose) {
+  claim @runs == old @runs + [dose]
+  claim old @bottles.of(dose.pump) - @bottles.of(dose.pump) <= dose.ml
+
+  @runs.push(dose)
   ml = min(dose.ml, @bottles.of(dose.pump))
   @bottles.of(dose.pump) -= ml
   if ml > 0 { @plumes.push(Plume { pump: dose.pump, ml }) }
