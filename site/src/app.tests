@@ -1,5 +1,5 @@
 import test_tabs { css, open_tab, wait }
-import ./helpers { open_paused, skip_hours, text_of }
+import ./helpers { number_of, open_paused, skip_hours, text_of }
 
 with test_tabs
 
@@ -38,6 +38,15 @@ test "the picture opens on a sunny morning, with acid spreading through the tank
   expect tab.count(css(".plume")) == 1 and tab.count(css(".plume.pump-acid")) == 1
   skip_hours(tab, 1)
   expect tab.count(css(".plume")) == 0
+}
+
+// A liter is 0.55 units tall above the floor at 318, and a full bottle is 60.
+test "the picture draws the tank and each bottle at its own level" {
+  tab = open_paused()
+  tab.click("Empty Part B")
+  expect number_of(tab, ".water", "y").is_near(318.0 - 0.55 * 206.0, 0.4)
+  expect ["a", "b", "acid"].map(pump => number_of(tab, ".pump-{pump} .liquid", "height"))
+    == [55.0, 0.0, 56.0]
 }
 
 test "the page fits a small phone, even with everything wrong" {

@@ -24,4 +24,14 @@ pub fn text_of(tab: BrowserTab, selector: Str) -> Text {
   text
 }
 
+// The number in an attribute, such as a shape's height.
+pub fn number_of(tab: BrowserTab, selector: Str, attribute: Str) -> F64 {
+  tab.attribute(css(selector), attribute)?.to_float() else panic("{selector} has no {attribute}")
+}
+
+// Whether an element has a style of its own, such as "width: 50%".
+pub fn has_style(tab: BrowserTab, selector: Str, style: Str) -> Bool {
+  tab.attribute(css(selector), "style")?.replace(" ", "").contains(style.replace(" ", "")) == true
+}
+
 pub fn verdict(tab: BrowserTab) -> Text { text_of(tab, ".verdict strong") }

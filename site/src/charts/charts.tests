@@ -1,5 +1,5 @@
 import test_tabs { BrowserTab, css }
-import ../helpers { open_paused, skip_hours, text_of }
+import ../helpers { has_style, open_paused, skip_hours, text_of }
 
 with test_tabs
 
@@ -61,6 +61,17 @@ test "a pen and a cleaning show on the chart at once, even while time is paused"
   // The pen rounded 1.546 up, and the probe has noise.
   expect text_of(tab, ".ec .readout-column strong") == "1.54"
   expect tab.count(css(".ec .pen")) == 1 and tab.count(css(".ph .pen")) == 0
+}
+
+// The chart runs from 04:45 to 10:45. The dose was at 09:40, and the leak was found at 09:59.
+test "doses and diagnoses are drawn at their own times" {
+  tab = open_paused()
+  tab.click("Open a leak")
+  skip_hours(tab, 1)
+  tab.click("6 hours")
+  expect has_style(tab, ".ph .dose-mark:last-of-type", "left: 81.94%")
+  expect has_style(tab, ".level .of-leak", "left: 86.94%")
+  expect has_style(tab, ".level .of-leak", "width: 13.06")
 }
 
 test "pointing at a chart reads it at that time" {

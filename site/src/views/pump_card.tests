@@ -1,5 +1,5 @@
 import test_tabs { BrowserTab, css }
-import ../helpers { open_paused, play_minutes, skip_hours, text_of, verdict }
+import ../helpers { has_style, open_paused, play_minutes, skip_hours, text_of, verdict }
 
 with test_tabs
 
@@ -11,6 +11,8 @@ test "each pump says what it's doing, and what it has used" {
   expect tab.texts(css(".doing")) == ["Not needed now", "Not needed now", "Mixing, 11 min left"]
   expect allowances(tab)
     == ["100 of 300 mL in 24 hours", "100 of 300 mL in 24 hours", "46 of 80 mL in 24 hours"]
+  expect has_style(tab, ".pump-a .bar div", "width: 33%")
+    and has_style(tab, ".pump-acid .bar div", "width: 57%")
   expect text_of(tab, "figcaption .mixing") == "Acid is mixing, 11 min left"
 }
 
@@ -51,6 +53,8 @@ test "an empty bottle's pump is locked out, and refilling it isn't enough withou
   tab.click("Dose 40 mL of Part A")
   play_minutes(tab, 21)
   expect text_of(tab, ".pump-a .misses") == "1 of 3 misses" and tab.count(css(".plume")) == 0
+  expect tab.count(css(".missed")) == 1
+    and has_style(tab, ".suspect-bottles .bar div", "width: 33%")
   play_minutes(tab, 42)
   expect verdict(tab) == "Part A is locked out" and text_of(tab, ".response .badge") == "No effect"
   expect last_height(tab, ".seen") > 70.0 and last_height(tab, "polyline.hoped") < 20.0
