@@ -1,5 +1,5 @@
 import test_tabs { BrowserTab, css }
-import ../helpers { has_style, open_paused, skip_hours, text_of }
+import ../helpers { has_style, number_of, open_paused, skip_hours, text_of }
 
 with test_tabs
 
@@ -23,6 +23,14 @@ test "each chart ends at its own sensor's reading" {
   expect ends_at(tab, ".ec .reading", 1.37, 1.1, 1.7)
   expect ends_at(tab, ".ph .reading", 6.09, 5.5, 6.5)
   expect ends_at(tab, ".level .reading", 206.0, 180.0, 240.0)
+}
+
+test "the green band covers pH 5.6 to 6.4, and a pen's mark is at what it read" {
+  tab = open_paused()
+  expect number_of(tab, ".ph .healthy", "y") == 10.0
+  expect number_of(tab, ".ph .healthy", "height") == 80.0
+  tab.click("Dip the pH pen")  // It reads 6.10, on a scale from 5.5 to 6.5.
+  expect has_style(tab, ".pen", "top: 40%") and has_style(tab, ".pen", "left: 100%")
 }
 
 test "the charts show yesterday's storm and doses, unless they're cut to six hours" {

@@ -1,5 +1,5 @@
 import test_tabs { BrowserTab, css }
-import ../helpers { has_style, open_paused, play_minutes, skip_hours, text_of, verdict }
+import ../helpers { has_style, number_of, open_paused, play_minutes, skip_hours, text_of, verdict }
 
 with test_tabs
 
@@ -38,6 +38,10 @@ test "the latest dose is followed as it mixes, and then judged" {
   expect text_of(tab, ".response .badge") == "Worked"
   expect tab.texts(css(".figures span")) == ["Expected pH −0.097", "Seen −0.103"]
   expect last_height(tab, ".seen").is_near(last_height(tab, "polyline.hoped"), 5.0)
+
+  // The curves start at 10, and the line to pass is 35% of the way to the expected end.
+  way = last_height(tab, "polyline.hoped") - 10.0
+  expect number_of(tab, ".pass-mark", "y1").is_near(10.0 + 0.35 * way, 1.0)
 }
 
 fn last_height(tab: BrowserTab, selector: Str) -> F64 {
@@ -59,6 +63,7 @@ test "an empty bottle's pump is locked out, and refilling it isn't enough withou
   expect verdict(tab) == "Part A is locked out" and text_of(tab, ".response .badge") == "No effect"
   expect last_height(tab, ".seen") > 70.0 and last_height(tab, "polyline.hoped") < 20.0
   expect tab.texts(css(".doing"))[..2] == ["Locked out", "Held: its partner is locked out"]
+  expect tab.count(css(".cross")) == 1 and tab.count(css(".pump-a .cross")) == 1
   tab.click("Weigh the bottles")
   expect tab.has_text(
     css(".checked"),
