@@ -75,10 +75,16 @@ pub view Charts(farm: Farm, hides_truth: Bool) {
   </section>
 }
 
+table meaning(measure: Measure) -> Str {
+  :ec    => "Electrical conductivity, which shows how much nutrient is in the water"
+  :ph    => "How acid the water is. Lower is more acid"
+  :level => "The water in the tank. A float valve fills it to 200 L, and it overflows at 240"
+}
+
 view Readout(measure: Measure, sample: Sample, shows_truth: Bool) {
   live values = measure.of(sample)
 
-  <div class="readout-column">
+  <div class="readout-column" data-tip={meaning(measure)}>
     <h3>"{measure.label} "<small>{measure.unit}</small></h3>
     <strong>{@values.reading.to_fixed(measure.places)}</strong>
     if @values.expected is some(expected) {

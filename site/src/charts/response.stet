@@ -13,7 +13,7 @@ pub view Response(farm: Farm) {
     dose = latest.dose
     <header>
       <h2 id="response-title">
-        "Latest dose: {dose.ml} mL of {dose.pump.label} at {clock.time_of_day(dose.at)}"
+        "Latest dose: {dose.ml} mL of {dose.pump.label} at {clock.when(dose.at, farm.now())}"
       </h2>
       if @is_mixing {
         <span class="badge">{dose_words.minutes_left(dose, farm.now())}</span>
