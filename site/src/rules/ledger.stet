@@ -29,16 +29,50 @@ pub type Ledger {
   }
   // No pump passes its limit in any 24 hours, wherever they start.
   claim every pump: Pump {
-    every start: Int { given_in_day_from(@doses, pump, start) <= pump.daily_limit }
+    every start: Int { given_in_day_from(@doses, pump, start) <= limit_for(pump) }
   }
-  claim every dose in @doses { dose.pump.smallest_dose <= dose.ml <= dose.pump.largest_dose }
+  claim every dose in @doses { is_right_size(dose) }
+  claim every pump: Pump { 0 <= @misses.of(pump) <= 3 }
   claim if @is_waiting {
     not @doses.is_empty() and @misses.of(@doses[@doses.size - 1].pump) < 3
   }
+  // A dose is never struck out, so nothing can renew an allowance or cut a mixing time short.
+  claim every method except [give] { @doses == old @doses }
+  claim every method except [judge, reset] { @misses == old @misses }
 
-// The claims spell these times out again, so that a slip in the code's can't change them too.
-spec fn safe_from(dose: Dose) -> Int {
+// The claims spell these times and amounts out again, so that a slip in the code's can't change
+// them too.
+pub spec fn safe_from(dose: Dose) -> Int {
   dose.at + 1 + (if dose.pump == :acid { 15 } else { 20 })
+}
+
+pub spec fn limit_for(pump: Pump) -> Int {
+  if pump == :acid { 80 } else { 300 }
+}
+
+pub spec fn is_right_size(dose: Dose) -> Bool {
+  if dose.pump == :acid { 5 <= dose.ml <= 10 } else { 40 <= dose.ml <= 60 }
+}
+
+// Whether a dose fits into what's left of its pump's limit, for the 24 hours that end with it.
+pub spec fn is_within_limit(ledger: Ledger, dose: Dose) -> Bool {
+  given_since(ledger.doses, dose.pump, dose.at - 1439) + dose.ml <= limit_for(dose.pump)
+}
+
+// Whether every dose so far has been judged, and has mixed by this time.
+pub spec fn is_settled(ledger: Ledger, at: Int) -> Bool {
+  not ledger.is_waiting and every other in ledger.doses { safe_from(other) <= at }
+}
+
+pub spec fn keeps_the_rules(ledger: Ledger, dose: Dose) -> Bool {
+  ledger.misses.of(dose.pump) < 3
+    and is_right_size(dose)
+    and is_within_limit(ledger, dose)
+    and is_settled(ledger, dose.at)
+}
+
+spec fn given_since(doses: [Dose], pump: Pump, start: Int) -> Int {
+  doses.sum(dose => if dose.pump == pump and start <= dose.at { dose.ml } else { 0 })
 }
 
 spec fn given_in_day_from(doses: [Dose], pump: Pump, start: Int) -> Int {
@@ -61,16 +95,30 @@ pub fn Ledger.pending(self) -> Dose? {
   if @is_waiting { @doses.last() } else { none }
 }
 
-pub fn Ledger.is_locked_out(self, pump: Pump) -> Bool { @misses.of(pump) >= misses_to_lock_out }
+pub fn Ledger.is_locked_out(self, pump: Pump) -> Bool {
+  claim result == (@misses.of(pump) >= 3)
+
+  @misses.of(pump) >= misses_to_lock_out
+}
 
 // How much a pump has given in the 24 hours up to now.
 pub fn Ledger.used(self, pump: Pump, now: Minute) -> Int {
+  claim result == given_since(@doses, pump, now - 1439)
+
   @doses.sum(dose => if dose.pump == pump and dose.at > now - minutes_a_day { dose.ml } else { 0 })
 }
 
 // Says why a dose can't be given, or returns none if it can. Mixing comes last, since it's the
 // reason that will be over soonest.
 pub fn Ledger.refusal(self, dose: Dose) -> Refusal? {
+  claim (result is none) == keeps_the_rules(self, dose)
+
+  // The reason that the grower is given is a true one.
+  claim if result == :locked_out { @misses.of(dose.pump) >= 3 }
+  claim if result == :wrong_size { not is_right_size(dose) }
+  claim if result == :over_limit { not is_within_limit(self, dose) }
+  claim if result == :still_mixing { not is_settled(self, dose.at) }
+
   pump = dose.pump
   if @is_locked_out(pump) { return :locked_out }
   if not (pump.smallest_dose <= dose.ml <= pump.largest_dose) { return :wrong_size }
@@ -82,13 +130,7 @@ pub fn Ledger.refusal(self, dose: Dose) -> Refusal? {
 
 pub fn Ledger.give(edit self, dose: Dose) {
   // A dose that keeps every rule is given, and no other is.
-  claim succeeds
-    == (old @misses.of(dose.pump) < 3
-      and not old @is_waiting
-      and (every other in old @doses { safe_from(other) <= dose.at })
-      and dose.pump.smallest_dose <= dose.ml <= dose.pump.largest_dose
-      and given_in_day_from(old @doses + [dose], dose.pump, dose.at - 1439)
-        <= dose.pump.daily_limit)
+  claim succeeds == keeps_the_rules(old self, dose)
   claim if succeeds {
     @doses == old @doses + [dose] and @is_waiting and @misses == old @misses
   }
