@@ -1,7 +1,7 @@
 // The controller knows only its readings, its own doses and what the grower tells it.
 import ../rules/clock { Minute }
 import ../rules/handbook
-import ../rules/ledger { Dose, Ledger }
+import ../rules/ledger { Dose, Ledger, is_counted, safe_from }
 import ../rules/probes { PerProbe, Probe, Reading }
 import ../rules/pumps { Pump }
 import ../rules/trouble { Trouble, troubles }
@@ -33,6 +33,11 @@ pub fn Controller.new(reading: Reading) -> Controller {
 pub fn Controller.observe(edit self, reading: Reading) {
   claim identical(@ledger, old @ledger)
 
+  // Only an overflow excuses a dose, and then only a concentrate's.
+  claim if old @trial is some(was) and @trial is some(trial) {
+    trial.is_spoiled == (was.is_spoiled or (reading.is_spilling and was.dose.pump != :acid))
+  }
+
   leaked = @books.enter(@reading, reading)
   for probe in Probe.all {
     surprise = @drift.of(probe).surprise(@reading, reading, leaked)
@@ -49,10 +54,13 @@ pub fn Controller.observe(edit self, reading: Reading) {
 // Judges the pending dose if its mixing time is over, and returns its trial.
 pub fn Controller.conclude(edit self, now: Minute) -> Trial? {
   claim @ledger.doses == old @ledger.doses
-  claim (result is not none) == (old @trial is some(trial) and now >= trial.dose.mixed_at())
+  claim (result is not none) == (old @trial is some(trial) and now >= safe_from(trial.dose))
   claim if result is none { identical(self, old self) }
-  claim if result is some(trial) and trial.response() == :no_effect {
-    @ledger.misses.of(trial.dose.pump) == old @ledger.misses.of(trial.dose.pump) + 1
+  claim if result is not none { identical(result, old @trial) and @trial is none }
+
+  // The ledger is told the very response that the trial shows.
+  claim if result is some(trial) {
+    is_counted(trial.response(), trial.dose.pump, old @ledger.misses, @ledger.misses)
   }
 
   trial = copy try @trial
@@ -74,6 +82,7 @@ table side(pump: Pump) -> Int {
 // Enters a dose in the ledger, or fails with the ledger's refusal.
 pub fn Controller.begin(edit self, dose: Dose) {
   claim if succeeds { @ledger.doses == old @ledger.doses + [dose] }
+  claim if succeeds { @trial is some(trial) and not trial.is_spoiled }
   claim if fails { identical(self, old self) }
 
   @ledger.give(dose)

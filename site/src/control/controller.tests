@@ -3,9 +3,9 @@ fn reading(ec: F64, ph: F64 = 6.0) -> Reading {
 }
 
 // Lets a dose mix while the EC probe shows `ec`.
-fn see_through(edit controller: Controller, dose: Dose, ec: F64) {
+fn see_through(edit controller: Controller, dose: Dose, ec: F64, is_spilling: Bool = false) {
   controller.begin(dose)
-  controller.observe(reading(ec))
+  controller.observe(Reading { ..reading(ec), is_spilling })
   expect controller.next_dose(dose.at + 1) is none
   expect controller.conclude(dose.mixed_at() - 1) is none
   expect controller.conclude(dose.mixed_at())?.dose == dose
@@ -29,6 +29,16 @@ test "Part A is tried three times, and then both concentrates stop" {
   expect controller.diagnosis() == [:empty(:a)]
   expect controller.plan(:b, 63) == :hold(:partner_locked_out)
   expect controller.next_dose(63) is none
+}
+
+test "a dose that the overflow hid neither adds a miss nor clears one, but one that worked clears it" {
+  var controller = Controller(reading(1.0))
+  see_through(edit controller, Dose { pump: :a, ml: 40, at: 0 }, 1.0)
+  expect controller.ledger.misses.a == 1
+  see_through(edit controller, Dose { pump: :a, ml: 40, at: 21 }, 1.0, is_spilling: true)
+  expect controller.ledger.misses.a == 1
+  see_through(edit controller, Dose { pump: :a, ml: 40, at: 42 }, 1.05)
+  expect controller.ledger.misses.a == 0
 }
 
 test "acid goes before nutrients" {

@@ -12,11 +12,14 @@ pub type Trial {
   pub readonly expected: F64,
   // For each minute so far, how far the probe has moved beyond what the weather explains.
   pub readonly trace: List<F64> = [0.0],
-  is_spoiled: Bool = false,
+  // The overflow ran during the trial, and took an unknown amount of the nutrient with it.
+  pub readonly is_spoiled: Bool = false,
 }
+  claim not @trace.is_empty()
+  claim every method { @dose == old @dose and identical(@expected, old @expected) }
 
 pub fn Trial.new(dose: Dose, liters: F64) -> Trial {
-  claim result.dose == dose
+  claim result.dose == dose and not result.is_spoiled
 
   Trial { dose, expected: handbook.effect(dose.pump, F64(dose.ml), liters) }
 }
@@ -32,11 +35,17 @@ pub fn Trial.expected_after(self, minutes: Int) -> F64 {
 }
 
 pub fn Trial.follow(edit self, surprise: F64, is_spilling: Bool) {
+  claim @is_spoiled == (old @is_spoiled or (is_spilling and @dose.pump != :acid))
+
   @trace.push(@seen() + surprise)
   if is_spilling and @probe() == :ec { @is_spoiled = true }
 }
 
 pub fn Trial.response(self) -> Response {
+  claim never panics
+  claim (result == :unclear) == @is_spoiled
+  claim (result == :worked) == (not @is_spoiled and @trace[@trace.size - 1] / @expected >= 0.35)
+
   if @is_spoiled { return :unclear }
   if @seen() / @expected >= passing_share { :worked } else { :no_effect }
 }

@@ -71,6 +71,23 @@ pub spec fn keeps_the_rules(ledger: Ledger, dose: Dose) -> Bool {
     and is_settled(ledger, dose.at)
 }
 
+// A dose that worked clears its pump's misses, one that had no effect adds a miss, and one that was
+// hidden counts neither way. None of them counts for another pump.
+pub spec fn is_counted(
+  response: Response,
+  judged: Pump,
+  earlier: PerPump<Int>,
+  later: PerPump<Int>,
+) -> Bool {
+  misses = match response {
+    :worked => 0
+    :no_effect => earlier.of(judged) + 1
+    :unclear => earlier.of(judged)
+  }
+
+  every pump: Pump { later.of(pump) == (if pump == judged { misses } else { earlier.of(pump) }) }
+}
+
 spec fn given_since(doses: [Dose], pump: Pump, start: Int) -> Int {
   doses.sum(dose => if dose.pump == pump and start <= dose.at { dose.ml } else { 0 })
 }
@@ -153,10 +170,7 @@ pub fn Ledger.judge(edit self, response: Response) {
     if old @is_locked_out(pump) { @is_locked_out(pump) }
   }
 
-  claim if response == :worked { @misses.of(judged) == 0 }
-  claim if response == :no_effect { @misses.of(judged) == old @misses.of(judged) + 1 }
-  claim if response == :unclear { @misses == old @misses }
-  claim every pump: Pump { pump == judged or @misses.of(pump) == old @misses.of(pump) }
+  claim is_counted(response, judged, old @misses, @misses)
 
   pump = @doses[@doses.size - 1].pump
   match response {
