@@ -4,6 +4,7 @@ import widgets/tooltips
 import ./charts/charts { Charts }
 import ./charts/response { Response }
 import ./farm { Farm }
+import ./rules/ledger { Ledger }
 import ./rules/pumps { Pump }
 import ./scene/scene { Scene }
 import ./session
@@ -17,6 +18,10 @@ import ./world/tank { Tank }
 
 // No handler can run a pump except by way of the ledger.
 claim never uses Tank.run_pump except [Farm.give]
+
+// A pump is reset only from its own card, the verdict's button, or the dialog that ends a mystery.
+// So the page's clock can't do it, and nor can any other control.
+claim never uses Ledger.reset except [PumpCard, diagnosis.Verdict, Reveal]
 
 view Page() {
   <main class="console">

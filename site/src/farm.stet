@@ -7,7 +7,7 @@ import ./history { History }
 import ./journal { Event, Journal }
 import ./recent
 import ./rules/clock { Minute }
-import ./rules/ledger { Dose, Ledger }
+import ./rules/ledger { Dose, Ledger, is_counted, is_reset_alone, safe_from }
 import ./rules/pumps { Pump }
 import ./rules/trouble { Trouble }
 import ./world/rooftop { Rooftop }
@@ -26,6 +26,26 @@ pub type Farm {
 }
   // The pumps have made just the runs that are in the ledger, so its rules hold for the real water.
   claim @rooftop.tank.runs == @controller.ledger.doses
+  // Whatever else the grower does, and however long she waits, a pump that's locked out stays so
+  // and makes no run.
+  claim every method except [reset_pump] { keeps_lockouts(old self, self) }
+  // Only a dose's response or a reset changes a pump's misses.
+  claim every method except [run, step, reset_pump] {
+    @controller.ledger.misses == old @controller.ledger.misses
+  }
+
+spec fn keeps_lockouts(earlier: Farm, later: Farm) -> Bool {
+  every pump: Pump {
+    if earlier.controller.ledger.misses.of(pump) >= 3 {
+      later.controller.ledger.misses.of(pump) >= 3
+        and runs_of(later, pump) == runs_of(earlier, pump)
+    }
+  }
+}
+
+spec fn runs_of(farm: Farm, pump: Pump) -> Int {
+  farm.rooftop.tank.runs.count(run => run.pump == pump)
+}
 
 pub fn Farm.new(seed: Int) -> Farm {
   var rooftop = Rooftop(seed)
@@ -39,10 +59,28 @@ pub fn Farm.run(edit self, minutes: Int) {
   // The controller never ends a lockout by itself.
   claim never uses Ledger.reset
 
-  for _ in 0..minutes { @step() }
+  for _ in 0..minutes {
+    invariant keeps_lockouts(old self, self)
+
+    @step()
+  }
 }
 
 fn Farm.step(edit self) {
+  // A dose is judged once it has mixed, and counts just as the table of doses shows it.
+  claim if old @controller.ledger.pending() is some(dose) and @now() >= safe_from(dose) {
+    @trials.last() is some(trial)
+      and trial.dose == dose
+      and is_counted(
+        trial.response(),
+        dose.pump,
+        old @controller.ledger.misses,
+        @controller.ledger.misses,
+      )
+  } else {
+    @controller.ledger.misses == old @controller.ledger.misses and identical(@trials, old @trials)
+  }
+
   @rooftop.step()
   @controller.observe(@rooftop.read())
   if @controller.conclude(@now()) is some(trial) { recent.push(edit @trials, trial, most_trials) }
@@ -85,6 +123,8 @@ pub fn Farm.mend(edit self, trouble: Trouble) {
 }
 
 pub fn Farm.reset_pump(edit self, pump: Pump) {
+  claim is_reset_alone(pump, old @controller.ledger.misses, @controller.ledger.misses)
+
   @controller.reset_pump(pump)
   @note(:reset(pump))
 }

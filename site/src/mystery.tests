@@ -55,6 +55,30 @@ test "a wrong answer reveals the fault, which can be left for later" {
   expect tab.count(css(".faulty")) == 1 and tab.is_focused("Hide a fault")
 }
 
+// Plays until a hidden empty bottle has locked its pump out, and gives that answer.
+fn solve_an_empty_bottle(tab: BrowserTab) {
+  for _ in 0..12 {
+    tab.click("Hide a fault")
+    answer = wait_for_diagnosis(tab)
+    tab.click(answer)
+    if answer.ends_with("is empty") { return }
+    tab.click("Mend it")
+    skip_hours(tab, 2)
+  }
+
+  panic("no bottle was emptied in 12 rounds")
+}
+
+test "mending a hidden empty bottle resets its pump, and leaving it broken doesn't" {
+  set_time_limit(120s)
+  (button, locked_out) = each(("Mend it", 0), ("Leave it broken", 1))
+  tab = open_paused()
+  solve_an_empty_bottle(tab)
+  expect tab.count(css(".locked-out")) == 1
+  tab.click(button)
+  expect tab.count(css(".locked-out")) == locked_out
+}
+
 test "a mystery counts only its own time and checks" {
   tab = open_paused()
   tab.click("Read the gauge")

@@ -1,7 +1,7 @@
 // The controller knows only its readings, its own doses and what the grower tells it.
 import ../rules/clock { Minute }
 import ../rules/handbook
-import ../rules/ledger { Dose, Ledger, is_counted, safe_from }
+import ../rules/ledger { Dose, Ledger, is_counted, is_reset_alone, safe_from }
 import ../rules/probes { PerProbe, Probe, Reading }
 import ../rules/pumps { Pump }
 import ../rules/trouble { Trouble, troubles }
@@ -21,6 +21,7 @@ pub type Controller {
 }
   // Every dose is on trial until it has been judged.
   claim @trial?.dose == @ledger.pending()
+  claim every method except [begin, conclude, reset_pump] { identical(@ledger, old @ledger) }
 
 pub fn Controller.new(reading: Reading) -> Controller {
   claim result.ledger.doses.is_empty()
@@ -31,8 +32,6 @@ pub fn Controller.new(reading: Reading) -> Controller {
 
 // Takes in one minute's readings.
 pub fn Controller.observe(edit self, reading: Reading) {
-  claim identical(@ledger, old @ledger)
-
   // Only an overflow excuses a dose, and then only a concentrate's.
   claim if old @trial is some(was) and @trial is some(trial) {
     trial.is_spoiled == (was.is_spoiled or (reading.is_spilling and was.dose.pump != :acid))
@@ -83,6 +82,7 @@ table side(pump: Pump) -> Int {
 pub fn Controller.begin(edit self, dose: Dose) {
   claim if succeeds { @ledger.doses == old @ledger.doses + [dose] }
   claim if succeeds { @trial is some(trial) and not trial.is_spoiled }
+  claim @ledger.misses == old @ledger.misses
   claim if fails { identical(self, old self) }
 
   @ledger.give(dose)
@@ -139,22 +139,19 @@ pub fn Controller.diagnosis(self) -> List<Trouble> {
 }
 
 pub fn Controller.reset_pump(edit self, pump: Pump) {
-  claim @ledger.doses == old @ledger.doses
+  claim @ledger.doses == old @ledger.doses and identical(@trial, old @trial)
+  claim is_reset_alone(pump, old @ledger.misses, @ledger.misses)
 
   @ledger.reset(pump)
 }
 
 // The grower has measured the water by hand.
 pub fn Controller.hear_measurement(edit self, probe: Probe, measured: F64) {
-  claim identical(@ledger, old @ledger)
-
   @drift.of(probe).correct(@reading.probes.of(probe) - measured)
 }
 
 // A cleaned probe's reading jumps, which mustn't be taken for drift or for a dose's effect.
 pub fn Controller.hear_of_cleaning(edit self, probe: Probe, fresh_reading: F64) {
-  claim identical(@ledger, old @ledger)
-
   @reading.probes.of(probe) = fresh_reading
   @drift.of(probe).correct(0.0)
 }

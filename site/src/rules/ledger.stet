@@ -85,7 +85,14 @@ pub spec fn is_counted(
     :unclear => earlier.of(judged)
   }
 
-  every pump: Pump { later.of(pump) == (if pump == judged { misses } else { earlier.of(pump) }) }
+  every pump: Pump {
+    later.of(pump) == (if pump == judged { misses } else { earlier.of(pump) })
+  }
+}
+
+pub spec fn is_reset_alone(pump: Pump, earlier: PerPump<Int>, later: PerPump<Int>) -> Bool {
+  later.of(pump) == 0
+    and every other: Pump { other == pump or later.of(other) == earlier.of(other) }
 }
 
 spec fn given_since(doses: [Dose], pump: Pump, start: Int) -> Int {
@@ -185,8 +192,7 @@ pub fn Ledger.judge(edit self, response: Response) {
 // The grower has seen to a pump. Its allowance and any mixing time stay as they were.
 pub fn Ledger.reset(edit self, pump: Pump) {
   claim @doses == old @doses and @is_waiting == old @is_waiting
-  claim @misses.of(pump) == 0
-  claim every other: Pump { other == pump or @misses.of(other) == old @misses.of(other) }
+  claim is_reset_alone(pump, old @misses, @misses)
 
   @misses.of(pump) = 0
 }

@@ -87,6 +87,51 @@ test "a pump that's reset with its bottle still empty is locked out again" {
   expect verdict(tab) == "Acid is locked out"
 }
 
+// How many misses Part A, Part B and the acid have.
+fn misses(tab: BrowserTab) -> Text {
+  tab.texts(css(".misses")).map(text => text.first_bytes(1)).join(" ")
+}
+
+// Leaves Part B and the acid locked out.
+fn lock_two_pumps_out() -> BrowserTab {
+  tab = open_paused()
+  for button in ["Empty Part B", "Empty Acid", "Open a leak"] { tab.click(button) }
+  skip_hours(tab, 6)
+  expect misses(tab) == "0 3 3"
+  tab
+}
+
+test "each reset button frees its own pump, and no other" {
+  (button, left) = each(
+    ("Reset the Part B pump", "0 0 3"),
+    ("Reset Part B", "0 0 3"),
+    ("Reset the Acid pump", "0 3 0"),
+    ("Reset Acid", "0 3 0"),
+  )
+
+  tab = lock_two_pumps_out()
+  tab.click(button)
+  expect misses(tab) == left
+}
+
+test "mending, measuring, dosing by hand and letting the clock run all leave a lockout in place" {
+  tab = lock_two_pumps_out()
+  for button in [
+    "Refill Part B", "Refill Acid", "Patch the leak", "Foul EC probe", "Clean EC probe",
+    "Foul pH probe", "Clean pH probe", "Dip the pH pen", "Weigh the bottles",
+    "Dose 40 mL of Part B", "Dose 5 mL of Acid",
+  ] {
+    tab.click(button)
+    expect misses(tab) == "0 3 3"
+  }
+
+  play_minutes(tab, 30)
+  skip_hours(tab, 24)
+  expect misses(tab) == "0 3 3"
+  expect allowances(tab)
+    == ["0 of 300 mL in 24 hours", "0 of 300 mL in 24 hours", "0 of 80 mL in 24 hours"]
+}
+
 // The 20 mL that are left wouldn't make the smallest dose.
 test "a leak runs the pumps up to their limits, and no further" {
   tab = open_paused()
