@@ -1,5 +1,5 @@
 // Joins the controller to the rooftop. Readings go one way, and doses the other.
-import ./control/controller { Controller }
+import ./control/controller { Controller, is_dose_due, is_held }
 import ./control/trial { Trial }
 import ./evidence { Suspect }
 import ./hand_check { HandCheck }
@@ -33,6 +33,8 @@ pub type Farm {
   claim every method except [run, step, reset_pump] {
     @controller.ledger.misses == old @controller.ledger.misses
   }
+  // Nothing that the grower does runs a pump, unless she asks for a dose.
+  claim every method except [run, step, give] { @rooftop.tank.runs == old @rooftop.tank.runs }
 
 spec fn keeps_lockouts(earlier: Farm, later: Farm) -> Bool {
   every pump: Pump {
@@ -59,6 +61,15 @@ pub fn Farm.run(edit self, minutes: Int) {
   // The controller never ends a lockout by itself.
   claim never uses Ledger.reset
 
+  // Each dose that the controller gives keeps its holds, by the latest reading.
+  claim before Farm.give(farm, pump, _) {
+    not is_held(farm.controller, pump)
+      and last Rooftop.read returned reading and identical(farm.controller.reading, reading)
+  }
+
+  // Nothing that it doses goes straight down the overflow.
+  claim before Farm.give(farm, _, _) { not farm.rooftop.tank.is_spilling }
+
   for _ in 0..minutes {
     invariant keeps_lockouts(old self, self)
 
@@ -80,6 +91,9 @@ fn Farm.step(edit self) {
   } else {
     @controller.ledger.misses == old @controller.ledger.misses and identical(@trials, old @trials)
   }
+
+  // A dose that's due is given that minute, unless another is still mixing.
+  claim if is_dose_due(@controller, @now()) { @controller.ledger.is_waiting }
 
   @rooftop.step()
   @controller.observe(@rooftop.read())

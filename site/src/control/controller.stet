@@ -1,7 +1,7 @@
 // The controller knows only its readings, its own doses and what the grower tells it.
 import ../rules/clock { Minute }
 import ../rules/handbook
-import ../rules/ledger { Dose, Ledger, is_counted, is_reset_alone, safe_from }
+import ../rules/ledger { Dose, Ledger, is_counted, is_reset_alone, is_within_limit, safe_from }
 import ../rules/probes { PerProbe, Probe, Reading }
 import ../rules/pumps { Pump }
 import ../rules/trouble { Trouble, troubles }
@@ -22,6 +22,34 @@ pub type Controller {
   // Every dose is on trial until it has been judged.
   claim @trial?.dose == @ledger.pending()
   claim every method except [begin, conclude, reset_pump] { identical(@ledger, old @ledger) }
+  // Only the grower can put a doubt about a probe to rest.
+  claim every method except [hear_measurement, hear_of_cleaning] {
+    every probe: Probe {
+      if old @drift.of(probe).is_suspected { @drift.of(probe).is_suspected }
+    }
+  }
+
+// Whether the controller has to leave a pump alone. This names each pump's probe and partner again,
+// so that a slip in the code's can't change them too.
+pub spec fn is_held(controller: Controller, pump: Pump) -> Bool {
+  (reading, misses) = (controller.reading.probes, controller.ledger.misses)
+  controller.suspects(:rain) or match pump {
+    :acid => controller.suspects(:fouled(:ph)) or reading.ph <= 5.6 or misses.acid >= 3
+    :a | :b =>
+      controller.suspects(:fouled(:ec)) or reading.ec >= 1.6 or misses.a >= 3 or misses.b >= 3
+  }
+}
+
+// Whether the water reads out of the lettuce's range, and nothing stands in the way of a dose.
+pub spec fn is_dose_due(controller: Controller, now: Minute) -> Bool {
+  reading = controller.reading.probes
+  (reading.ph > 6.4 and is_free(controller, :acid, 5, now))
+    or (reading.ec < 1.2 and is_free(controller, :a, 40, now) and is_free(controller, :b, 40, now))
+}
+
+spec fn is_free(controller: Controller, pump: Pump, ml: Int, now: Minute) -> Bool {
+  not is_held(controller, pump) and is_within_limit(controller.ledger, Dose { pump, ml, at: now })
+}
 
 pub fn Controller.new(reading: Reading) -> Controller {
   claim result.ledger.doses.is_empty()
@@ -32,6 +60,9 @@ pub fn Controller.new(reading: Reading) -> Controller {
 
 // Takes in one minute's readings.
 pub fn Controller.observe(edit self, reading: Reading) {
+  claim identical(@reading, reading)
+  claim if reading.is_spilling { @suspects(:rain) }
+
   // Only an overflow excuses a dose, and then only a concentrate's.
   claim if old @trial is some(was) and @trial is some(trial) {
     trial.is_spoiled == (was.is_spoiled or (reading.is_spilling and was.dose.pump != :acid))
@@ -107,6 +138,9 @@ pub fn Controller.plan(self, pump: Pump, now: Minute) -> Plan {
 
 // Acid goes first, since a leak can keep the concentrates busy for hours.
 pub fn Controller.next_dose(self, now: Minute) -> Dose? {
+  claim if result is some(dose) { dose.at == now and not is_held(self, dose.pump) }
+  claim if is_dose_due(self, now) and not @ledger.is_waiting { result is not none }
+
   if @ledger.is_waiting { return none }
   for pump in [Pump.acid, :a, :b] {
     if @plan(pump, now) is :dose(ml) { return Dose { pump, ml, at: now } }
@@ -147,11 +181,19 @@ pub fn Controller.reset_pump(edit self, pump: Pump) {
 
 // The grower has measured the water by hand.
 pub fn Controller.hear_measurement(edit self, probe: Probe, measured: F64) {
+  claim every other: Probe {
+    other == probe or identical(@drift.of(other), old @drift.of(other))
+  }
+
   @drift.of(probe).correct(@reading.probes.of(probe) - measured)
 }
 
 // A cleaned probe's reading jumps, which mustn't be taken for drift or for a dose's effect.
 pub fn Controller.hear_of_cleaning(edit self, probe: Probe, fresh_reading: F64) {
+  claim every other: Probe {
+    other == probe or identical(@drift.of(other), old @drift.of(other))
+  }
+
   @reading.probes.of(probe) = fresh_reading
   @drift.of(probe).correct(0.0)
 }

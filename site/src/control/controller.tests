@@ -41,6 +41,26 @@ test "a dose that the overflow hid neither adds a miss nor clears one, but one t
   expect controller.ledger.misses.a == 0
 }
 
+test "Part B's lockout holds Part A too, but not the acid" {
+  var controller = Controller(reading(1.0))
+  for at in [0, 21, 42] {
+    see_through(edit controller, Dose { pump: :b, ml: 40, at }, 1.0)
+  }
+
+  expect controller.plan(:a, 63) == :hold(:partner_locked_out) and controller.next_dose(63) is none
+  controller.observe(reading(1.0, ph: 6.14))
+  expect controller.next_dose(64) == Dose { pump: :acid, ml: 7, at: 64 }
+}
+
+test "a probe that's in doubt holds its own pumps, and no others" {
+  var doubts_ph = Controller(reading(1.0, ph: 7.0)), doubts_ec = Controller(reading(1.0, ph: 7.0))
+  doubts_ph.hear_measurement(:ph, 6.0)
+  doubts_ec.hear_measurement(:ec, 1.4)
+  held = Plan.hold(:probe_suspected)
+  expect Pump.all.map(pump => doubts_ph.plan(pump, 0)) == [:dose(60), :hold(:partner_first), held]
+  expect Pump.all.map(pump => doubts_ec.plan(pump, 0)) == [held, held, :dose(10)]
+}
+
 test "acid goes before nutrients" {
   expect Controller(reading(1.0, ph: 6.14)).next_dose(0) == Dose { pump: :acid, ml: 7, at: 0 }
 }
