@@ -19,7 +19,8 @@ import ./world/tank { Tank }
 // No handler can run a pump except by way of the ledger.
 claim never uses Tank.run_pump except [Farm.give]
 
-// A dose is either the controller's, which keeps its holds, or one that's asked for on a pump's card.
+// A dose is either the controller's, which keeps its holds, or one that's asked for on a pump's
+// card.
 claim never uses Farm.give except [Farm.run, PumpCard]
 
 // A pump is reset only from its own card, the verdict's button, or the dialog that ends a mystery.

@@ -7,7 +7,9 @@ import ./history { History }
 import ./journal { Event, Journal }
 import ./recent
 import ./rules/clock { Minute }
-import ./rules/ledger { Dose, Ledger, is_counted, is_reset_alone, safe_from }
+import ./rules/ledger {
+  Dose, Ledger, is_counted, is_reset_alone, is_settled, keeps_the_rules, safe_from,
+}
 import ./rules/pumps { Pump }
 import ./rules/trouble { Trouble }
 import ./world/rooftop { Rooftop }
@@ -26,6 +28,12 @@ pub type Farm {
 }
   // The pumps have made just the runs that are in the ledger, so its rules hold for the real water.
   claim @rooftop.tank.runs == @controller.ledger.doses
+  // The ledger waits for just as long as the last dose is mixing, by the rooftop's own clock.
+  claim match @controller.ledger.pending() {
+    some(dose) => dose.at <= @rooftop.now < safe_from(dose)
+    none => is_settled(@controller.ledger, @rooftop.now)
+  }
+  claim every method except [run, step] { @rooftop.now == old @rooftop.now }
   // Whatever else the grower does, and however long she waits, a pump that's locked out stays so
   // and makes no run.
   claim every method except [reset_pump] { keeps_lockouts(old self, self) }
@@ -60,24 +68,31 @@ pub fn Farm.now(self) -> Minute { @rooftop.now }
 pub fn Farm.run(edit self, minutes: Int) {
   // The controller never ends a lockout by itself.
   claim never uses Ledger.reset
+  claim @now() == old @now() + max(minutes, 0)
 
   // Each dose that the controller gives keeps its holds, by the latest reading.
   claim before Farm.give(farm, pump, _) {
     not is_held(farm.controller, pump)
-      and last Rooftop.read returned reading and identical(farm.controller.reading, reading)
+      and last Rooftop.read returned reading
+      and identical(farm.controller.reading, reading)
   }
 
   // Nothing that it doses goes straight down the overflow.
   claim before Farm.give(farm, _, _) { not farm.rooftop.tank.is_spilling }
 
-  for _ in 0..minutes {
-    invariant keeps_lockouts(old self, self)
+  for minute in 0..minutes {
+    invariant @now() == old @now() + minute and keeps_lockouts(old self, self)
 
     @step()
   }
 }
 
 fn Farm.step(edit self) {
+  claim @now() == old @now() + 1
+
+  // The ledger never refuses the controller's own plan, so the panic below can't be reached.
+  claim Farm.give never failed
+
   // A dose is judged once it has mixed, and counts just as the table of doses shows it.
   claim if old @controller.ledger.pending() is some(dose) and @now() >= safe_from(dose) {
     @trials.last() is some(trial)
@@ -97,7 +112,10 @@ fn Farm.step(edit self) {
 
   @rooftop.step()
   @controller.observe(@rooftop.read())
-  if @controller.conclude(@now()) is some(trial) { recent.push(edit @trials, trial, most_trials) }
+  if @controller.conclude(@rooftop.now) is some(trial) {
+    recent.push(edit @trials, trial, most_trials)
+  }
+
   @update_records()
   if @controller.next_dose(@now()) is some(dose) {
     @give(dose.pump, dose.ml) catch refusal { panic("the plan was refused: {refusal.name}") }
@@ -106,6 +124,7 @@ fn Farm.step(edit self) {
 
 // Gives a dose now, or fails with the ledger's refusal. The grower's own doses come this way too.
 pub fn Farm.give(edit self, pump: Pump, ml: Int) {
+  claim succeeds == keeps_the_rules(old @controller.ledger, Dose { pump, ml, at: @now() })
   claim if succeeds {
     @rooftop.tank.runs == old @rooftop.tank.runs + [Dose { pump, ml, at: @now() }]
   }

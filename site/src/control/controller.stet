@@ -1,7 +1,9 @@
 // The controller knows only its readings, its own doses and what the grower tells it.
 import ../rules/clock { Minute }
 import ../rules/handbook
-import ../rules/ledger { Dose, Ledger, is_counted, is_reset_alone, is_within_limit, safe_from }
+import ../rules/ledger {
+  Dose, Ledger, is_counted, is_reset_alone, is_settled, is_within_limit, keeps_the_rules, safe_from,
+}
 import ../rules/probes { PerProbe, Probe, Reading }
 import ../rules/pumps { Pump }
 import ../rules/trouble { Trouble, troubles }
@@ -111,6 +113,7 @@ table side(pump: Pump) -> Int {
 
 // Enters a dose in the ledger, or fails with the ledger's refusal.
 pub fn Controller.begin(edit self, dose: Dose) {
+  claim succeeds == keeps_the_rules(old @ledger, dose)
   claim if succeeds { @ledger.doses == old @ledger.doses + [dose] }
   claim if succeeds { @trial is some(trial) and not trial.is_spoiled }
   claim @ledger.misses == old @ledger.misses
@@ -139,6 +142,7 @@ pub fn Controller.plan(self, pump: Pump, now: Minute) -> Plan {
 // Acid goes first, since a leak can keep the concentrates busy for hours.
 pub fn Controller.next_dose(self, now: Minute) -> Dose? {
   claim if result is some(dose) { dose.at == now and not is_held(self, dose.pump) }
+  claim if result is some(dose) and is_settled(@ledger, now) { keeps_the_rules(@ledger, dose) }
   claim if is_dose_due(self, now) and not @ledger.is_waiting { result is not none }
 
   if @ledger.is_waiting { return none }
