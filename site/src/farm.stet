@@ -33,6 +33,15 @@ pub type Farm {
     some(dose) => dose.at <= @rooftop.now < safe_from(dose)
     none => is_settled(@controller.ledger, @rooftop.now)
   }
+  // The harm that the wait prevents: the tank never holds two doses that haven't mixed. And what
+  // it does hold is the dose that the ledger is waiting for.
+  claim @rooftop.tank.plumes.size <= 1
+  claim every plume in @rooftop.tank.plumes {
+    @controller.ledger.pending() is some(dose)
+      and plume.pump == dose.pump
+      and plume.ml <= dose.ml
+      and dose.at + plume.minutes == @rooftop.now
+  }
   claim every method except [run, step] { @rooftop.now == old @rooftop.now }
   // Whatever else the grower does, and however long she waits, a pump that's locked out stays so
   // and makes no run.
@@ -137,11 +146,15 @@ pub fn Farm.give(edit self, pump: Pump, ml: Int) {
 }
 
 pub fn Farm.cause(edit self, trouble: Trouble) {
+  claim identical(@controller, old @controller)  // It isn't told.
+
   @rooftop.cause(trouble)
   @note(:caused(trouble))
 }
 
 pub fn Farm.cause_in_secret(edit self, trouble: Trouble) {
+  claim identical(@controller, old @controller)
+
   @rooftop.cause(trouble)
   @note(:hid_a_fault)
 }

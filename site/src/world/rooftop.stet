@@ -50,7 +50,11 @@ pub fn Rooftop.pen(self, probe: Probe) -> F64 { @tank.water.of(probe).round_to(2
 
 pub fn Rooftop.gauge_mm(self) -> F64 { @gauge.sum() }
 
-pub fn Rooftop.run_pump(edit self, dose: Dose) { @tank.run_pump(dose) }
+pub fn Rooftop.run_pump(edit self, dose: Dose) {
+  proved require dose.ml > 0
+
+  @tank.run_pump(dose)
+}
 
 pub fn Rooftop.has(self, trouble: Trouble) -> Bool {
   match trouble {

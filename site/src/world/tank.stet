@@ -32,6 +32,18 @@ pub type Tank {
   pub readonly runs: List<Dose> = [],
   pub is_leaking: Bool = false,
 }
+  claim every pump: Pump { 0 <= @bottles.of(pump) <= bottle_size(pump) }
+  // Only a pump's run puts anything from a bottle into the water.
+  claim every method except [run_pump] { @runs == old @runs }
+  claim every method except [run_pump, step, mix] { @plumes == old @plumes }
+
+// The plumes that are left a minute later. Each lasts for its whole mixing time.
+spec fn is_a_minute_on(earlier: [Plume], later: [Plume]) -> Bool {
+  later
+    == earlier
+      .filter(plume => plume.minutes + 1 < (if plume.pump == :acid { 15 } else { 20 }))
+      .map(plume => Plume { ..plume, minutes: plume.minutes + 1 })
+}
 
 pub fn Tank.new() -> Tank {
   Tank { bottles: PerPump { a: bottle_size(:a), b: bottle_size(:b), acid: bottle_size(:acid) } }
@@ -43,8 +55,20 @@ pub fn Tank.refill_bottle(edit self, pump: Pump) { @bottles.of(pump) = bottle_si
 
 // Runs a pump, which turns just the same if its bottle is dry.
 pub fn Tank.run_pump(edit self, dose: Dose) {
+  proved require dose.ml > 0
   claim @runs == old @runs + [dose]
-  claim old @bottles.of(dose.pump) - @bottles.of(dose.pump) <= dose.ml
+
+  // The water gets the dose, or as much of it as its own bottle held, and nothing else.
+  spec drawn = min(dose.ml, old @bottles.of(dose.pump))
+  claim every pump: Pump {
+    @bottles.of(pump) == old @bottles.of(pump) - (if pump == dose.pump { drawn } else { 0 })
+  }
+
+  claim if drawn == 0 {
+    @plumes == old @plumes
+  } else {
+    @plumes == old @plumes + [Plume { pump: dose.pump, ml: drawn, minutes: 0 }]
+  }
 
   @runs.push(dose)
   ml = min(dose.ml, @bottles.of(dose.pump))
@@ -53,6 +77,8 @@ pub fn Tank.run_pump(edit self, dose: Dose) {
 }
 
 pub fn Tank.step(edit self, sky: Sky) {
+  claim is_a_minute_on(old @plumes, @plumes)
+
   @tap_liters = if @wants_tap_water() { valve_liters_a_minute } else { 0.0 }
   if @is_leaking { @liters -= leak_liters_a_minute }
 
@@ -72,6 +98,8 @@ fn Tank.wants_tap_water(self) -> Bool {
 }
 
 fn Tank.mix(edit self) {
+  claim is_a_minute_on(old @plumes, @plumes)
+
   for edit plume in @plumes {
     before = handbook.mixed_share(plume.pump, plume.minutes)
     plume.minutes += 1
