@@ -1,5 +1,7 @@
+import random { Rng }
 import ./rules/clock { minutes_a_day }
 import ./rules/probes { Probe }
+import ./rules/pumps { PerPump }
 import ./rules/trouble { troubles }
 
 // What the controller blames, apart from the rain, which comes when it likes.
@@ -103,6 +105,93 @@ test "whatever the grower does, the water holds one unmixed dose at most" (steps
     expect tank.plumes.size <= 1
     expect 180.0 < tank.liters <= 240.0 and 0.0 < tank.water.ec < 3.0 and 3.0 < tank.water.ph < 8.3
   }
+}
+
+// The README's rules, kept by hand beside the farm. It shares nothing with the ledger or its
+// claims.
+type Notebook {
+  doses: List<Dose> = [],
+  misses: PerPump<Int> = PerPump { a: 0, b: 0, acid: 0 },
+  // What a run came across, to show that it wasn't too quiet to try the rules.
+  seen: Set<Text> = Set(),
+}
+
+fn mixed_by(dose: Dose) -> Int {
+  dose.at + (if dose.pump == :acid { 16 } else { 21 })
+}
+
+fn Notebook.verdict(self, dose: Dose) -> Str {
+  (least, most, limit) = if dose.pump == :acid { (5, 10, 80) } else { (40, 60, 300) }
+  today = @doses.filter(other => other.pump == dose.pump and dose.at - other.at < 24 * 60)
+  if @misses.of(dose.pump) >= 3 { return "locked_out" }
+  if dose.ml < least or dose.ml > most { return "wrong_size" }
+  if today.sum(other => other.ml) + dose.ml > limit { return "over_limit" }
+  if @doses.any(other => dose.at < mixed_by(other)) { "still_mixing" } else { "given" }
+}
+
+fn Notebook.watch_a_minute(edit self, edit farm: Farm) {
+  farm.run(1)
+  if @doses.last() is some(dose) and mixed_by(dose) == farm.now() {
+    trial = farm.trials.last() else panic("the dose wasn't judged")
+    expect trial.dose == dose
+    if trial.response() == :worked { @misses.of(dose.pump) = 0 }
+    if trial.response() == :no_effect { @misses.of(dose.pump) += 1 }
+    @seen.add(trial.response().name)
+  }
+
+  if farm.rooftop.tank.runs.get(@doses.size) is some(dose) {
+    expect dose.at == farm.now() and @verdict(dose) == "given"
+    holds: List<Trouble> = if dose.pump == :acid {
+      [:rain, :fouled(:ph)]
+    } else {
+      [:rain, :fouled(:ec), :empty(:a), :empty(:b)]
+    }
+
+    expect not farm.controller.diagnosis().any(found => holds.has(found))
+    @doses.push(dose)
+  }
+}
+
+fn Notebook.dose_by_hand(edit self, edit farm: Farm, pump: Pump, ml: Int) {
+  dose = Dose { pump, ml, at: farm.now() }
+  var outcome: Text = "given"
+  farm.give(pump, ml) catch refusal { outcome = refusal.name }
+  expect outcome == @verdict(dose)
+  if outcome == "given" { @doses.push(dose) }
+  @seen.add(outcome)
+}
+
+fn Notebook.do_something(edit self, edit farm: Farm, edit rng: Rng) {
+  (pump, trouble) = (Pump.all[rng.below(3)], troubles[rng.below(troubles.size)])
+  match rng.below(12) {
+    0 => farm.cause(trouble)
+    1 => farm.cause(:rain)
+    2 | 3 => farm.mend(trouble)
+    4 => farm.check_by_hand(Suspect.all[rng.below(Suspect.all.size)])
+    5 => {
+      farm.reset_pump(pump)
+      @misses.of(pump) = 0
+    }
+    6..=8 => @dose_by_hand(
+      edit farm,
+      pump,
+      if pump == :acid { 4 + rng.below(8) } else { 39 + rng.below(23) },
+    )
+    else => for _ in 0..rng.below(40) { @watch_a_minute(edit farm) }
+  }
+}
+
+test "through two weeks of meddling, the farm agrees with a notebook of the rules" {
+  set_time_limit(120s)
+  seed = each(0..4)
+  var farm = Farm(seed), notebook = Notebook {}, rng = random.new(seed)
+  while farm.now() < 14 * minutes_a_day {
+    notebook.do_something(edit farm, edit rng)
+    expect farm.rooftop.tank.runs == notebook.doses
+    expect farm.controller.ledger.misses == notebook.misses
+  }
+
+  expect notebook.seen.size == 8  // That's three responses, four refusals and a dose by hand.
 }
 
 test "with everything wrong at once, the farm recovers once it's all been mended" {

@@ -1,4 +1,4 @@
-import test_tabs { BrowserTab, css }
+import test_tabs { BrowserTab, css, wait }
 import ../helpers { has_style, number_of, open_paused, play_minutes, skip_hours, text_of, verdict }
 
 with test_tabs
@@ -26,6 +26,25 @@ test "a dose by hand waits for the mixing time like any other, however often it'
   expect tab.has_text(css(".toast"), "Part A is still mixing, so nothing can go in before 10:17.")
   expect allowances(tab)[..2] == ["140 of 300 mL in 24 hours", "100 of 300 mL in 24 hours"]
   expect tab.count(css(".plume")) == 1 and tab.count(css(".doser.pump-a.running")) == 1
+}
+
+test "doses by hand take turns, however they're pressed while the clock runs" {
+  set_time_limit(120s)
+  tab = open_paused()
+  tab.click("Open a leak")
+  tab.click("Fast")
+  for _ in 0..12 {
+    for button in ["Dose 40 mL of Part B", "Dose 5 mL of Acid", "Dose 40 mL of Part A"] {
+      tab.click(button)
+      expect tab.count(css(".plume")) <= 1
+      wait(100ms)
+    }
+  }
+
+  // The 36 presses make just six doses. One of Part A and five of acid take from 09:56 to 11:37.
+  tab.click("Pause")
+  tab.click("Weigh the bottles")
+  expect tab.has_text(css(".checked"), "Part A 1820 mL, Part B 1860 mL, Acid 919 mL.")
 }
 
 // 5 mL of acid in 206 L should take 0.097 off the pH. The probe's noise is about 0.004.
