@@ -75,12 +75,19 @@ pub fn check_by_hand(suspect: Suspect) {
 }
 
 pub fn dose_by_hand(pump: Pump) {
+  claim before Farm.give(_, dosed, _) { dosed == pump }
+  claim never uses Farm.reset_pump
+
   @farm.give(pump, pump.smallest_dose) catch why {
     toasts.show(dose_words.refusal(why, pump, @farm.controller.ledger), kind: :warning)
   }
 }
 
-pub fn reset_pump(pump: Pump) { @farm.reset_pump(pump) }
+pub fn reset_pump(pump: Pump) {
+  claim before Farm.reset_pump(_, reset) { reset == pump }
+
+  @farm.reset_pump(pump)
+}
 
 pub fn begin_mystery() {
   if not mystery.can_begin(@farm) {
@@ -99,6 +106,9 @@ pub fn guess(fault: Trouble) {
 }
 
 pub fn close_mystery(mends: Bool = false) {
+  // Asking to mend a hidden empty bottle counts as a reset of its pump, and of no other.
+  claim before Farm.reset_pump(_, reset) { mends and Farm.mend(trouble: :empty(reset)) returned _ }
+
   solved = @solution.take() else return
   return_focus()
   if not mends { return }

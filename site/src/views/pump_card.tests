@@ -133,6 +133,20 @@ test "each reset button frees its own pump, and no other" {
   expect misses(tab) == left
 }
 
+test "Part A can be locked out by hand while Part B is, and each needs its own reset" {
+  tab = lock_two_pumps_out()
+  tab.click("Empty Part A")
+  for _ in 0..3 {
+    tab.click("Dose 40 mL of Part A")
+    skip_hours(tab, 9)
+  }
+
+  expect misses(tab) == "3 3 3"
+  (button, left) = each(("Reset Part A", "0 3 3"), ("Reset the Part B pump", "3 0 3"))
+  tab.click(button)
+  expect misses(tab) == left
+}
+
 test "mending, measuring, dosing by hand and letting the clock run all leave a lockout in place" {
   tab = lock_two_pumps_out()
   for button in [
