@@ -85,6 +85,18 @@ test "an empty bottle's pump is locked out after three doses, and gives no more"
   expect farm.controller.ledger.doses.count(dose => dose.pump == pump) == before + 3
 }
 
+test "rain on a fouled EC probe doesn't pass for a dose from an empty bottle" {
+  var farm = farm_at_some_hour(each(0..4))
+  farm.cause(:fouled(:ec))
+  farm.run(600)
+  while farm.controller.ledger.is_waiting or farm.rooftop.tank.liters > 215.0 { farm.run(1) }
+  farm.cause(:empty(:a))
+  farm.cause(:rain)
+  farm.give(:a, 40)
+  farm.run(21)
+  expect farm.trials.last()?.response() == :no_effect and farm.controller.ledger.misses.a == 1
+}
+
 type Meddling = wait(u8) | cause(Trouble) | mend(Trouble) | dose(Pump) | reset(Pump)
 
 fn meddle(edit farm: Farm, meddling: Meddling) {

@@ -72,8 +72,14 @@ pub fn Controller.observe(edit self, reading: Reading) {
 
   leaked = @books.enter(@reading, reading)
   for probe in Probe.all {
-    surprise = @drift.of(probe).surprise(@reading, reading, leaked)
+    var surprise = @drift.of(probe).surprise(@reading, reading, leaked)
     if edit @trial is some(trial) and trial.probe() == probe {
+      // A narrowing gap would look like the dose's effect, even if its bottle was empty.
+      if @drift.of(probe).narrowing(@reading, reading, leaked) is some(narrowed) {
+        @drift.of(probe).add(narrowed)
+        surprise -= narrowed
+      }
+
       trial.follow(surprise, reading.is_spilling)
     } else {
       @drift.of(probe).add(surprise)

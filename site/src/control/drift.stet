@@ -39,6 +39,13 @@ pub fn Drift.surprise(self, before: Reading, after: Reading, leaked: F64) -> F64
   }
 }
 
+// A fouled EC probe reads a share of the truth, so its gap narrows as rain dilutes the water. This
+// is that part of a minute's surprise, or none for a pH probe or one that's trusted.
+pub fn Drift.narrowing(self, before: Reading, after: Reading, leaked: F64) -> F64? {
+  if @probe != :ec or not @is_suspected { return none }
+  @surprise(before, after, leaked) - Drift(:ec).surprise(before, after, leaked)
+}
+
 fn next_ec(ec: F64, before: Reading, after: Reading, leaked: F64) -> F64 {
   salt = ec * (before.liters - leaked) + handbook.tap_ec * after.tap_liters - handbook.uptake(ec)
   salt / after.liters
@@ -68,6 +75,15 @@ test "a leak isn't expected to concentrate the water, as the sun would" {
   (drift, before, after) = (Drift(:ec), reading(1.4, 200.0), reading(1.4, 175.0))
   expect drift.surprise(before, after, 25.0).is_near(0.0, 0.001)
   expect drift.surprise(before, after, 0.0).is_near(-0.2, 0.001)
+}
+
+// The water goes from 1.4 to 1.25, and the probe shows 70% of each.
+test "the rain narrows a fouled EC probe's gap" {
+  (before, after) = (reading(0.98, 200.0), reading(0.875, 224.0))
+  var drift = Drift(:ec)
+  expect drift.narrowing(before, after, 0.0) is none
+  drift.correct(-0.42)
+  expect drift.narrowing(before, after, 0.0)?.is_near(0.045, 0.001) == true
 }
 
 test "small surprises add up to a suspicion, which only a measurement clears" {
