@@ -97,6 +97,17 @@ test "rain on a fouled EC probe doesn't pass for a dose from an empty bottle" {
   expect farm.trials.last()?.response() == :no_effect and farm.controller.ledger.misses.a == 1
 }
 
+test "causing or mending one fault leaves the others alone" {
+  (fault, other) = (troubles[each(0..7)], troubles[each(0..7)])
+  if fault == :rain or other == fault { return }
+  var farm = Farm(1)
+  farm.cause(fault)
+  expect farm.rooftop.has(fault) and not farm.rooftop.has(other)
+  farm.cause(other)
+  farm.mend(fault)
+  expect farm.rooftop.has(other) and not farm.rooftop.has(fault)
+}
+
 type Meddling = wait(u8) | cause(Trouble) | mend(Trouble) | dose(Pump) | reset(Pump)
 
 fn meddle(edit farm: Farm, meddling: Meddling) {
@@ -124,6 +135,9 @@ test "whatever the grower does, the water holds one unmixed dose at most" (steps
 type Notebook {
   doses: List<Dose> = [],
   misses: PerPump<Int> = PerPump { a: 0, b: 0, acid: 0 },
+  // What really went into the water for the last dose, and whether its probe was trusted then.
+  poured: Int = 0,
+  was_trusted: Bool = true,
   // What a run came across, to show that it wasn't too quiet to try the rules.
   seen: Set<Text> = Set(),
 }
@@ -149,6 +163,10 @@ fn Notebook.watch_a_minute(edit self, edit farm: Farm) {
     if trial.response() == :worked { @misses.of(dose.pump) = 0 }
     if trial.response() == :no_effect { @misses.of(dose.pump) += 1 }
     @seen.add(trial.response().name)
+
+    // The judgment is right, except that a probe in doubt may be too dull to show a good dose.
+    if @poured == 0 { expect trial.response() != :worked }
+    if @poured == dose.ml and @was_trusted { expect trial.response() != :no_effect }
   }
 
   if farm.rooftop.tank.runs.get(@doses.size) is some(dose) {
@@ -160,8 +178,14 @@ fn Notebook.watch_a_minute(edit self, edit farm: Farm) {
     }
 
     expect not farm.controller.diagnosis().any(found => holds.has(found))
-    @doses.push(dose)
+    @enter(dose, farm)
   }
+}
+
+fn Notebook.enter(edit self, dose: Dose, farm: Farm) {
+  @doses.push(dose)
+  @poured = farm.rooftop.tank.plumes.sum(plume => plume.ml)
+  @was_trusted = not farm.controller.suspects(:fouled(if dose.pump == :acid { :ph } else { :ec }))
 }
 
 fn Notebook.dose_by_hand(edit self, edit farm: Farm, pump: Pump, ml: Int) {
@@ -169,7 +193,7 @@ fn Notebook.dose_by_hand(edit self, edit farm: Farm, pump: Pump, ml: Int) {
   var outcome: Text = "given"
   farm.give(pump, ml) catch refusal { outcome = refusal.name }
   expect outcome == @verdict(dose)
-  if outcome == "given" { @doses.push(dose) }
+  if outcome == "given" { @enter(dose, farm) }
   @seen.add(outcome)
 }
 

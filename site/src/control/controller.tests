@@ -41,6 +41,15 @@ test "a dose that the overflow hid neither adds a miss nor clears one, but one t
   expect controller.ledger.misses.a == 0
 }
 
+test "Part B matches a dose of Part A that the overflow hid, but not one that missed" {
+  var hidden = Controller(reading(1.4)), missed = Controller(reading(1.4))
+  see_through(edit hidden, Dose { pump: :a, ml: 52, at: 0 }, 1.4, is_spilling: true)
+  see_through(edit missed, Dose { pump: :a, ml: 52, at: 0 }, 1.4)
+  for _ in 0..10 { hidden.observe(reading(1.4)) }
+  expect hidden.next_dose(31) == Dose { pump: :b, ml: 52, at: 31 }
+  expect missed.next_dose(21) == Dose { pump: :a, ml: 40, at: 21 }
+}
+
 test "Part B's lockout holds Part A too, but not the acid" {
   var controller = Controller(reading(1.0))
   for at in [0, 21, 42] {

@@ -14,6 +14,9 @@ pub fn is_off(probe: Probe, measured_gap: F64) -> Bool {
   measured_gap.abs() >= threshold(probe) / 2.0
 }
 
+expect is_off(:ec, -0.05) and not is_off(:ec, 0.049)
+expect is_off(:ph, 0.125) and not is_off(:ph, -0.124)
+
 // A small gap fades over this long, or the handbook's own errors would add up to a false alarm.
 const fading_minutes = 720.0
 

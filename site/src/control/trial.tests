@@ -27,3 +27,8 @@ test "a dose that never came isn't held against the probe" {
   expect trial_that_saw(:a, 0.0).unexplained() == 0.0
   expect trial_that_saw(:a, 0.04).unexplained().is_near(-0.01, 0.0001)
 }
+
+test "what a probe did during a miss counts as drift, but not if the overflow hid the dose" {
+  expect trial_that_saw(:a, -0.03).unexplained() == -0.03
+  expect trial_that_saw(:a, -0.03, is_spilling: true).unexplained() == 0.0
+}

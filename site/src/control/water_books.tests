@@ -48,3 +48,11 @@ test "an overflow is rain, though the level stands still" {
   _ = books.enter(brimming, brimming)
   expect books.is_raining()
 }
+
+test "a known leak is taken to go on while rain hides it" {
+  var leaking = WaterBooks(), sound = WaterBooks()
+  run(edit leaking, 30, -0.145)
+  before = Reading { probes: PerProbe { ec: 1.4, ph: 6.0 }, liters: 200.0 }
+  after = Reading { ..before, liters: 200.6 }
+  expect leaking.enter(before, after).is_near(0.14, 0.001) and sound.enter(before, after) == 0.0
+}
