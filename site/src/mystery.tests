@@ -90,6 +90,23 @@ test "a mystery counts only its own time and checks" {
     == "You answered after 5 min, with 1 check by hand. The controller didn't suspect it yet."
 }
 
+test "any fault that's really there is a right answer" {
+  var farm = Farm(4)
+  for fault in [Trouble.leak, :empty(:b)] { farm.cause(fault) }
+  played = Mystery { fault: :leak, since: 0 }
+  expect faults.filter(guess => played.solve(guess, farm).is_right) == [:leak, :empty(:b)]
+}
+
+test "a mystery can't begin until an old diagnosis has cleared" {
+  var farm = Farm(4)
+  farm.cause(:leak)
+  farm.run(60)
+  farm.mend(:leak)
+  expect not can_begin(farm)
+  farm.run(60)
+  expect can_begin(farm)
+}
+
 test "a mystery can't begin while something is already wrong" {
   tab = open_paused()
   tab.click("Open a leak")

@@ -96,6 +96,31 @@ test "an empty bottle's pump is locked out, and refilling it isn't enough withou
   expect verdict(tab) == "Nothing found" and allowances(tab)[0] == "220 of 300 mL in 24 hours"
 }
 
+test "an overflow holds every pump, and a dose by hand that it hides isn't a miss" {
+  tab = open_paused()
+  for button in ["Empty Part A", "Call a downpour"] { tab.click(button) }
+  play_minutes(tab, 45)
+  tab.click("Call a downpour")
+  play_minutes(tab, 10)
+  expect text_of(tab, ".suspect-rain .evidence") == "Water is going down the overflow."
+  expect tab.count(css(".spill")) == 1
+  expect tab.texts(css(".doing")) == List.filled(3, "Held until the rain stops")
+  tab.click("Dose 40 mL of Part A")
+  play_minutes(tab, 21)
+  expect text_of(tab, ".response .badge") == "Hidden by the overflow" and misses(tab) == "0 0 0"
+  expect allowances(tab)[0] == "140 of 300 mL in 24 hours"
+}
+
+test "a probe that's in doubt holds its own pump, which can still be dosed by hand" {
+  tab = open_paused()
+  tab.click("Foul pH probe")
+  skip_hours(tab, 3)
+  expect tab.texts(css(".doing"))
+    == ["Not needed now", "Not needed now", "Held: its probe is in doubt"]
+  tab.click("Dose 5 mL of Acid")
+  expect text_of(tab, ".pump-acid .doing") == "Mixing, 16 min left"
+}
+
 test "a pump that's reset with its bottle still empty is locked out again" {
   tab = open_paused()
   tab.click("Empty Acid")
