@@ -27,30 +27,51 @@ figures aren't advice for a real farm.
 
 ## The rules
 
-These are proved for every dose, whether it's the controller's or yours. The claims are in
-`rules/ledger.stet`, and one in `farm.stet` says that the pumps make just the runs in that ledger.
+These are proved for every dose, whether it's the controller's or yours. The ledger keeps them
+(`rules/ledger.stet`), and the claims in `farm.stet` tie it to the pumps, the tank and the clock.
 
-1. **Parts A and B are never dosed together.** Their doses start more than 20 minutes apart.
+1. **Parts A and B are never dosed together.** Their doses start more than 20 minutes apart, and
+   the tank never holds two doses that haven't mixed.
 2. **No dose follows another until it has mixed.** That's a minute of pumping, and then 20 minutes
    for a concentrate or 15 for acid.
-3. **A pump whose doses repeatedly show no effect is locked out.** Each dose that's judged to have
-   had no effect is a miss, and one that worked clears its pump's misses. At three the pump is
-   refused, and only a reset ends that, which the controller never does by itself. Judging a
-   response from the readings is only tested.
+3. **A pump whose doses repeatedly show no effect is locked out.** Each dose is judged in the minute
+   that its wait ends. It's a miss if less than 35% of its expected effect was seen, and otherwise
+   it clears its pump's misses. If the tank overflowed while a concentrate mixed, that dose counts
+   neither way. At three misses the pump makes no more runs, until you reset that very pump. No
+   wait, cleaning, refill or check by hand does that. Working out what was expected and what was
+   seen is only tested.
 4. **Each pump stays within its daily limit, in whole milliliters.** That's 300 mL for a
    concentrate and 80 mL for acid, in any 24 hours, so midnight doesn't renew it. Nor does a reset.
 
-It's also proved that the ledger accepts every dose that keeps those rules, is of its pump's size
-and comes after the last one was judged. And the planner proposes no dose when it's told that it's
-raining or that the probe is in doubt, no nutrient at a reading of EC 1.6 or more, and no acid at
-pH 5.6 or less. What it's told is only tested, and those holds don't apply to doses by hand.
+A dose is accepted just when it keeps those rules and is of its pump's size, which is 40 to 60 mL
+for a concentrate and 5 to 10 mL for acid. The reason that the ledger gives for a refusal is a true
+one. A run takes no more than its dose, and only from its own bottle.
 
-Where the brief was silent:
+It's also proved that the controller's own doses keep these holds, which don't apply to yours. It
+gives:
 
-- A dose misses if less than 35% of its expected effect is seen. If the overflow hid the response,
-  it neither counts as a miss nor clears one.
-- A pump that has missed is tried again at once, if the water has room for the dose.
-- While one concentrate is locked out, the controller holds the other, to keep them in balance.
+- nothing while it diagnoses rain, or while the tank overflows;
+- nothing on the word of a probe that it doubts, and only a pen or a cleaning ends that doubt;
+- neither concentrate while one of them is locked out, to keep them in balance;
+- no nutrient at a reading of EC 1.6 or more, and no acid at pH 5.6 or less.
+
+The ledger never refuses a dose that the controller plans. Nor does the controller sit idle: at a
+reading below EC 1.2 or above pH 6.4, some dose is under way, unless a hold, a lockout or a daily
+limit stops that probe's pumps. Which dose it picks, and how large, is only tested. And the
+controller isn't told when you make trouble.
+
+On the page, only the controller and a pump's card can start a dose. Only that card, the verdict's
+button and the dialog that ends a mystery can reset a pump, and the dialog does so only when you
+have it mend that pump's empty bottle. Claims about a page rest on Stet's experimental model of
+one. It's only tested that each button names the right pump, and that the page keeps the same farm
+and ledger until it's reloaded.
+
+Where the brief was silent, the figures and the holds above were chosen, and so were these, which
+are only tested:
+
+- A pump that has missed is tried again without waiting for the water to need it, if the water has
+  room for the dose. It still keeps the holds, and takes its turn.
+- A dose of a concentrate that the overflow hid is taken to have gone in, so its partner matches it.
 - Dosing goes on during a leak, since the daily limits cap the waste.
 
 ## What's only tested
@@ -59,7 +80,12 @@ Where the brief was silent:
   a leak in 90 and a fouled probe in 4 hours, and a healthy week raises no false alarm. An empty
   bottle is found only once its pump has tried three doses. Faults that overlap can fool it for a
   while, since rain hides a new leak and an overflow hides EC drift.
-- **The simulation,** against figures worked out by hand.
+- **That a dose is judged rightly,** against what really left its bottle, through weeks of random
+  meddling. No dose from an empty bottle passes, and no full dose misses while its probe is trusted.
+  A good dose by hand can miss while its probe is in doubt, since a fouled probe shows too little of
+  it. The same runs compare the farm with a plain notebook of the rules.
+- **The simulation,** against figures worked out by hand. That includes what a dose does to the
+  water, and what the sensors read.
 - **The page:** its figures, charts, picture, hand checks and game, random clicks, and a phone's
   width.
 
