@@ -51,7 +51,8 @@ It's also proved that the controller's own doses keep these holds, which don't a
 gives:
 
 - nothing while it diagnoses rain, or while the tank overflows;
-- nothing on the word of a probe that it doubts, and only a pen or a cleaning ends that doubt;
+- nothing on the word of a probe that it doubts, until that probe's own pen or cleaning ends the
+  doubt;
 - neither concentrate while one of them is locked out, to keep them in balance;
 - no nutrient at a reading of EC 1.6 or more, and no acid at pH 5.6 or less.
 

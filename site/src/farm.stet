@@ -10,6 +10,7 @@ import ./rules/clock { Minute }
 import ./rules/ledger {
   Dose, Ledger, is_counted, is_reset_alone, is_settled, keeps_the_rules, safe_from,
 }
+import ./rules/probes { Probe }
 import ./rules/pumps { Pump }
 import ./rules/trouble { Trouble }
 import ./world/rooftop { Rooftop }
@@ -52,6 +53,15 @@ pub type Farm {
   }
   // Nothing that the grower does runs a pump, unless she asks for a dose.
   claim every method except [run, step, give] { @rooftop.tank.runs == old @rooftop.tank.runs }
+  claim every method except [mend, check_by_hand] { keeps_doubts(old self, self, []) }
+
+spec fn keeps_doubts(earlier: Farm, later: Farm, but_for: [Trouble]) -> Bool {
+  every probe: Probe {
+    if earlier.controller.suspects(:fouled(probe)) and not but_for.has(:fouled(probe)) {
+      later.controller.suspects(:fouled(probe))
+    }
+  }
+}
 
 spec fn keeps_lockouts(earlier: Farm, later: Farm) -> Bool {
   every pump: Pump {
@@ -86,11 +96,12 @@ pub fn Farm.run(edit self, minutes: Int) {
       and identical(farm.controller.reading, reading)
   }
 
-  // Nothing that it doses goes straight down the overflow.
+  // It starts no dose while the tank is really overflowing.
   claim before Farm.give(farm, _, _) { not farm.rooftop.tank.is_spilling }
 
   for minute in 0..minutes {
     invariant @now() == old @now() + minute and keeps_lockouts(old self, self)
+    invariant keeps_doubts(old self, self, [])
 
     @step()
   }
@@ -115,6 +126,9 @@ fn Farm.step(edit self) {
   } else {
     @controller.ledger.misses == old @controller.ledger.misses and identical(@trials, old @trials)
   }
+
+  // The overflow that excuses a dose is a real one.
+  claim @controller.reading.is_spilling == @rooftop.tank.is_spilling
 
   // A dose that's due is given that minute, unless another is still mixing.
   claim if is_dose_due(@controller, @now()) { @controller.ledger.is_waiting }
@@ -160,6 +174,8 @@ pub fn Farm.cause_in_secret(edit self, trouble: Trouble) {
 }
 
 pub fn Farm.mend(edit self, trouble: Trouble) {
+  claim keeps_doubts(old self, self, [trouble])
+
   @rooftop.mend(trouble)
   if trouble is :fouled(probe) {
     @controller.hear_of_cleaning(probe, @rooftop.read().probes.of(probe))
@@ -177,6 +193,8 @@ pub fn Farm.reset_pump(edit self, pump: Pump) {
 
 // The controller is told what a pen read, but only after its own diagnosis has been compared.
 pub fn Farm.check_by_hand(edit self, suspect: Suspect) {
+  claim keeps_doubts(old self, self, suspect.troubles())
+
   made = hand_check.make(suspect, @rooftop, @controller)
   @hand_checks[suspect] = made
   if suspect.troubles() is [:fouled(probe)] {

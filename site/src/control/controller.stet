@@ -24,6 +24,7 @@ pub type Controller {
   // Every dose is on trial until it has been judged.
   claim @trial?.dose == @ledger.pending()
   claim every method except [begin, conclude, reset_pump] { identical(@ledger, old @ledger) }
+  claim every method except [begin, observe, conclude] { identical(@trial, old @trial) }
   // Only the grower can put a doubt about a probe to rest.
   claim every method except [hear_measurement, hear_of_cleaning] {
     every probe: Probe {
@@ -183,7 +184,7 @@ pub fn Controller.diagnosis(self) -> List<Trouble> {
 }
 
 pub fn Controller.reset_pump(edit self, pump: Pump) {
-  claim @ledger.doses == old @ledger.doses and identical(@trial, old @trial)
+  claim @ledger.doses == old @ledger.doses
   claim is_reset_alone(pump, old @ledger.misses, @ledger.misses)
 
   @ledger.reset(pump)
