@@ -97,6 +97,19 @@ test "rain on a fouled EC probe doesn't pass for a dose from an empty bottle" {
   expect farm.trials.last()?.response() == :no_effect and farm.controller.ledger.misses.a == 1
 }
 
+test "a leak that's patched in the rain doesn't pass for a dose from an empty bottle" {
+  var farm = Farm(4)
+  farm.run(2025)
+  farm.cause(:leak)
+  farm.run(40)
+  farm.mend(:leak)
+  farm.cause(:rain)
+  farm.cause(:empty(:a))
+  farm.give(:a, 40)
+  farm.run(21)
+  expect farm.trials.last()?.response() == :no_effect and farm.controller.ledger.misses.a == 1
+}
+
 test "causing or mending one fault leaves the others alone" {
   (fault, other) = (troubles[each(0..7)], troubles[each(0..7)])
   if fault == :rain or other == fault { return }
