@@ -110,6 +110,54 @@ test "a leak that's patched in the rain doesn't pass for a dose from an empty bo
   expect farm.trials.last()?.response() == :no_effect and farm.controller.ledger.misses.a == 1
 }
 
+// When a fault comes and goes, as seen from a dose.
+type Course = absent | old | new | just_mended | starts_midway | mended_midway
+
+fn follow_course(edit farm: Farm, trouble: Trouble, course: Course, is_midway: Bool) {
+  match (course, is_midway) {
+    (:new, false) | (:starts_midway, true) => farm.cause(trouble)
+    (:just_mended, false) | (:mended_midway, true) => farm.mend(trouble)
+    else => {}
+  }
+}
+
+// Random meddling seldom brings three troubles together within one dose, so this tries every way.
+test "however troubles overlap, a dry dose shows next to nothing, and a clean probe shows a full one" {
+  set_time_limit(120s)
+  (pump, probe) = each((Pump.a, Probe.ec), (Pump.acid, Probe.ph))
+  (leak, film) = (each(Course.all), each(Course.all))
+  var start = farm_at_some_hour(each(0, 7))
+  courses: List<(Trouble, Course)> = [(:leak, leak), (:fouled(probe), film)]
+  for (trouble, course) in courses {
+    if course is :old | :just_mended | :mended_midway { start.cause(trouble) }
+  }
+
+  start.run(180)
+  while start.controller.ledger.is_waiting { start.run(1) }
+  for rain in [Course.absent, :new, :starts_midway] {
+    for is_dry in [true, false] {
+      var farm = copy start
+      if is_dry { farm.cause(:empty(pump)) }
+      for is_midway in [false, true] {
+        for (trouble, course) in courses + [(Trouble.rain, rain)] {
+          follow_course(edit farm, trouble, course, is_midway)
+        }
+
+        if not is_midway { farm.give(pump, pump.smallest_dose) }
+        farm.run(if is_midway { pump.mixing_minutes - 4 } else { 5 })
+      }
+
+      trial = farm.trials.last() else panic("the dose wasn't judged")
+      expect trial.dose.at == start.now()
+      if is_dry {
+        expect trial.response() == :no_effect and trial.seen() / trial.expected < 0.2
+      } else if film is :absent | :just_mended {
+        expect trial.response() == :worked
+      }
+    }
+  }
+}
+
 test "causing or mending one fault leaves the others alone" {
   (fault, other) = (troubles[each(0..7)], troubles[each(0..7)])
   if fault == :rain or other == fault { return }
