@@ -73,15 +73,15 @@ pub fn Controller.observe(edit self, reading: Reading) {
 
   leaked = @books.enter(@reading, reading)
   for probe in Probe.all {
-    var surprise = @drift.of(probe).surprise(@reading, reading, leaked)
+    surprise = @drift.of(probe).surprise(@reading, reading, leaked)
     if edit @trial is some(trial) and trial.probe() == probe {
-      // A narrowing gap would look like the dose's effect, even if its bottle was empty.
-      if @drift.of(probe).narrowing(@reading, reading, leaked) is some(narrowed) {
-        @drift.of(probe).add(narrowed)
-        surprise -= narrowed
-      }
-
-      trial.follow(surprise, reading.is_spilling)
+      // A leak that's only assumed, or a narrowing gap, could look like the dose's effect even if
+      // its bottle was empty. So those parts of the surprise go to the probe's gap.
+      measured_leak = if @books.is_dry() { leaked } else { 0.0 }
+      shown = @drift.of(probe).surprise(@reading, reading, measured_leak)
+        - (@drift.of(probe).narrowing(@reading, reading, measured_leak) else 0.0)
+      if shown != surprise { @drift.of(probe).add(surprise - shown) }
+      trial.follow(shown, reading.is_spilling)
     } else {
       @drift.of(probe).add(surprise)
     }

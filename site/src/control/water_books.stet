@@ -46,6 +46,9 @@ pub fn WaterBooks.enter(edit self, before: Reading, after: Reading) -> F64 {
   lost
 }
 
+// Whether the latest minute was dry, so that its leak was measured and not assumed.
+pub fn WaterBooks.is_dry(self) -> Bool { @balances.last() is some(:dry(_)) }
+
 // The liters that have lately arrived from nowhere.
 pub fn WaterBooks.gain(self) -> F64 {
   @balances.sum(minute => if minute is :wet(gained) { gained } else { 0.0 })
