@@ -110,6 +110,20 @@ test "a leak that's patched in the rain doesn't pass for a dose from an empty bo
   expect farm.trials.last()?.response() == :no_effect and farm.controller.ledger.misses.a == 1
 }
 
+test "a film on the EC probe doesn't get a sound pump locked out" {
+  var farm = Farm(4)
+  farm.run(2025)
+  farm.cause(:fouled(:ec))
+  farm.run(375)
+  for _ in 0..4 {
+    while farm.controller.ledger.is_waiting { farm.run(1) }
+    farm.give(:a, 40)
+    farm.run(21)
+  }
+
+  expect faults_found(farm) == [:fouled(:ec)] and farm.controller.ledger.misses.a == 0
+}
+
 // When a fault comes and goes, as seen from a dose.
 type Course = absent | old | new | just_mended | starts_midway | mended_midway
 
