@@ -136,7 +136,7 @@ fn follow_course(edit farm: Farm, trouble: Trouble, course: Course, is_midway: B
 }
 
 // Random meddling seldom brings three troubles together within one dose, so this tries every way.
-test "however troubles overlap, a dry dose shows next to nothing, and a clean probe shows a full one" {
+test "however troubles overlap, a dry dose shows next to nothing, and a full one passes" {
   set_time_limit(120s)
   (pump, probe) = each((Pump.a, Probe.ec), (Pump.acid, Probe.ph))
   (leak, film) = (each(Course.all), each(Course.all))
@@ -165,10 +165,31 @@ test "however troubles overlap, a dry dose shows next to nothing, and a clean pr
       expect trial.dose.at == start.now()
       if is_dry {
         expect trial.response() == :no_effect and trial.seen() / trial.expected < 0.2
-      } else if film is :absent | :just_mended {
+      } else if rain == :absent or [leak, film].any(it => it is :absent | :just_mended) {
+        // Only all three troubles at once can hide a full dose.
         expect trial.response() == :worked
       }
     }
+  }
+}
+
+// The doses make the water stronger, and the film then takes more off each one.
+test "at any age of a film, a run of full doses by hand costs its pump one miss at most" {
+  set_time_limit(120s)
+  (pump, probe) = each((Pump.a, Probe.ec), (Pump.acid, Probe.ph))
+  var fouled = farm_at_some_hour(3 * each(0..5))
+  fouled.cause(:fouled(probe))
+  for _ in 0..12 {
+    fouled.run(45)
+    var farm = copy fouled, misses = 0
+    for _ in 0..5 {
+      while farm.controller.ledger.is_waiting { farm.run(1) }
+      farm.give(pump, pump.smallest_dose) catch :over_limit { break }
+      farm.run(pump.mixing_minutes + 1)
+      if farm.trials.last()?.response() == :no_effect { misses += 1 }
+    }
+
+    expect misses <= 1
   }
 }
 
