@@ -72,19 +72,20 @@ pub fn Controller.observe(edit self, reading: Reading) {
   }
 
   leaked = @books.enter(@reading, reading)
+  measured_leak = if @books.is_dry() { leaked } else { 0.0 }
   for probe in Probe.all {
-    surprise = @drift.of(probe).surprise(@reading, reading, leaked)
+    var surprise = @drift.of(probe).surprise(@reading, reading, leaked)
     if edit @trial is some(trial) and trial.probe() == probe {
       // A leak that's only assumed, or a narrowing gap, could look like the dose's effect even if
-      // its bottle was empty. So those parts of the surprise go to the probe's gap.
-      measured_leak = if @books.is_dry() { leaked } else { 0.0 }
-      shown = @drift.of(probe).surprise(@reading, reading, measured_leak)
+      // its bottle was empty. So those parts of the surprise are left for the probe's gap.
+      moved = @drift.of(probe).surprise(@reading, reading, measured_leak)
         - (@drift.of(probe).narrowing(@reading, reading, measured_leak) else 0.0)
-      if shown != surprise { @drift.of(probe).add(surprise - shown) }
-      trial.follow(shown, reading.is_spilling)
-    } else {
-      @drift.of(probe).add(surprise)
+      seen = if trial.is_arriving() { moved } else { 0.0 }
+      trial.follow(seen, reading.is_spilling)
+      surprise -= seen
     }
+
+    @drift.of(probe).add(surprise)
   }
 
   @reading = reading

@@ -2,10 +2,14 @@ fn reading(ec: F64, ph: F64 = 6.0) -> Reading {
   Reading { probes: PerProbe { ec, ph }, liters: 200.0 }
 }
 
-// Lets a dose mix while the EC probe shows `ec`.
+// Lets a dose mix. Ten minutes in, the EC probe moves to `ec`.
 fn see_through(edit controller: Controller, dose: Dose, ec: F64, is_spilling: Bool = false) {
   controller.begin(dose)
-  controller.observe(Reading { ..reading(ec), is_spilling })
+  earlier = controller.reading.probes.ec
+  for minute in 0..21 {
+    controller.observe(Reading { ..reading(if minute < 10 { earlier } else { ec }), is_spilling })
+  }
+
   expect controller.next_dose(dose.at + 1) is none
   expect controller.conclude(dose.mixed_at() - 1) is none
   expect controller.conclude(dose.mixed_at())?.dose == dose

@@ -10,7 +10,8 @@ pub const passing_share = 0.35
 pub type Trial {
   pub readonly dose: Dose,
   pub readonly expected: F64,
-  // For each minute so far, how far the probe has moved beyond what the weather explains.
+  // For each minute so far, how far the probe has moved beyond what the weather explains, while the
+  // dose was arriving.
   pub readonly trace: List<F64> = [0.0],
   // The overflow ran during the trial, and took an unknown amount of the nutrient with it.
   pub readonly is_spoiled: Bool = false,
@@ -32,6 +33,12 @@ pub fn Trial.minutes(self) -> Int { @trace.size - 1 }
 
 pub fn Trial.expected_after(self, minutes: Int) -> F64 {
   @expected * handbook.mixed_share(@dose.pump, minutes)
+}
+
+// Whether some of the dose reaches the probe in the coming minute. In any other minute the probe's
+// movement is drift, and a growing film would only take it off the dose's effect.
+pub fn Trial.is_arriving(self) -> Bool {
+  @expected_after(@minutes() + 1) != @expected_after(@minutes())
 }
 
 pub fn Trial.follow(edit self, surprise: F64, is_spilling: Bool) {

@@ -32,3 +32,12 @@ test "what a probe did during a miss counts as drift, but not if the overflow hi
   expect trial_that_saw(:a, -0.03).unexplained() == -0.03
   expect trial_that_saw(:a, -0.03, is_spilling: true).unexplained() == 0.0
 }
+
+test "a dose arrives from 4 minutes after it began until 3 before it's judged" {
+  (pump, last) = each((Pump.a, 18), (Pump.acid, 13))
+  var trial = Trial(Dose { pump, ml: pump.smallest_dose, at: 0 }, 200.0)
+  for minute in 0..trial.dose.mixed_at() {
+    expect trial.is_arriving() == (4 <= minute < last)
+    trial.follow(0.0, false)
+  }
+}

@@ -55,7 +55,7 @@ test "the latest dose is followed as it mixes, and then judged" {
   expect tab.attribute(css(".elapsed"), "width") == "31.25"
   play_minutes(tab, 11)
   expect text_of(tab, ".response .badge") == "Worked"
-  expect tab.texts(css(".figures span")) == ["Expected pH −0.097", "Seen −0.103"]
+  expect tab.texts(css(".figures span")) == ["Expected pH −0.097", "Seen −0.096"]
   expect last_height(tab, ".seen").is_near(last_height(tab, "polyline.hoped"), 5.0)
 
   // The curves start at 10, and the line to pass is 35% of the way to the expected end.

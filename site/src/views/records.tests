@@ -28,7 +28,7 @@ test "the table has each dose once it has been judged, newest first" {
   expect tab.texts(css("tbody td"))[..3] == ["Day 2, 06:54", "Acid", "5"]
   skip_hours(tab, 1)
   expect tab.texts(css("tbody td"))[..6]
-    == ["Day 2, 09:40", "Acid", "5", "pH −0.097", "−0.103", "Worked"]
+    == ["Day 2, 09:40", "Acid", "5", "pH −0.097", "−0.096", "Worked"]
 }
 
 test "the explanation gives the real limits" {
