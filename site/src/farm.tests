@@ -193,6 +193,34 @@ test "at any age of a film, a run of full doses by hand costs its pump one miss 
   }
 }
 
+test "a probe that's cleaned while a dose mixes isn't blamed for its old film" {
+  var farm = Farm(4)
+  farm.run(2025)
+  farm.cause(:fouled(:ec))
+  farm.run(360)
+  while farm.controller.ledger.is_waiting { farm.run(1) }
+  farm.give(:a, 40)
+  farm.run(20)
+  farm.mend(:fouled(:ec))
+  farm.run(1)
+  expect evidence.against(:ec_drift, farm.controller).words
+    == "The probe follows the weather and the doses."
+}
+
+test "a dose that the overflow hides isn't forecast twice" {
+  var farm = Farm(4)
+  farm.run(2025)
+  for _ in 0..2 {
+    farm.cause(:rain)
+    farm.run(30)
+  }
+
+  farm.cause(:rain)
+  farm.give(:a, 40)
+  farm.run(20)
+  expect farm.controller.expected(:ec).is_near(farm.rooftop.tank.water.ec, 0.02)
+}
+
 test "causing or mending one fault leaves the others alone" {
   (fault, other) = (troubles[each(0..7)], troubles[each(0..7)])
   if fault == :rain or other == fault { return }
