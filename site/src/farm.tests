@@ -221,6 +221,43 @@ test "a dose that the overflow hides isn't forecast twice" {
   expect farm.controller.expected(:ec).is_near(farm.rooftop.tank.water.ec, 0.02)
 }
 
+type Attention = pen_on_a_film | cleaning | pen_in_an_overflow
+
+// The pen rounds to 0.01, and the probes have noise.
+fn is_forecast_true(farm: Farm, probe: Probe) -> Bool {
+  margin = if probe == :ec { 0.012 } else { 0.02 }
+  farm.controller.expected(probe).is_near(farm.rooftop.tank.water.of(probe), margin)
+}
+
+test "a pen or a cleaning at any minute of a dose makes the forecast true, and judging it keeps that" {
+  set_time_limit(120s)
+  (pump, probe, suspect) =
+    each((Pump.a, Probe.ec, Suspect.ec_drift), (Pump.acid, Probe.ph, Suspect.ph_drift))
+  (attention, is_dry) = (each(Attention.all), each(true, false))
+  var mixing = farm_at_some_hour(4)
+  if attention == :pen_in_an_overflow {
+    while not mixing.rooftop.tank.is_spilling {
+      mixing.cause(:rain)
+      mixing.run(20)
+    }
+  } else {
+    mixing.cause(:fouled(probe))
+    mixing.run(360)
+  }
+
+  while mixing.controller.ledger.is_waiting { mixing.run(1) }
+  if is_dry { mixing.cause(:empty(pump)) }
+  mixing.give(pump, pump.smallest_dose)
+  for minutes_left in reverse 1..=pump.mixing_minutes + 1 {
+    var farm = copy mixing
+    if attention == :cleaning { farm.mend(:fouled(probe)) } else { farm.check_by_hand(suspect) }
+    expect is_forecast_true(farm, probe)
+    farm.run(minutes_left)
+    expect is_forecast_true(farm, probe)
+    mixing.run(1)
+  }
+}
+
 test "causing or mending one fault leaves the others alone" {
   (fault, other) = (troubles[each(0..7)], troubles[each(0..7)])
   if fault == :rain or other == fault { return }
