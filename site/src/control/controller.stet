@@ -20,13 +20,16 @@ pub type Controller {
   pub readonly trial: Trial? = none,
   // How many more milliliters of Part A than of Part B are thought to have gone in.
   part_a_lead: Int = 0,
+  // The minute of the trial at which the grower last measured or cleaned its probe. The probe's gap
+  // already has all that the trial saw until then.
+  corrected_at: Int = 0,
 }
   // Every dose is on trial until it has been judged.
   claim @trial?.dose == @ledger.pending()
   claim every method except [begin, conclude, reset_pump] { identical(@ledger, old @ledger) }
   claim every method except [begin, observe, conclude] { identical(@trial, old @trial) }
   // Only the grower can put a doubt about a probe to rest.
-  claim every method except [hear_measurement, hear_of_cleaning] {
+  claim every method except [hear_measurement, hear_of_cleaning, correct] {
     every probe: Probe {
       if old @drift.of(probe).is_suspected { @drift.of(probe).is_suspected }
     }
@@ -108,7 +111,7 @@ pub fn Controller.conclude(edit self, now: Minute) -> Trial? {
   response = trial.response()
   @trial = none
   @ledger.judge(response)
-  @drift.of(trial.probe()).add(trial.unexplained())
+  @drift.of(trial.probe()).add(trial.unexplained(@corrected_at))
   if response != :no_effect { @part_a_lead += side(trial.dose.pump) * trial.dose.ml }
   trial
 }
@@ -129,6 +132,7 @@ pub fn Controller.begin(edit self, dose: Dose) {
 
   @ledger.give(dose)
   @trial = Trial(dose, @reading.liters)
+  @corrected_at = 0
 }
 
 pub fn Controller.plan(self, pump: Pump, now: Minute) -> Plan {
@@ -165,7 +169,7 @@ pub fn Controller.next_dose(self, now: Minute) -> Dose? {
 pub fn Controller.expected(self, probe: Probe) -> F64 {
   believed = @reading.probes.of(probe) - @drift.of(probe).gap
   if @trial is some(trial) and trial.probe() == probe {
-    return believed - trial.seen() + trial.expected_after(trial.minutes())
+    return believed - trial.beyond_expected(@corrected_at)
   }
 
   believed
@@ -197,7 +201,7 @@ pub fn Controller.hear_measurement(edit self, probe: Probe, measured: F64) {
     other == probe or identical(@drift.of(other), old @drift.of(other))
   }
 
-  @drift.of(probe).correct(@reading.probes.of(probe) - measured)
+  @correct(probe, @reading.probes.of(probe) - measured)
 }
 
 // A cleaned probe's reading jumps, which mustn't be taken for drift or for a dose's effect.
@@ -207,5 +211,10 @@ pub fn Controller.hear_of_cleaning(edit self, probe: Probe, fresh_reading: F64) 
   }
 
   @reading.probes.of(probe) = fresh_reading
-  @drift.of(probe).correct(0.0)
+  @correct(probe, 0.0)
+}
+
+fn Controller.correct(edit self, probe: Probe, measured_gap: F64) {
+  @drift.of(probe).correct(measured_gap)
+  if @trial is some(trial) and trial.probe() == probe { @corrected_at = trial.minutes() }
 }

@@ -57,11 +57,14 @@ pub fn Trial.response(self) -> Response {
   if @seen() / @expected >= passing_share { :worked } else { :no_effect }
 }
 
-// The part of the probe's movement that the dose doesn't account for.
-pub fn Trial.unexplained(self) -> F64 {
-  match @response() {
-    :worked => @seen() - @expected
-    :no_effect => @seen()
-    :unclear => 0.0
-  }
+// The part of the probe's movement after minute `since` that a working dose doesn't account for.
+// Nothing can be said of it once the overflow has run.
+pub fn Trial.beyond_expected(self, since: Int) -> F64 {
+  if @is_spoiled { return 0.0 }
+  @seen() - @trace[since] - (@expected_after(@minutes()) - @expected_after(since))
+}
+
+// The same for a dose that has been judged, which accounts for nothing if it missed.
+pub fn Trial.unexplained(self, since: Int) -> F64 {
+  if @response() == :no_effect { @seen() - @trace[since] } else { @beyond_expected(since) }
 }

@@ -4,6 +4,7 @@ fn trial_that_saw(pump: Pump, moved: F64, is_spilling: Bool = false) -> Trial {
   var trial = Trial(Dose { pump, ml: pump.smallest_dose, at: 0 }, 200.0)
   trial.follow(moved / 2.0, is_spilling)
   trial.follow(moved / 2.0, false)
+  while trial.minutes() < trial.dose.mixed_at() { trial.follow(0.0, false) }
   trial
 }
 
@@ -24,13 +25,13 @@ test "an overflow spoils the trial of a nutrient, but not of acid" {
 }
 
 test "a dose that never came isn't held against the probe" {
-  expect trial_that_saw(:a, 0.0).unexplained() == 0.0
-  expect trial_that_saw(:a, 0.04).unexplained().is_near(-0.01, 0.0001)
+  expect trial_that_saw(:a, 0.0).unexplained(0) == 0.0
+  expect trial_that_saw(:a, 0.04).unexplained(0).is_near(-0.01, 0.0001)
 }
 
 test "what a probe did during a miss counts as drift, but not if the overflow hid the dose" {
-  expect trial_that_saw(:a, -0.03).unexplained() == -0.03
-  expect trial_that_saw(:a, -0.03, is_spilling: true).unexplained() == 0.0
+  expect trial_that_saw(:a, -0.03).unexplained(0) == -0.03
+  expect trial_that_saw(:a, -0.03, is_spilling: true).unexplained(0) == 0.0
 }
 
 test "a dose arrives from 4 minutes after it began until 3 before it's judged" {
