@@ -1,5 +1,5 @@
 import test_tabs { BrowserTab, css, wait }
-import ./helpers { open_paused, skip_hours, text_of, verdict }
+import ./helpers { open_paused, play_minutes, skip_hours, text_of, verdict }
 
 with test_tabs
 
@@ -39,6 +39,16 @@ test "the gauge confirms rain" {
   wait(5.1s)
   expect check_by_hand(tab, :rain)
     == "10:05 The gauge caught 7.5 mm in 10 minutes. Diagnosis confirmed."
+}
+
+test "the last of a storm in the gauge isn't rain that the controller missed" {
+  tab = open_paused()
+  tab.click("Call a downpour")
+  play_minutes(tab, 53)
+  expect tab.texts(css(".journal .event"))[..2]
+    == ["The rain has stopped.", "Rain is diluting the tank."]
+  expect check_by_hand(tab, :rain)
+    == "10:38 The gauge caught 1.5 mm in 10 minutes. All clear, as diagnosed."
 }
 
 // After an hour the film adds 0.15.
