@@ -1,4 +1,5 @@
 import test_tabs { BrowserTab, css, wait }
+import ./farm { Farm }
 import ./helpers { open_paused, play_minutes, skip_hours, text_of, verdict }
 
 with test_tabs
@@ -60,6 +61,32 @@ test "a pen that catches a probe out early convinces the controller" {
     == "10:45 Pen 5.94, probe 6.09. The controller hadn't found this."
   expect verdict(tab) == "The pH probe is drifting"
   expect check_by_hand(tab, :ph_drift) == "10:45 Pen 5.94, probe 6.09. Diagnosis confirmed."
+}
+
+test "from a trouble's start until after its end, a check says it was missed only before it's found" {
+  set_time_limit(120s)
+  (suspect, trouble, minutes) = each(
+    (Suspect.rain, Trouble.rain, 45),
+    (Suspect.leak, Trouble.leak, 100),
+    (Suspect.ec_drift, Trouble.fouled(:ec), 240),
+    (Suspect.ph_drift, Trouble.fouled(:ph), 240),
+    (Suspect.bottles, Trouble.empty(:acid), 480),
+  )
+
+  var farm = Farm(each(0..3)), was_found = false
+  farm.run(300)
+  farm.cause(trouble)
+  for minute in 0..minutes + 60 {
+    if minute == minutes { farm.mend(trouble) }
+    farm.run(1)
+    is_suspected = farm.controller.suspects(trouble)
+    was_found = was_found or is_suspected
+    outcome = make(suspect, farm.rooftop, farm.controller).outcome
+    if was_found { expect outcome != :missed }
+    if is_suspected and farm.rooftop.has(trouble) { expect outcome == :confirmed }
+  }
+
+  expect was_found
 }
 
 test "a check goes from the panel once it's three hours old" {
