@@ -35,10 +35,11 @@ fn compare(diagnosed: [Trouble], found: [Trouble]) -> Outcome {
   if found.is_empty() { :all_clear } else { :confirmed }
 }
 
-// A pen can't tell that a probe is fouled until the film has begun to matter.
+// A pen can't tell that a probe is fouled until the film has begun to matter. The gauge still holds
+// the last of a storm after it has ended, and then the controller is right to call it either way.
 fn finds(trouble: Trouble, rooftop: Rooftop, controller: Controller) -> Bool {
   match trouble {
-    :rain => rooftop.gauge_mm() > 0.0
+    :rain => rooftop.gauge_mm() > 0.0 and (rooftop.has(:rain) or controller.suspects(:rain))
     :fouled(probe) => drift.is_off(probe, controller.reading.probes.of(probe) - rooftop.pen(probe))
     :leak | :empty(_) => rooftop.has(trouble)
   }
