@@ -92,3 +92,15 @@ test "pointing at a chart reads it at that time" {
   tab.hover(css("h1"))
   expect text_of(tab, "#charts-title") == "Readings"
 }
+
+test "the keyboard can read the charts at an earlier time, and learn what each one measures" {
+  tab = open_paused()
+  tab.focus("24 hours")
+  tab.press("tab")
+  expect tab.has_text(css("[role=tooltip]"), "Electrical conductivity")
+  for _ in 0..3 { tab.press("tab") }
+  tab.press("left")
+  expect text_of(tab, "#charts-title") == "Readings at 09:44"
+  tab.press("tab")
+  expect text_of(tab, "#charts-title") == "Readings"
+}
