@@ -61,6 +61,15 @@ test "the page fits a small phone, even with everything wrong" {
   }
 }
 
+test "the keyboard can reach every tooltip" {
+  tab = open_paused()
+  for button in ["Journal", "Doses", "How it works", "Hide a fault", "A leak"] {
+    tab.click(button)
+    expect tab.count(css("[data-tip]")) > 0
+    expect tab.count(css("[data-tip]:not(button, [tabindex='0'])")) == 0
+  }
+}
+
 test "no run of clicks breaks the page" {
   set_time_limit(120s)
   tab = open_tab("/")

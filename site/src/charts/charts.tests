@@ -104,3 +104,18 @@ test "the keyboard can read the charts at an earlier time, and learn what each o
   tab.press("tab")
   expect text_of(tab, "#charts-title") == "Readings"
 }
+
+test "wherever the pointer can read the charts, the keyboard reads the same" {
+  (span, minutes) = each(("6 hours", 360), ("24 hours", 1440))
+  tab = open_paused()
+  tab.click("Show the truth")
+  tab.click(span)
+  width = tab.bounding_box(css(".ph .plot")).width
+  for x in [1.0, (width / 3.0).round(), width.floor() - 2.0] {
+    tab.point_at(css(".ph .plot"), x, 10.0)
+    pointed = tab.texts(css("#charts-title, .readout-column"))
+    tab.hover(css("h1"))
+    tab.type("Time to read", "{(x / width * F64(minutes)).to_fixed(0)}")
+    expect tab.texts(css("#charts-title, .readout-column")) == pointed
+  }
+}
