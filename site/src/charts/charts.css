@@ -22,6 +22,10 @@ header label { font-weight: 400; }
 .ticks { position: relative; height: 1em; margin: -4px var(--axis-width) 2px var(--readout-width); color: var(--muted-foreground); font-size: 0.75rem; }
 .ticks span { position: absolute; translate: -50%; }
 
+/* The slider stands in for the pointer, so it only shows while the keyboard is on it. */
+.ticks input { position: absolute; bottom: 100%; left: -8px; width: calc(100% + 16px); max-width: none; height: 16px; min-height: 0; margin: 0; translate: 0 4px; opacity: 0; pointer-events: none; }
+.ticks input:focus { opacity: 1; }
+
 .legend { display: flex; flex-wrap: wrap; gap: 2px 16px; margin: 0; padding: 0 0 0 var(--readout-width); color: var(--muted-foreground); font-size: 0.8rem; }
 .legend li { display: flex; align-items: center; margin: 0; }
 .legend i:last-of-type { margin-right: 5px; }

@@ -9,7 +9,7 @@ pub view Charts(farm: Farm, hides_truth: Bool) {
   var hours = 24
   var wants_truth = false
 
-  // How far across the charts the pointer is, from 0 to 1.
+  // How far across the charts the pointer or the keyboard's slider is, from 0 to 1.
   var pointer: F64? = none
 
   live shows_truth = @wants_truth and not hides_truth
@@ -66,10 +66,19 @@ pub view Charts(farm: Farm, hides_truth: Bool) {
         </div>
       </div>
     }
-    <div class="ticks" aria-hidden="true">
+    <div class="ticks">
       for at in @timeline.ticks() {
-        <span style.left="{@timeline.x(at)}%">{clock.time_of_day(at)}</span>
+        <span aria-hidden="true" style.left="{@timeline.x(at)}%">{clock.time_of_day(at)}</span>
       }
+      <input
+        type="range"
+        aria-label="Time to read"
+        aria-valuetext={clock.when(@chosen, farm.now())}
+        max={60 * @hours}
+        value={@chosen - @timeline.start}
+        on.input={@pointer = F64(value) / F64(60 * @hours)}
+        on.blur={@pointer = none}
+      />
     </div>
     <Legend shows_truth={@shows_truth}/>
   </section>
@@ -84,7 +93,7 @@ table meaning(measure: Measure) -> Str {
 view Readout(measure: Measure, sample: Sample, shows_truth: Bool) {
   live values = measure.of(sample)
 
-  <div class="readout-column" data-tip={meaning(measure)}>
+  <div class="readout-column" tabindex="0" data-tip={meaning(measure)}>
     <h3>"{measure.label} "<small>{measure.unit}</small></h3>
     <strong>{@values.reading.to_fixed(measure.places)}</strong>
     if @values.expected is some(expected) {
