@@ -27,6 +27,10 @@ claim never uses Farm.give except [Farm.run, PumpCard]
 // So the page's clock can't do it, and nor can any other control.
 claim never uses Ledger.reset except [PumpCard, diagnosis.Verdict, Reveal]
 
+// The controller hears of a pen or a cleaning only from the controls for those.
+claim never uses Farm.check_by_hand except [diagnosis.Inquiry]
+claim never uses Farm.mend except [mischief.Switch, Reveal]
+
 view Page() {
   <main class="console">
     <TopBar/>

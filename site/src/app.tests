@@ -61,6 +61,22 @@ test "the page fits a small phone, even with everything wrong" {
   }
 }
 
+// A fresh farm would renew every allowance and end every lockout, and no claim can rule that out.
+test "no control starts the farm afresh" {
+  set_time_limit(120s)
+  tab = open_paused()
+  skip_hours(tab, 1)
+  used = tab.texts(css(".used"))
+  for button in [
+    "Open a leak", "Patch the leak", "Foul EC probe", "Clean EC probe", "Empty Acid", "Refill Acid",
+    "Call a downpour", "Dip the pH pen", "Show the truth", "6 hours", "How it works", "Fast",
+    "Pause", "Hide a fault", "A leak", "Mend it", "Hide a fault", "A leak", "Leave it broken",
+  ] {
+    tab.click(button)
+    expect text_of(tab, "[role=timer]") == "Day 2, 10:45" and tab.texts(css(".used")) == used
+  }
+}
+
 test "the keyboard can reach every tooltip" {
   tab = open_paused()
   for button in ["Journal", "Doses", "How it works", "Hide a fault", "A leak"] {

@@ -193,7 +193,21 @@ pub fn Farm.reset_pump(edit self, pump: Pump) {
 
 // The controller is told what a pen read, but only after its own diagnosis has been compared.
 pub fn Farm.check_by_hand(edit self, suspect: Suspect) {
-  claim keeps_doubts(old self, self, suspect.troubles())
+  // A probe is in doubt afterward just if its own pen disagrees with it. No other check has a say.
+  claim every probe: Probe {
+    (its_pen, margin) = if probe == :ec {
+      (Suspect.ec_drift, 0.05)
+    } else {
+      (Suspect.ph_drift, 0.125)
+    }
+
+    @controller.suspects(:fouled(probe))
+      == if suspect == its_pen {
+        (@controller.reading.probes.of(probe) - @rooftop.pen(probe)).abs() >= margin
+      } else {
+        old @controller.suspects(:fouled(probe))
+      }
+  }
 
   made = hand_check.make(suspect, @rooftop, @controller)
   @hand_checks[suspect] = made

@@ -56,6 +56,8 @@ pub fn play_at(chosen: Speed) {
 pub fn skip_an_hour() { @farm.run(60) }
 
 pub fn cause(trouble: Trouble) {
+  claim never uses Farm.mend  // The controller would hear of a cleaning.
+
   @farm.cause(trouble)
 
   // These faults are slow to show, and a newcomer might think that nothing had happened.

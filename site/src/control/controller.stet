@@ -24,6 +24,7 @@ pub type Controller {
   // already has all that the trial saw until then.
   corrected_at: Int = 0,
 }
+  claim @drift.ec.probe == :ec and @drift.ph.probe == :ph
   // Every dose is on trial until it has been judged.
   claim @trial?.dose == @ledger.pending()
   claim every method except [begin, conclude, reset_pump] { identical(@ledger, old @ledger) }

@@ -10,8 +10,13 @@ pub table threshold(probe: Probe) -> F64 {
 }
 
 // A measurement by hand is surer than the sums, so half the gap is enough.
+table measured_threshold(probe: Probe) -> F64 {
+  :ec => 0.05
+  :ph => 0.125
+}
+
 pub fn is_off(probe: Probe, measured_gap: F64) -> Bool {
-  measured_gap.abs() >= threshold(probe) / 2.0
+  measured_gap.abs() >= measured_threshold(probe)
 }
 
 expect is_off(:ec, -0.05) and not is_off(:ec, 0.049)
@@ -21,7 +26,7 @@ expect is_off(:ph, 0.125) and not is_off(:ph, -0.124)
 const fading_minutes = 720.0
 
 pub type Drift {
-  probe: Probe,
+  pub readonly probe: Probe,
   // How much higher the probe is thought to read than the truth.
   pub readonly gap: F64 = 0.0,
   // This stays true until the probe is cleaned, or a measurement by hand clears it.
