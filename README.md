@@ -12,6 +12,24 @@ been tried only in Chromium.
     stet test
     stet prove
 
+## Questions for the owner
+
+The spec leaves these open, and each can do harm as it's built.
+
+1. **Should the partner match a dose that the overflow hid?** It does. Five hidden doses by hand
+   from an empty Part A cost no miss, and the controller then adds 240 mL of Part B alone and finds
+   nothing wrong. Refusing concentrates during an overflow would all but end that.
+2. **Should the controller's holds bind doses by hand?** They don't, so acid by hand can take the
+   water to pH 5.0, and one concentrate can go in while the other is locked out.
+3. **Should a miss count while its probe is in doubt?** It does. A full dose on a fouled EC probe
+   still misses about once in 500, but excusing it would let a dry pump escape its lockout.
+4. **Should dosing stop during a leak?** It goes on, and sends nutrient onto the roof until the
+   daily limits stop it. Stopping would starve the lettuce sooner.
+5. **Should idle pumps be tested?** They aren't, so an empty bottle can go unnoticed for over a day,
+   or for as long as its pump is held. A small daily dose would find it, at the cost of that dose.
+6. **Should the farm outlast a reload?** Nothing is saved, so a reload loses the journal and starts
+   the same morning again, with its allowances and no lockouts.
+
 ## Using it
 
 - **Make trouble.** Call a downpour, open a leak, foul a probe or empty a bottle. The controller
@@ -22,8 +40,9 @@ been tried only in Chromium.
 - **Show the truth** draws the real water on the charts, beside the sensor and the forecast.
 - **Hide a fault** breaks one thing in secret, for you to name.
 
-Nothing is saved, so a reload starts the same morning again. The chemistry is simplified, and its
-figures aren't advice for a real farm.
+Point at a chart to read it at an earlier time, or Tab to its slider. The journal and the table of
+doses each keep their latest 200 rows. The chemistry is simplified, and its figures aren't advice
+for a real farm.
 
 ## The rules
 
@@ -51,44 +70,49 @@ It's also proved that the controller's own doses keep these holds, which don't a
 gives:
 
 - nothing while it diagnoses rain, or while the tank overflows;
-- nothing on the word of a probe that it doubts, until that probe's own pen or cleaning ends the
-  doubt;
+- nothing on the word of a probe that it doubts, until that probe is cleaned or its own pen agrees
+  with it, to within 0.05 of EC or 0.125 of pH;
 - neither concentrate while one of them is locked out, to keep them in balance;
 - no nutrient at a reading of EC 1.6 or more, and no acid at pH 5.6 or less.
 
 The ledger never refuses a dose that the controller plans. Nor does the controller sit idle: at a
 reading below EC 1.2 or above pH 6.4, some dose is under way, unless a hold, a lockout or a daily
-limit stops that probe's pumps. Which dose it picks, and how large, is only tested. And the
+limit stops one of that probe's pumps. Which dose it picks, and how large, is only tested. And the
 controller isn't told when you make trouble.
 
 On the page, only the controller and a pump's card can start a dose. Only that card, the verdict's
 button and the dialog that ends a mystery can reset a pump, and the dialog does so only when you
-have it mend that pump's empty bottle. Claims about a page rest on Stet's experimental model of
-one. It's only tested that each button names the right pump, and that the page keeps the same farm
-and ledger until it's reloaded.
+have it mend that pump's empty bottle. Only a suspect's row can make a check by hand, and only a
+fault's button or that dialog can mend one. Claims about a page rest on Stet's experimental model of
+one. It's only tested that these wait for a press, that each button names the right pump, and that
+the page keeps the same farm and ledger until it's reloaded.
 
-Where the brief was silent, the figures and the holds above were chosen, and so were these, which
-are only tested:
+Where the brief was silent, the figures and the holds above were chosen. So were today's answers to
+the owner's questions, and these two, which are only tested:
 
 - A pump that has missed is tried again without waiting for the water to need it, if the water has
   room for the dose. It still keeps the holds, and takes its turn.
-- A dose of a concentrate that the overflow hid is taken to have gone in, so its partner matches it.
-- Dosing goes on during a leak, since the daily limits cap the waste.
+- A dose is credited with what its probe does while it's arriving, from 4 minutes after it begins
+  until 3 before it's judged. A leak is allowed for only in the minutes when rain doesn't hide it.
 
 ## What's only tested
 
 - **The diagnosis,** at many hours of the day and in different weather. Rain is found in 4 minutes,
   a leak in 90 and a fouled probe in 4 hours, and a healthy week raises no false alarm. An empty
   bottle is found only once its pump has tried three doses. Faults that overlap can fool it for a
-  while, since rain hides a new leak and an overflow hides EC drift.
-- **That a dose is judged rightly,** against what really left its bottle, through weeks of random
-  meddling. No dose from an empty bottle passes, and no full dose misses while its probe is trusted.
-  A good dose by hand can miss while its probe is in doubt, since a fouled probe shows too little of
-  it. The same runs compare the farm with a plain notebook of the rules.
+  while, since rain hides a new leak and an overflow hides EC drift. A film on the EC probe takes
+  longer to find in water weaker than about EC 0.7, and below about 0.4 it isn't found until doses
+  resume.
+- **That a dose is judged rightly,** against what really left its bottle, under each overlap of
+  rain, a leak and a fouled probe, and through weeks of random meddling. No dose from an empty
+  bottle passes in those, and no full dose misses on a clean probe. One can miss on a fouled EC
+  probe, even before that's doubted, in strong water or when rain and a leak come too. The random
+  runs also compare the farm with a plain notebook of the rules.
+- **The forecast,** against the real water, and after a pen or a cleaning at any minute of a dose.
 - **The simulation,** against figures worked out by hand. That includes what a dose does to the
   water, and what the sensors read.
-- **The page:** its figures, charts, picture, hand checks and game, random clicks, and a phone's
-  width.
+- **The page:** its figures, charts, picture, hand checks and game, random clicks, the keyboard's
+  way to the charts, and a phone's width.
 
 ## The code
 
