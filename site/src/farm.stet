@@ -154,6 +154,11 @@ pub fn Farm.give(edit self, pump: Pump, ml: Int) {
 
   claim if fails { identical(self, old self) }
 
+  // Whoever asks, no concentrate starts while the tank really overflows, or is said to.
+  claim if succeeds and pump != :acid {
+    not old @rooftop.tank.is_spilling and not old @controller.books.is_spilling()
+  }
+
   dose = Dose { pump, ml, at: @now() }
   @controller.begin(dose)
   @rooftop.run_pump(dose)

@@ -307,13 +307,16 @@ fn mixed_by(dose: Dose) -> Int {
   dose.at + (if dose.pump == :acid { 16 } else { 21 })
 }
 
-fn Notebook.verdict(self, dose: Dose) -> Str {
+fn Notebook.verdict(self, dose: Dose, farm: Farm) -> Str {
   (least, most, limit) = if dose.pump == :acid { (5, 10, 80) } else { (40, 60, 300) }
   today = @doses.filter(other => other.pump == dose.pump and dose.at - other.at < 24 * 60)
   if @misses.of(dose.pump) >= 3 { return "locked_out" }
   if dose.ml < least or dose.ml > most { return "wrong_size" }
   if today.sum(other => other.ml) + dose.ml > limit { return "over_limit" }
-  if @doses.any(other => dose.at < mixed_by(other)) { "still_mixing" } else { "given" }
+  if @doses.any(other => dose.at < mixed_by(other)) { return "still_mixing" }
+  rain_row = evidence.against(:rain, farm.controller).words
+  if dose.pump != :acid and rain_row == "Water is going down the overflow." { return "overflowing" }
+  "given"
 }
 
 fn Notebook.watch_a_minute(edit self, edit farm: Farm) {
@@ -331,7 +334,7 @@ fn Notebook.watch_a_minute(edit self, edit farm: Farm) {
   }
 
   if farm.rooftop.tank.runs.get(@doses.size) is some(dose) {
-    expect dose.at == farm.now() and @verdict(dose) == "given"
+    expect dose.at == farm.now() and @verdict(dose, farm) == "given"
     holds: List<Trouble> = if dose.pump == :acid {
       [:rain, :fouled(:ph)]
     } else {
@@ -353,7 +356,7 @@ fn Notebook.dose_by_hand(edit self, edit farm: Farm, pump: Pump, ml: Int) {
   dose = Dose { pump, ml, at: farm.now() }
   var outcome: Text = "given"
   farm.give(pump, ml) catch refusal { outcome = refusal.name }
-  expect outcome == @verdict(dose)
+  expect outcome == @verdict(dose, farm)
   if outcome == "given" { @enter(dose, farm) }
   @seen.add(outcome)
 }
@@ -388,7 +391,28 @@ test "through two weeks of meddling, the farm agrees with a notebook of the rule
     expect farm.controller.ledger.misses == notebook.misses
   }
 
-  expect notebook.seen.size == 8  // That's three responses, four refusals and a dose by hand.
+  expect notebook.seen.size == 9  // That's three responses, five refusals and a dose by hand.
+}
+
+// Tries each pump by hand on a copy of the farm, so that the run goes on as it would have.
+fn Notebook.try_every_pump(edit self, farm: Farm) {
+  for pump in Pump.all {
+    var tried = copy farm, notes = copy self
+    notes.dose_by_hand(edit tried, pump, pump.smallest_dose)
+    @seen = notes.seen
+  }
+}
+
+test "at each minute of a long storm and after it, a dose by hand is taken just as the notebook says" {
+  set_time_limit(120s)
+  var farm = Farm(each(0..3)), notebook = Notebook {}
+  for minute in 0..240 {
+    if minute < 120 { farm.cause(:rain) }
+    notebook.watch_a_minute(edit farm)
+    notebook.try_every_pump(farm)
+  }
+
+  expect notebook.seen.has("overflowing") and notebook.seen.has("given")
 }
 
 test "with everything wrong at once, the farm recovers once it's all been mended" {
