@@ -16,18 +16,15 @@ been tried only in Chromium.
 
 The spec leaves these open, and each can do harm as it's built.
 
-1. **Should the partner match a dose that the overflow hid?** It does. Five hidden doses by hand
-   from an empty Part A cost no miss, and the controller then adds 240 mL of Part B alone and finds
-   nothing wrong. Refusing concentrates during an overflow would all but end that.
-2. **Should the controller's holds bind doses by hand?** They don't, so acid by hand can take the
+1. **Should the controller's holds bind doses by hand?** They don't, so acid by hand can take the
    water to pH 5.0, and one concentrate can go in while the other is locked out.
-3. **Should a miss count while its probe is in doubt?** It does. A full dose on a fouled EC probe
+2. **Should a miss count while its probe is in doubt?** It does. A full dose on a fouled EC probe
    still misses about once in 500, but excusing it would let a dry pump escape its lockout.
-4. **Should dosing stop during a leak?** It goes on, and sends nutrient onto the roof until the
+3. **Should dosing stop during a leak?** It goes on, and sends nutrient onto the roof until the
    daily limits stop it. Stopping would starve the lettuce sooner.
-5. **Should idle pumps be tested?** They aren't, so an empty bottle can go unnoticed for over a day,
+4. **Should idle pumps be tested?** They aren't, so an empty bottle can go unnoticed for over a day,
    or for as long as its pump is held. A small daily dose would find it, at the cost of that dose.
-6. **Should the farm outlast a reload?** Nothing is saved, so a reload loses the journal and starts
+5. **Should the farm outlast a reload?** Nothing is saved, so a reload loses the journal and starts
    the same morning again, with its allowances and no lockouts.
 
 ## Using it
@@ -46,8 +43,9 @@ for a real farm.
 
 ## The rules
 
-These are proved for every dose, whether it's the controller's or yours. The ledger keeps them
-(`rules/ledger.stet`), and the claims in `farm.stet` tie it to the pumps, the tank and the clock.
+These are proved for every dose, whether it's the controller's or yours. The ledger keeps the
+first four (`rules/ledger.stet`), the controller keeps those that need its readings, and the claims
+in `farm.stet` tie them to the pumps, the tank and the clock.
 
 1. **Parts A and B are never dosed together.** Their doses start more than 20 minutes apart, and
    the tank never holds two doses that haven't mixed.
@@ -61,10 +59,19 @@ These are proved for every dose, whether it's the controller's or yours. The led
    seen is only tested.
 4. **Each pump stays within its daily limit, in whole milliliters.** That's 300 mL for a
    concentrate and 80 mL for acid, in any 24 hours, so midnight doesn't renew it. Nor does a reset.
+5. **No concentrate starts while the tank overflows,** since that would hide the dose. Acid may go
+   in, and so may a concentrate in rain that isn't overflowing. The refusal lasts for as long as the
+   Rain row says "Water is going down the overflow", which is until 10 minutes have passed without
+   a spill. The row's words and those 10 minutes are only tested.
 
 A dose is accepted just when it keeps those rules and is of its pump's size, which is 40 to 60 mL
-for a concentrate and 5 to 10 mL for acid. The reason that the ledger gives for a refusal is a true
-one. A run takes no more than its dose, and only from its own bottle.
+for a concentrate and 5 to 10 mL for acid. The reason for a refusal is a true one, though its
+wording is only tested. A refused dose changes nothing: it uses no allowance, starts no wait and is
+no miss. A run takes no more than its dose, and only from its own bottle.
+
+Rule 5 has a limit. A concentrate that began before the overflow is still hidden by it, and nothing
+can tell whether it went in. It counts neither way and its partner matches it, so if its bottle was
+empty, the lettuce gets that much of the partner alone.
 
 It's also proved that the controller's own doses keep these holds, which don't apply to yours. It
 gives:
@@ -75,7 +82,7 @@ gives:
 - neither concentrate while one of them is locked out, to keep them in balance;
 - no nutrient at a reading of EC 1.6 or more, and no acid at pH 5.6 or less.
 
-The ledger never refuses a dose that the controller plans. Nor does the controller sit idle: at a
+No dose that the controller plans is ever refused. Nor does the controller sit idle: at a
 reading below EC 1.2 or above pH 6.4, some dose is under way, unless a hold, a lockout or a daily
 limit stops one of that probe's pumps. Which dose it picks, and how large, is only tested. And the
 controller isn't told when you make trouble.

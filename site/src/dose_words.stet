@@ -37,6 +37,7 @@ pub fn refusal(why: Refusal, pump: Pump, ledger: Ledger) -> Text {
       last = ledger.doses.last() else panic("only a dose can be mixing")
       "{last.pump.label} is still mixing, so nothing can go in before {clock.time_of_day(last.mixed_at())}."
     }
+    :overflowing => "The overflow would hide the dose, so {pump.label} has to wait."
   }
 }
 

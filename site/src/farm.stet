@@ -1,5 +1,5 @@
 // Joins the controller to the rooftop. Readings go one way, and doses the other.
-import ./control/controller { Controller, is_dose_due, is_held }
+import ./control/controller { Controller, is_allowed, is_dose_due, is_held }
 import ./control/trial { Trial }
 import ./evidence { Suspect }
 import ./hand_check { HandCheck }
@@ -7,9 +7,7 @@ import ./history { History }
 import ./journal { Event, Journal }
 import ./recent
 import ./rules/clock { Minute }
-import ./rules/ledger {
-  Dose, Ledger, is_counted, is_reset_alone, is_settled, keeps_the_rules, safe_from,
-}
+import ./rules/ledger { Dose, Ledger, is_counted, is_reset_alone, is_settled, safe_from }
 import ./rules/probes { Probe }
 import ./rules/pumps { Pump }
 import ./rules/trouble { Trouble }
@@ -43,6 +41,8 @@ pub type Farm {
       and plume.ml <= dose.ml
       and dose.at + plume.minutes == @rooftop.now
   }
+  // The controller knows of an overflow in the minute that it starts.
+  claim if @rooftop.tank.is_spilling { @controller.books.is_spilling() }
   claim every method except [run, step] { @rooftop.now == old @rooftop.now }
   // Whatever else the grower does, and however long she waits, a pump that's locked out stays so
   // and makes no run.
@@ -110,7 +110,7 @@ pub fn Farm.run(edit self, minutes: Int) {
 fn Farm.step(edit self) {
   claim @now() == old @now() + 1
 
-  // The ledger never refuses the controller's own plan, so the panic below can't be reached.
+  // The controller's own plan is never refused, so the panic below can't be reached.
   claim Farm.give never failed
 
   // A dose is judged once it has mixed, and counts just as the table of doses shows it.
@@ -145,9 +145,9 @@ fn Farm.step(edit self) {
   }
 }
 
-// Gives a dose now, or fails with the ledger's refusal. The grower's own doses come this way too.
+// Gives a dose now, or fails with a refusal. The grower's own doses come this way too.
 pub fn Farm.give(edit self, pump: Pump, ml: Int) {
-  claim succeeds == keeps_the_rules(old @controller.ledger, Dose { pump, ml, at: @now() })
+  claim succeeds == is_allowed(old @controller, Dose { pump, ml, at: @now() })
   claim if succeeds {
     @rooftop.tank.runs == old @rooftop.tank.runs + [Dose { pump, ml, at: @now() }]
   }

@@ -207,17 +207,24 @@ test "a probe that's cleaned while a dose mixes isn't blamed for its old film" {
     == "The probe follows the weather and the doses."
 }
 
+// Keeps a storm going, and stops in the last minute before the tank overflows.
+fn rain_to_the_brim(edit farm: Farm) {
+  loop {
+    farm.cause(:rain)
+    var later = copy farm
+    later.run(1)
+    if later.rooftop.tank.is_spilling { return }
+    farm = later
+  }
+}
+
 test "a dose that the overflow hides isn't forecast twice" {
   var farm = Farm(4)
   farm.run(2025)
-  for _ in 0..2 {
-    farm.cause(:rain)
-    farm.run(30)
-  }
-
-  farm.cause(:rain)
+  rain_to_the_brim(edit farm)
   farm.give(:a, 40)
   farm.run(20)
+  expect farm.controller.trial?.is_spoiled == true
   expect farm.controller.expected(:ec).is_near(farm.rooftop.tank.water.ec, 0.02)
 }
 
@@ -236,10 +243,7 @@ test "a pen or a cleaning at any minute of a dose makes the forecast true, and j
   (attention, is_dry) = (each(Attention.all), each(true, false))
   var mixing = farm_at_some_hour(4)
   if attention == :pen_in_an_overflow {
-    while not mixing.rooftop.tank.is_spilling {
-      mixing.cause(:rain)
-      mixing.run(20)
-    }
+    rain_to_the_brim(edit mixing)
   } else {
     mixing.cause(:fouled(probe))
     mixing.run(360)
@@ -310,13 +314,12 @@ fn mixed_by(dose: Dose) -> Int {
 fn Notebook.verdict(self, dose: Dose, farm: Farm) -> Str {
   (least, most, limit) = if dose.pump == :acid { (5, 10, 80) } else { (40, 60, 300) }
   today = @doses.filter(other => other.pump == dose.pump and dose.at - other.at < 24 * 60)
+  rain_row = evidence.against(:rain, farm.controller).words
+  if dose.pump != :acid and rain_row == "Water is going down the overflow." { return "overflowing" }
   if @misses.of(dose.pump) >= 3 { return "locked_out" }
   if dose.ml < least or dose.ml > most { return "wrong_size" }
   if today.sum(other => other.ml) + dose.ml > limit { return "over_limit" }
-  if @doses.any(other => dose.at < mixed_by(other)) { return "still_mixing" }
-  rain_row = evidence.against(:rain, farm.controller).words
-  if dose.pump != :acid and rain_row == "Water is going down the overflow." { return "overflowing" }
-  "given"
+  if @doses.any(other => dose.at < mixed_by(other)) { "still_mixing" } else { "given" }
 }
 
 fn Notebook.watch_a_minute(edit self, edit farm: Farm) {

@@ -2,7 +2,8 @@
 import ../rules/clock { Minute }
 import ../rules/handbook
 import ../rules/ledger {
-  Dose, Ledger, is_counted, is_reset_alone, is_settled, is_within_limit, keeps_the_rules, safe_from,
+  Dose, Ledger, Refusal, is_counted, is_reset_alone, is_settled, is_within_limit, keeps_the_rules,
+  safe_from,
 }
 import ../rules/probes { PerProbe, Probe, Reading }
 import ../rules/pumps { Pump }
@@ -36,6 +37,12 @@ pub type Controller {
     }
   }
 
+// Whether a dose may start, whoever asks for it.
+pub spec fn is_allowed(controller: Controller, dose: Dose) -> Bool {
+  keeps_the_rules(controller.ledger, dose)
+    and (dose.pump == :acid or not controller.books.is_spilling())
+}
+
 // Whether the controller has to leave a pump alone. This names each pump's probe and partner again,
 // so that a slip in the code's can't change them too.
 pub spec fn is_held(controller: Controller, pump: Pump) -> Bool {
@@ -68,7 +75,7 @@ pub fn Controller.new(reading: Reading) -> Controller {
 // Takes in one minute's readings.
 pub fn Controller.observe(edit self, reading: Reading) {
   claim identical(@reading, reading)
-  claim if reading.is_spilling { @suspects(:rain) }
+  claim if reading.is_spilling { @books.is_spilling() and @suspects(:rain) }
 
   // Only an overflow excuses a dose, and then only a concentrate's.
   claim if old @trial is some(was) and @trial is some(trial) {
@@ -123,14 +130,18 @@ table side(pump: Pump) -> Int {
   :acid => 0
 }
 
-// Enters a dose in the ledger, or fails with the ledger's refusal.
+// Enters a dose in the ledger, or fails with a refusal.
 pub fn Controller.begin(edit self, dose: Dose) {
-  claim succeeds == keeps_the_rules(old @ledger, dose)
+  claim succeeds == is_allowed(old self, dose)
   claim if succeeds { @ledger.doses == old @ledger.doses + [dose] }
   claim if succeeds { @trial is some(trial) and not trial.is_spoiled }
   claim @ledger.misses == old @ledger.misses
   claim if fails { identical(self, old self) }
 
+  // The reason that the grower is given is a true one.
+  claim if fails Refusal.overflowing { dose.pump != :acid and @books.is_spilling() }
+
+  if dose.pump != :acid and @books.is_spilling() { fail Refusal.overflowing }
   @ledger.give(dose)
   @trial = Trial(dose, @reading.liters)
   @corrected_at = 0
@@ -155,7 +166,7 @@ pub fn Controller.plan(self, pump: Pump, now: Minute) -> Plan {
 // Acid goes first, since a leak can keep the concentrates busy for hours.
 pub fn Controller.next_dose(self, now: Minute) -> Dose? {
   claim if result is some(dose) { dose.at == now and not is_held(self, dose.pump) }
-  claim if result is some(dose) and is_settled(@ledger, now) { keeps_the_rules(@ledger, dose) }
+  claim if result is some(dose) and is_settled(@ledger, now) { is_allowed(self, dose) }
   claim if is_dose_due(self, now) and not @ledger.is_waiting { result is not none }
 
   if @ledger.is_waiting { return none }

@@ -41,7 +41,8 @@ test "a dose that the overflow hid neither adds a miss nor clears one, but one t
   expect controller.ledger.misses.a == 1
   see_through(edit controller, Dose { pump: :a, ml: 40, at: 21 }, 1.0, is_spilling: true)
   expect controller.ledger.misses.a == 1
-  see_through(edit controller, Dose { pump: :a, ml: 40, at: 42 }, 1.05)
+  for _ in 0..10 { controller.observe(reading(1.0)) }
+  see_through(edit controller, Dose { pump: :a, ml: 40, at: 52 }, 1.05)
   expect controller.ledger.misses.a == 0
 }
 

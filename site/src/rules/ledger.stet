@@ -14,7 +14,8 @@ pub fn Dose.mixed_at(self) -> Int { @at + pumping_minutes + @pump.mixing_minutes
 // A response is unclear if something kept the probe from showing it, such as an overflow.
 pub type Response = worked | no_effect | unclear
 
-pub type Refusal = locked_out | still_mixing | wrong_size | over_limit
+// The ledger finds the first four. The rest depend on the readings, so the controller finds them.
+pub type Refusal = locked_out | still_mixing | wrong_size | over_limit | overflowing
 
 pub type Ledger {
   pub readonly doses: List<Dose> = [],

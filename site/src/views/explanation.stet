@@ -38,6 +38,9 @@ pub view Explanation() {
         <li>
           "In any 24 hours, a nutrient pump gives at most {Pump.a.daily_limit} mL, and the acid pump {Pump.acid.daily_limit} mL."
         </li>
+        <li>
+          "No nutrient goes in while water is going down the overflow, which would hide the dose."
+        </li>
       </ul>
     </div>
   </div>

@@ -96,21 +96,6 @@ test "an empty bottle's pump is locked out, and refilling it isn't enough withou
   expect verdict(tab) == "Nothing found" and allowances(tab)[0] == "220 of 300 mL in 24 hours"
 }
 
-test "an overflow holds every pump, and a dose by hand that it hides isn't a miss" {
-  tab = open_paused()
-  for button in ["Empty Part A", "Call a downpour"] { tab.click(button) }
-  play_minutes(tab, 45)
-  tab.click("Call a downpour")
-  play_minutes(tab, 10)
-  expect text_of(tab, ".suspect-rain .evidence") == "Water is going down the overflow."
-  expect tab.count(css(".spill")) == 1
-  expect tab.texts(css(".doing")) == List.filled(3, "Held until the rain stops")
-  tab.click("Dose 40 mL of Part A")
-  play_minutes(tab, 21)
-  expect text_of(tab, ".response .badge") == "Hidden by the overflow" and misses(tab) == "0 0 0"
-  expect allowances(tab)[0] == "140 of 300 mL in 24 hours"
-}
-
 // Leaves the page at 10:30, as the first downpour ends.
 fn fill_the_tank_with_part_a_empty() -> BrowserTab {
   tab = open_paused()
@@ -125,10 +110,12 @@ fn expect_refusal_for_the_overflow(tab: BrowserTab, pump: Str) {
   expect tab.has_text(css(".toast"), "The overflow would hide the dose, so {pump} has to wait.")
 }
 
-test "an overflow refuses both concentrates by hand, but not acid" {
+test "an overflow holds every pump, and refuses both concentrates by hand, but not acid" {
   tab = fill_the_tank_with_part_a_empty()
   tab.click("Call a downpour")
   play_minutes(tab, 15)
+  expect tab.count(css(".spill")) == 1
+  expect tab.texts(css(".doing")) == List.filled(3, "Held until the rain stops")
   for pump in ["Part A", "Part B"] { expect_refusal_for_the_overflow(tab, pump) }
   expect allowances(tab)[..2] == List.filled(2, "100 of 300 mL in 24 hours")
   tab.click("Dose 5 mL of Acid")

@@ -37,4 +37,7 @@ test "the explanation gives the real limits" {
   expect tab.is_visible(
     "In any 24 hours, a nutrient pump gives at most 300 mL, and the acid pump 80 mL."
   )
+  expect tab.is_visible(
+    "No nutrient goes in while water is going down the overflow, which would hide the dose."
+  )
 }
