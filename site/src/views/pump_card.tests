@@ -153,12 +153,64 @@ test "a dose that began before the overflow is hidden, isn't a miss, and is matc
   expect text_of(tab, "#response-title") == "Latest dose: 40 mL of Part B at 11:25"
 }
 
+test "acid by hand goes in until the probe reads too sour" {
+  tab = open_paused()
+  skip_hours(tab, 1)
+  for time in ["10:45", "11:01", "11:17", "11:33", "11:49", "12:05"] {
+    tab.click("Dose 5 mL of Acid")
+    expect text_of(tab, "#response-title") == "Latest dose: 5 mL of Acid at {time}"
+    play_minutes(tab, 16)
+  }
+
+  tab.click("Dose 5 mL of Acid")
+  expect allowances(tab)[2] == "66 of 80 mL in 24 hours" and tab.count(css(".plume")) == 0
+  expect tab.has_text(
+    css(".toast"),
+    "The probe reads pH 5.57, so the water is already too sour for more acid.",
+  )
+}
+
+test "concentrates by hand go in until the probe reads too strong" {
+  tab = open_paused()
+  play_minutes(tab, 11)
+  tab.click("Dose 40 mL of Part A")
+  play_minutes(tab, 21)
+  expect text_of(tab, "#response-title") == "Latest dose: 40 mL of Part B at 10:17"
+  play_minutes(tab, 21)
+  for (pump, time) in [("Part A", "10:38"), ("Part B", "10:59")] {
+    tab.click("Dose 40 mL of {pump}")
+    expect text_of(tab, "#response-title") == "Latest dose: 40 mL of {pump} at {time}"
+    play_minutes(tab, 21)
+  }
+
+  for pump in ["Part A", "Part B"] {
+    tab.click("Dose 40 mL of {pump}")
+    expect allowances(tab)[..2] == List.filled(2, "180 of 300 mL in 24 hours")
+    expect tab.has_text(
+      css(".toast"),
+      "The probe reads EC 1.60, so the water is already too strong for more {pump}.",
+    )
+  }
+}
+
+test "one concentrate can be dosed by hand while the other is locked out" {
+  tab = open_paused()
+  tab.click("Empty Part A")
+  play_minutes(tab, 11)
+  tab.click("Dose 40 mL of Part A")
+  play_minutes(tab, 63)
+  expect verdict(tab) == "Part A is locked out"
+  tab.click("Dose 40 mL of Part B")
+  expect text_of(tab, "#response-title") == "Latest dose: 40 mL of Part B at 10:59"
+}
+
 test "a probe that's in doubt holds its own pump, which can still be dosed by hand" {
   tab = open_paused()
   tab.click("Foul pH probe")
   skip_hours(tab, 3)
   expect tab.texts(css(".doing"))
     == ["Not needed now", "Not needed now", "Held: its probe is in doubt"]
+  expect text_of(tab, "[role=timer]") == "Day 2, 12:45" and tab.texts(css(".readout"))[1] == "6.34"
   tab.click("Dose 5 mL of Acid")
   expect text_of(tab, ".pump-acid .doing") == "Mixing, 16 min left"
 }
