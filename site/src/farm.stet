@@ -159,6 +159,10 @@ pub fn Farm.give(edit self, pump: Pump, ml: Int) {
     not old @rooftop.tank.is_spilling and not old @controller.books.is_spilling()
   }
 
+  // Nor does any dose start in water that already reads too sour or too strong for it.
+  claim if pump == :acid and old @controller.reading.probes.ph <= 5.6 { fails }
+  claim if pump != :acid and old @controller.reading.probes.ec >= 1.6 { fails }
+
   dose = Dose { pump, ml, at: @now() }
   @controller.begin(dose)
   @rooftop.run_pump(dose)

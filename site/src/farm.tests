@@ -316,6 +316,9 @@ fn Notebook.verdict(self, dose: Dose, farm: Farm) -> Str {
   today = @doses.filter(other => other.pump == dose.pump and dose.at - other.at < 24 * 60)
   rain_row = evidence.against(:rain, farm.controller).words
   if dose.pump != :acid and rain_row == "Water is going down the overflow." { return "overflowing" }
+  reading = farm.controller.reading.probes
+  if dose.pump == :acid and reading.ph <= 5.6 { return "too_sour" }
+  if dose.pump != :acid and reading.ec >= 1.6 { return "too_strong" }
   if @misses.of(dose.pump) >= 3 { return "locked_out" }
   if dose.ml < least or dose.ml > most { return "wrong_size" }
   if today.sum(other => other.ml) + dose.ml > limit { return "over_limit" }
@@ -416,6 +419,23 @@ test "at each minute of a long storm and after it, a dose by hand is taken just 
   }
 
   expect notebook.seen.has("overflowing") and notebook.seen.has("given")
+}
+
+test "a grower who presses every minute is stopped once the water reads too sour or too strong" {
+  set_time_limit(120s)
+  (pumps, refusal) = each(([Pump.acid, :acid], "too_sour"), ([Pump.a, :b], "too_strong"))
+  var farm = Farm(each(0..3)), notebook = Notebook {}
+  for minute in 0..480 {
+    pump = pumps[minute % 2]
+    notebook.dose_by_hand(edit farm, pump, pump.smallest_dose)
+    notebook.watch_a_minute(edit farm)
+    notebook.try_every_pump(farm)
+
+    // The water goes past its range by one dose at most.
+    expect farm.rooftop.tank.water.ph > 5.49 and farm.rooftop.tank.water.ec < 1.66
+  }
+
+  expect notebook.seen.has(refusal)
 }
 
 test "with everything wrong at once, the farm recovers once it's all been mended" {
