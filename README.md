@@ -16,15 +16,13 @@ been tried only in Chromium.
 
 The spec leaves these open, and each can do harm as it's built.
 
-1. **Should the controller's holds bind doses by hand?** They don't, so acid by hand can take the
-   water to pH 5.0, and one concentrate can go in while the other is locked out.
-2. **Should a miss count while its probe is in doubt?** It does. A full dose on a fouled EC probe
+1. **Should a miss count while its probe is in doubt?** It does. A full dose on a fouled EC probe
    still misses about once in 500, but excusing it would let a dry pump escape its lockout.
-3. **Should dosing stop during a leak?** It goes on, and sends nutrient onto the roof until the
+2. **Should dosing stop during a leak?** It goes on, and sends nutrient onto the roof until the
    daily limits stop it. Stopping would starve the lettuce sooner.
-4. **Should idle pumps be tested?** They aren't, so an empty bottle can go unnoticed for over a day,
+3. **Should idle pumps be tested?** They aren't, so an empty bottle can go unnoticed for over a day,
    or for as long as its pump is held. A small daily dose would find it, at the cost of that dose.
-5. **Should the farm outlast a reload?** Nothing is saved, so a reload loses the journal and starts
+4. **Should the farm outlast a reload?** Nothing is saved, so a reload loses the journal and starts
    the same morning again, with its allowances and no lockouts.
 
 ## Using it
@@ -33,7 +31,7 @@ The spec leaves these open, and each can do harm as it's built.
   isn't told. Change the speed or skip an hour, and watch the evidence build.
 - **Check it by hand.** Each suspect has a measurement, and the page says whether that confirms or
   contradicts the diagnosis. The controller is told what a pen reads, and when a probe is cleaned.
-- **Dose by hand,** under the same rules as the controller. A refusal says why.
+- **Dose by hand,** under the six rules below. A refusal says why.
 - **Show the truth** draws the real water on the charts, beside the sensor and the forecast.
 - **Hide a fault** breaks one thing in secret, for you to name.
 
@@ -63,6 +61,9 @@ in `farm.stet` tie them to the pumps, the tank and the clock.
    in, and so may a concentrate in rain that isn't overflowing. The refusal lasts for as long as the
    Rain row says "Water is going down the overflow", which is until 10 minutes have passed without
    a spill. The row's words and those 10 minutes are only tested.
+6. **No acid starts at a reading of pH 5.6 or less, and no concentrate at EC 1.6 or more,** even if
+   that probe is in doubt. This goes by the reading before it's rounded for the page, so EC 1.597
+   shows as 1.60 and still takes a dose.
 
 A dose is accepted just when it keeps those rules and is of its pump's size, which is 40 to 60 mL
 for a concentrate and 5 to 10 mL for acid. The reason for a refusal is a true one, though its
@@ -73,14 +74,13 @@ Rule 5 has a limit. A concentrate that began before the overflow is still hidden
 can tell whether it went in. It counts neither way and its partner matches it, so if its bottle was
 empty, the lettuce gets that much of the partner alone.
 
-It's also proved that the controller's own doses keep these holds, which don't apply to yours. It
-gives:
+It's also proved that the controller's own doses keep these holds. They don't bind you, so you may
+dose on a probe in doubt, or give one concentrate while the other is locked out. It gives:
 
-- nothing while it diagnoses rain, or while the tank overflows;
+- nothing while it diagnoses rain, and so not even acid while the tank overflows;
 - nothing on the word of a probe that it doubts, until that probe is cleaned or its own pen agrees
   with it, to within 0.05 of EC or 0.125 of pH;
-- neither concentrate while one of them is locked out, to keep them in balance;
-- no nutrient at a reading of EC 1.6 or more, and no acid at pH 5.6 or less.
+- neither concentrate while one of them is locked out, to keep them in balance.
 
 No dose that the controller plans is ever refused. Nor does the controller sit idle: at a
 reading below EC 1.2 or above pH 6.4, some dose is under way, unless a hold, a lockout or a daily

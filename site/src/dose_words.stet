@@ -2,7 +2,7 @@
 import ./control/controller { Controller }
 import ./control/planner { Hold }
 import ./rules/clock { Minute }
-import ./rules/ledger { Dose, Ledger, Refusal, Response }
+import ./rules/ledger { Dose, Refusal, Response }
 import ./rules/pumps { Pump }
 
 pub fn status(pump: Pump, controller: Controller, now: Minute) -> Text {
@@ -28,16 +28,20 @@ table reason(hold: Hold) -> Str {
 
 pub fn minutes_left(dose: Dose, now: Minute) -> Text { "{dose.mixed_at() - now} min left" }
 
-pub fn refusal(why: Refusal, pump: Pump, ledger: Ledger) -> Text {
+pub fn refusal(why: Refusal, pump: Pump, controller: Controller) -> Text {
+  reading = controller.reading.probes
   match why {
     :locked_out => "{pump.label} is locked out until you reset it."
     :over_limit => "That would take {pump.label} past {pump.daily_limit} mL in 24 hours."
     :wrong_size => "{pump.label} gives {pump.smallest_dose} to {pump.largest_dose} mL at a time."
     :still_mixing => {
-      last = ledger.doses.last() else panic("only a dose can be mixing")
+      last = controller.ledger.doses.last() else panic("only a dose can be mixing")
       "{last.pump.label} is still mixing, so nothing can go in before {clock.time_of_day(last.mixed_at())}."
     }
     :overflowing => "The overflow would hide the dose, so {pump.label} has to wait."
+    :too_sour =>
+      "The probe reads pH {reading.ph.to_fixed(2)}, so the water is already too sour for more acid."
+    :too_strong => "The probe reads EC {reading.ec.to_fixed(2)}, so the water is already too strong for more {pump.label}."
   }
 }
 

@@ -397,7 +397,8 @@ test "through two weeks of meddling, the farm agrees with a notebook of the rule
     expect farm.controller.ledger.misses == notebook.misses
   }
 
-  expect notebook.seen.size == 9  // That's three responses, five refusals and a dose by hand.
+  // That's three responses, a dose by hand and every refusal but one, which a test below reaches.
+  expect notebook.seen.size == 10 and not notebook.seen.has("too_strong")
 }
 
 // Tries each pump by hand on a copy of the farm, so that the run goes on as it would have.

@@ -39,8 +39,13 @@ pub type Controller {
 
 // Whether a dose may start, whoever asks for it.
 pub spec fn is_allowed(controller: Controller, dose: Dose) -> Bool {
-  keeps_the_rules(controller.ledger, dose)
-    and (dose.pump == :acid or not controller.books.is_spilling())
+  reading = controller.reading.probes
+  can_only_harm = match dose.pump {
+    :acid => reading.ph <= 5.6
+    :a | :b => reading.ec >= 1.6 or controller.books.is_spilling()
+  }
+
+  keeps_the_rules(controller.ledger, dose) and not can_only_harm
 }
 
 // Whether the controller has to leave a pump alone. This names each pump's probe and partner again,
@@ -140,8 +145,16 @@ pub fn Controller.begin(edit self, dose: Dose) {
 
   // The reason that the grower is given is a true one.
   claim if fails Refusal.overflowing { dose.pump != :acid and @books.is_spilling() }
+  claim if fails Refusal.too_strong { dose.pump != :acid and @reading.probes.ec >= 1.6 }
+  claim if fails Refusal.too_sour { dose.pump == :acid and @reading.probes.ph <= 5.6 }
 
-  if dose.pump != :acid and @books.is_spilling() { fail Refusal.overflowing }
+  if dose.pump == :acid {
+    if @reading.probes.ph <= Probe.ph.low { fail Refusal.too_sour }
+  } else {
+    if @books.is_spilling() { fail Refusal.overflowing }
+    if @reading.probes.ec >= Probe.ec.high { fail Refusal.too_strong }
+  }
+
   @ledger.give(dose)
   @trial = Trial(dose, @reading.liters)
   @corrected_at = 0

@@ -75,6 +75,25 @@ test "a probe that's in doubt holds its own pumps, and no others" {
   expect Pump.all.map(pump => doubts_ec.plan(pump, 0)) == [held, held, :dose(10)]
 }
 
+fn outcome_at(water: Reading, pump: Pump, is_doubted: Bool) -> Text {
+  var controller = Controller(water)
+  for probe in Probe.all {
+    if is_doubted { controller.hear_measurement(probe, probe.target) }
+  }
+
+  expect controller.diagnosis().size == (if is_doubted { 2 } else { 0 })
+  controller.begin(Dose { pump, ml: pump.smallest_dose, at: 0 }) catch why { return why.name }
+  "given"
+}
+
+test "a dose is refused from the very edge of its own probe's range, whether or not that's in doubt" {
+  is_doubted = each(true, false)
+  expect Pump.all.map(pump => outcome_at(reading(1.6, ph: 5.601), pump, is_doubted))
+    == ["too_strong", "too_strong", "given"]
+  expect Pump.all.map(pump => outcome_at(reading(1.599, ph: 5.6), pump, is_doubted))
+    == ["given", "given", "too_sour"]
+}
+
 test "acid goes before nutrients" {
   expect Controller(reading(1.0, ph: 6.14)).next_dose(0) == Dose { pump: :acid, ml: 7, at: 0 }
 }

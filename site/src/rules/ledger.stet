@@ -15,7 +15,14 @@ pub fn Dose.mixed_at(self) -> Int { @at + pumping_minutes + @pump.mixing_minutes
 pub type Response = worked | no_effect | unclear
 
 // The ledger finds the first four. The rest depend on the readings, so the controller finds them.
-pub type Refusal = locked_out | still_mixing | wrong_size | over_limit | overflowing
+pub type Refusal =
+  | locked_out
+  | still_mixing
+  | wrong_size
+  | over_limit
+  | overflowing
+  | too_sour
+  | too_strong
 
 pub type Ledger {
   pub readonly doses: List<Dose> = [],

@@ -1,6 +1,7 @@
 // How the controller reasons, and the rules that it keeps.
 import ../control/trial { passing_share }
 import ../rules/ledger { misses_to_lock_out }
+import ../rules/probes { Probe }
 import ../rules/pumps { Pump }
 
 pub view Explanation() {
@@ -40,6 +41,9 @@ pub view Explanation() {
         </li>
         <li>
           "No nutrient goes in while water is going down the overflow, which would hide the dose."
+        </li>
+        <li>
+          "No acid goes in at a reading of pH {Probe.ph.low.to_fixed(1)} or less, and no nutrient at EC {Probe.ec.high.to_fixed(1)} or more, even if the probe is in doubt. The water is already too sour or too strong."
         </li>
       </ul>
     </div>

@@ -40,4 +40,7 @@ test "the explanation gives the real limits" {
   expect tab.is_visible(
     "No nutrient goes in while water is going down the overflow, which would hide the dose."
   )
+  expect tab.is_visible(
+    "No acid goes in at a reading of pH 5.6 or less, and no nutrient at EC 1.6 or more, even if the probe is in doubt. The water is already too sour or too strong."
+  )
 }
