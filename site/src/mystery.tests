@@ -1,4 +1,4 @@
-import test_tabs { BrowserTab, css }
+import test_tabs { BrowserTab, css, wait }
 import ./helpers { open_paused, play_minutes, skip_hours, text_of, verdict }
 
 with test_tabs
@@ -77,6 +77,14 @@ test "mending a hidden empty bottle resets its pump, and leaving it broken doesn
   expect tab.count(css(".locked-out")) == 1
   tab.click(button)
   expect tab.count(css(".locked-out")) == locked_out
+}
+
+test "a hidden empty bottle's lockout lasts, however long its dialog is left open" {
+  set_time_limit(120s)
+  tab = open_paused()
+  solve_an_empty_bottle(tab)
+  wait(24h * 365)
+  expect tab.count(css(".locked-out")) == 1 and tab.is_visible("Mend it")
 }
 
 test "a mystery counts only its own time and checks" {

@@ -284,6 +284,18 @@ test "mending, measuring, dosing by hand and letting the clock run all leave a l
     == ["0 of 300 mL in 24 hours", "0 of 300 mL in 24 hours", "0 of 80 mL in 24 hours"]
 }
 
+test "a lockout lasts, and nothing is dosed or mended, however long the page is left paused" {
+  tab = open_paused()
+  tab.click("Empty Acid")
+  skip_hours(tab, 3)
+  wait(11m)
+  expect text_of(tab, ".pump-acid .misses") == "3 of 3 misses"
+  records = css(".misses, .used, .journal .event")
+  left = tab.texts(records)
+  wait(24h * 365)
+  expect tab.texts(records) == left
+}
+
 // The 20 mL that are left wouldn't make the smallest dose.
 test "a leak runs the pumps up to their limits, and no further" {
   tab = open_paused()
