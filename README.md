@@ -87,12 +87,18 @@ reading below EC 1.2 or above pH 6.4, some dose is under way, unless a hold, a l
 limit stops one of that probe's pumps. Which dose it picks, and how large, is only tested. And the
 controller isn't told when you make trouble.
 
-On the page, only the controller and a pump's card can start a dose. Only that card, the verdict's
-button and the dialog that ends a mystery can reset a pump, and the dialog does so only when you
-have it mend that pump's empty bottle. Only a suspect's row can make a check by hand, and only a
-fault's button or that dialog can mend one. Claims about a page rest on Stet's experimental model of
-one. It's only tested that these wait for a press, that each button names the right pump, and that
-the page keeps the same farm and ledger until it's reloaded.
+On the page, only the controller and a pump's card can start a dose. Only a suspect's row can make a
+check by hand, and only a fault's button or the dialog that ends a mystery can mend one.
+
+**A lockout lasts until you press to reset it, however long the page is open.** Just three buttons
+can reset a pump: the one on its card, the one in the verdict, and the dialog's "Mend it", when the
+hidden fault is that pump's empty bottle. It's proved that nothing else does, so a timer can't, at
+any delay. That claim knows each button by the function that writes its label, so it wouldn't see a
+timer on the button itself, or one that calls that function.
+
+Claims about a page rest on Stet's experimental model of one. It's only tested that those controls
+wait for a press, which is tried by leaving the page paused for a year, that each button names the
+right pump, and that the page keeps the same farm and ledger until it's reloaded.
 
 Where the brief was silent, the figures and the holds above were chosen. So were today's answers to
 the owner's questions, and these two, which are only tested:

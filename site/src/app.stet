@@ -23,9 +23,20 @@ claim never uses Tank.run_pump except [Farm.give]
 // card.
 claim never uses Farm.give except [Farm.run, PumpCard]
 
-// A pump is reset only from its own card, the verdict's button, or the dialog that ends a mystery.
+// A pump is reset only from its card's button, the verdict's, or the dialog that ends a mystery.
 // So the page's clock can't do it, and nor can any other control.
-claim never uses Ledger.reset except [PumpCard, diagnosis.Verdict, Reveal]
+claim never uses Ledger.reset except [pump_card.ResetButton, diagnosis.ResetButton, Reveal]
+
+// No task can do it there either, however long it waits. A button's handler can count on the calls
+// that drew its label, and a task can't, so this holds only for the handlers of those buttons.
+claim before Ledger.reset(_, pump) {
+  pump_card.reset_label(pump) called
+    or diagnosis.reset_label(pump) called
+    or guessing.mend_label called
+}
+
+// Nor does the page press a button for the grower.
+claim never uses Window.click_match
 
 // The controller hears of a pen or a cleaning only from the controls for those.
 claim never uses Farm.check_by_hand except [diagnosis.Inquiry]

@@ -32,9 +32,7 @@ view Verdict() {
         <strong>{evidence.headline(first)}</strong>
         <p>{evidence.advice(first)}</p>
         for other in @found[1..].map(evidence.headline) { <p class="also">"{other}, too."</p> }
-        for pump in Pump.all.filter(it => @found.has(:empty(it))) {
-          <button class="small" on.click={session.reset_pump(pump)}>"Reset {pump.label}"</button>
-        }
+        for pump in Pump.all.filter(it => @found.has(:empty(it))) { <ResetButton pump={pump}/> }
       </div>
     } else {
       <Icon name={icons.circle_check}/>
@@ -46,6 +44,15 @@ view Verdict() {
       </div>
     }
   </div>
+}
+
+// A claim in app.stet knows the button below by this, so use it nowhere else.
+fn reset_label(pump: Pump) -> Text { "Reset {pump.label}" }
+
+view ResetButton(pump: Pump) {
+  label = reset_label(pump)
+
+  <button class="small" on.click={session.reset_pump(pump)}>{label}</button>
 }
 
 view Inquiry(suspect: Suspect) {

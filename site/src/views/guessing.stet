@@ -35,9 +35,16 @@ pub view Reveal(solution: Solution) {
     </p>
     <footer>
       <button on.click={session.close_mystery()}>"Leave it broken"</button>
-      <button class="primary" autofocus on.click={session.close_mystery(mends: true)}>
-        "Mend it"
-      </button>
+      <MendButton/>
     </footer>
   </dialog.AlertDialog>
+}
+
+// A claim in app.stet knows the button below by this, so use it nowhere else.
+fn mend_label() -> Text { "Mend it" }
+
+view MendButton() {
+  label = mend_label()
+
+  <button class="primary" autofocus on.click={session.close_mystery(mends: true)}>{label}</button>
 }

@@ -41,15 +41,16 @@ pub view PumpCard(pump: Pump) {
       >
         <Icon name={icons.pipette}/>"Dose {pump.smallest_dose} mL"
       </button>
-      if @is_locked_out {
-        <button
-          class="primary"
-          aria-label="Reset the {pump.label} pump"
-          on.click={session.reset_pump(pump)}
-        >
-          "Reset"
-        </button>
-      }
+      if @is_locked_out { <ResetButton pump={pump}/> }
     </footer>
   </section>
+}
+
+// A claim in app.stet knows the button below by this, so use it nowhere else.
+fn reset_label(pump: Pump) -> Text { "Reset the {pump.label} pump" }
+
+view ResetButton(pump: Pump) {
+  label = reset_label(pump)
+
+  <button class="primary" aria-label={label} on.click={session.reset_pump(pump)}>"Reset"</button>
 }
