@@ -12,19 +12,6 @@ been tried only in Chromium.
     stet test
     stet prove
 
-## Questions for the owner
-
-The spec leaves these open, and each can do harm as it's built.
-
-1. **Should a miss count while its probe is in doubt?** It does. A full dose on a fouled EC probe
-   still misses about once in 500, but excusing it would let a dry pump escape its lockout.
-2. **Should dosing stop during a leak?** It goes on, and sends nutrient onto the roof until the
-   daily limits stop it. Stopping would starve the lettuce sooner.
-3. **Should idle pumps be tested?** They aren't, so an empty bottle can go unnoticed for over a day,
-   or for as long as its pump is held. A small daily dose would find it, at the cost of that dose.
-4. **Should the farm outlast a reload?** Nothing is saved, so a reload loses the journal and starts
-   the same morning again, with its allowances and no lockouts.
-
 ## Using it
 
 - **Make trouble.** Call a downpour, open a leak, foul a probe or empty a bottle. The controller
@@ -63,7 +50,8 @@ in `farm.stet` tie them to the pumps, the tank and the clock.
    a spill. The row's words and those 10 minutes are only tested.
 6. **No acid starts at a reading of pH 5.6 or less, and no concentrate at EC 1.6 or more,** even if
    that probe is in doubt. This goes by the reading before it's rounded for the page, so EC 1.597
-   shows as 1.60 and still takes a dose.
+   shows as 1.60 and still takes a dose. A fouled probe reads too weak or not sour enough, so your
+   doses on one can still take the real water out of range.
 
 A dose is accepted just when it keeps those rules and is of its pump's size, which is 40 to 60 mL
 for a concentrate and 5 to 10 mL for acid. The reason for a refusal is a true one, though its
@@ -82,9 +70,9 @@ dose on a probe in doubt, or give one concentrate while the other is locked out.
   with it, to within 0.05 of EC or 0.125 of pH;
 - neither concentrate while one of them is locked out, to keep them in balance.
 
-No dose that the controller plans is ever refused. Nor does the controller sit idle: at a
-reading below EC 1.2 or above pH 6.4, some dose is under way, unless a hold, a lockout or a daily
-limit stops one of that probe's pumps. Which dose it picks, and how large, is only tested. And the
+No dose that the controller plans is ever refused. Nor does the controller sit idle: at a reading
+below EC 1.2 or above pH 6.4, some dose is under way, unless a hold, a lockout or a daily limit
+stops one of that probe's pumps. Which dose it picks, and how large, is only tested. And the
 controller isn't told when you make trouble.
 
 On the page, only the controller and a pump's card can start a dose. Only a suspect's row can make a
@@ -100,8 +88,18 @@ Claims about a page rest on Stet's experimental model of one. It's only tested t
 wait for a press, which is tried by leaving the page paused for a year, that each button names the
 right pump, and that the page keeps the same farm and ledger until it's reloaded.
 
-Where the brief was silent, the figures and the holds above were chosen. So were today's answers to
-the owner's questions, and these two, which are only tested:
+The owner has decided these:
+
+- A miss counts while its probe is in doubt, or a dry pump would escape its lockout. The cost is that
+  a full dose on a fouled EC probe misses about once in 500.
+- Dosing goes on during a leak, within the daily limits.
+- Idle pumps get no test dose. So an empty bottle can go unnoticed for over a day, or for as long as
+  its pump is held.
+- Nothing is saved. A reload starts the same morning afresh, with its allowances and no lockouts.
+- An overflow doesn't prompt for a pen check.
+
+Where the brief was silent, the figures and the holds above were chosen. So were these two, which
+are only tested:
 
 - A pump that has missed is tried again without waiting for the water to need it, if the water has
   room for the dose. It still keeps the holds, and takes its turn.
@@ -120,7 +118,8 @@ the owner's questions, and these two, which are only tested:
   rain, a leak and a fouled probe, and through weeks of random meddling. No dose from an empty
   bottle passes in those, and no full dose misses on a clean probe. One can miss on a fouled EC
   probe, even before that's doubted, in strong water or when rain and a leak come too. The random
-  runs also compare the farm with a plain notebook of the rules.
+  runs also compare the farm with a plain notebook of the rules, which is tried too at each minute
+  of a long storm, and against a grower who presses for a dose every minute.
 - **The forecast,** against the real water, and after a pen or a cleaning at any minute of a dose.
 - **The simulation,** against figures worked out by hand. That includes what a dose does to the
   water, and what the sensors read.
