@@ -106,6 +106,44 @@ are only tested:
 - A dose is credited with what its probe does while it's arriving, from 4 minutes after it begins
   until 3 before it's judged. A leak is allowed for only in the minutes when rain doesn't hide it.
 
+## Warnings
+
+The verdict warns of bad water, with the reading. Every warning shows, beneath any diagnosis or in
+place of "Nothing found". Warnings hold no pump, and don't stop "Hide a fault".
+
+| The water is | From a reading of | Until it reads |
+|-|-|-|
+| too weak | below EC 1.2 | 1.22 or more |
+| too strong | EC 1.6 or more | 1.58 or less |
+| too sour | pH 5.6 or less | 5.62 or more |
+| not sour enough | above pH 6.4 | 6.38 or less |
+
+Like rule 6, these go by the reading before it's rounded. The journal notes each start and end. A
+probe in doubt gives no warning. If it had one, the journal says that it's withdrawn, and not that
+the water has recovered. Once the probe is trusted again, its water is judged afresh.
+
+A pump that's held by its daily limit says until when: the first minute at which its smallest dose
+fits.
+
+## Changing the water
+
+A change takes an hour. The tank drains evenly to 40 L for 20 minutes, fills evenly to 200 L for 20,
+and mixes for 20. The barrel's water is at EC 1.4 and pH 6.0, blends by volume and takes nothing
+from the bottles. The float valve is shut while the tank drains and fills. Sun, rain, roots and
+leaks carry on, and the drain and the barrel make up for them, so the level keeps to its line.
+
+- **It starts at once,** or if a dose is mixing, in the minute that dose is judged. Rain, a leak, a
+  doubt or a lockout doesn't stop it. In a mystery it isn't a check by hand.
+- **A change and a dose never overlap.** No dose starts from your press until the hour is over.
+  Yours is refused with the time at which the change ends, ahead of any other reason.
+- **The barrel is ready** when the page opens, and 24 hours after a change starts to drain. An
+  earlier press is refused with that day and time, and changes nothing. So is one while a change
+  waits.
+- **A change never renews an allowance, ends a lockout or clears a doubt.** But once it's over, the
+  controller no longer matches a concentrate that went in before it.
+- **A change is never itself taken for rain, a leak or drift.** The drain and the barrel are metered,
+  and the controller goes on finding real trouble.
+
 ## What's only tested
 
 - **The diagnosis,** at many hours of the day and in different weather. Rain is found in 4 minutes,
