@@ -13,6 +13,8 @@ pub fn status(pump: Pump, controller: Controller, now: Minute) -> Text {
   match controller.plan(pump, now) {
     :rest => "Not needed now"
     :dose(_) => "Waiting for its turn"
+    :hold(:at_limit) =>
+      "{reason(:at_limit)} until {clock.when(controller.ledger.next_fit(pump, now), now)}"
     :hold(hold) => reason(hold)
   }
 }

@@ -140,6 +140,19 @@ pub fn Ledger.used(self, pump: Pump, now: Minute) -> Int {
   @doses.sum(dose => if dose.pump == pump and dose.at > now - minutes_a_day { dose.ml } else { 0 })
 }
 
+// The first minute from now at which a pump's smallest dose fits within its limit.
+pub fn Ledger.next_fit(self, pump: Pump, now: Minute) -> Minute {
+  var at = now
+  for dose in @doses {
+    drops_out_at = dose.at + minutes_a_day
+    if drops_out_at > at and @used(pump, at) + pump.smallest_dose > pump.daily_limit {
+      at = drops_out_at
+    }
+  }
+
+  at
+}
+
 // Says why a dose can't be given, or returns none if it can. Mixing comes last, since it's the
 // reason that will be over soonest.
 pub fn Ledger.refusal(self, dose: Dose) -> Refusal? {

@@ -31,6 +31,15 @@ test "midnight doesn't renew a pump's allowance, but the passing of 24 hours doe
   expect ledger.refusal(Dose { pump: :a, ml: 60, at: 2740 }) is none
 }
 
+test "a pump's smallest dose next fits when one of its own doses drops out" {
+  var ledger = Ledger()
+  expect ledger.next_fit(:a, 7) == 7
+  give_and_judge(edit ledger, :b, 60, 0, :worked)
+  for turn in 1..=5 { give_and_judge(edit ledger, :a, 53, 100 * turn, :worked) }
+  expect [600, 1539, 1540, 1541].map(now => ledger.next_fit(:a, now)) == [1540, 1540, 1540, 1541]
+  expect ledger.next_fit(:b, 600) == 600
+}
+
 test "three misses lock a pump out until it's reset, which doesn't renew its allowance" {
   var ledger = Ledger()
   for turn, response in [Response.no_effect, :no_effect, :unclear, :no_effect] {

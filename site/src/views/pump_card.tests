@@ -296,12 +296,12 @@ test "a lockout lasts, and nothing is dosed or mended, however long the page is 
   expect tab.texts(records) == left
 }
 
-// The 20 mL that are left wouldn't make the smallest dose.
+// The 20 mL that are left wouldn't make the smallest dose. The oldest that counts was at 11:29.
 test "a leak runs the pumps up to their limits, and no further" {
   tab = open_paused()
   tab.click("Open a leak")
   skip_hours(tab, 15)
-  expect text_of(tab, ".pump-a .doing") == "Held by its daily limit"
+  expect text_of(tab, ".pump-a .doing") == "Held by its daily limit until 11:29"
   expect allowances(tab)[0] == "280 of 300 mL in 24 hours"
   tab.click("Dose 40 mL of Part A")
   expect tab.has_text(css(".toast"), "That would take Part A past 300 mL in 24 hours.")
