@@ -12,6 +12,13 @@ been tried only in Chromium.
     stet test
     stet prove
 
+## A question for the owner
+
+Should a warning go by the reading to three places? After a downpour at 09:45, you expect "too weak"
+to start at 10:25, but at 10:24 the probe already reads EC 1.1996. Three places give every time that
+you listed, and neither two places nor the unrounded reading does, so warnings use three. Rule 6
+still goes by the unrounded reading.
+
 ## Using it
 
 - **Make trouble.** Call a downpour, open a leak, foul a probe or empty a bottle. The controller
@@ -118,7 +125,7 @@ place of "Nothing found". Warnings hold no pump, and don't stop "Hide a fault".
 | too sour | pH 5.6 or less | 5.62 or more |
 | not sour enough | above pH 6.4 | 6.38 or less |
 
-Like rule 6, these go by the reading before it's rounded. The journal notes each start and end. A
+These go by the reading to three places, though two show. The journal notes each start and end. A
 probe in doubt gives no warning. If it had one, the journal says that it's withdrawn, and not that
 the water has recovered. Once the probe is trusted again, its water is judged afresh.
 

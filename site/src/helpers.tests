@@ -35,3 +35,5 @@ pub fn has_style(tab: BrowserTab, selector: Str, style: Str) -> Bool {
 }
 
 pub fn verdict(tab: BrowserTab) -> Text { text_of(tab, ".verdict strong") }
+
+pub fn warnings_shown(tab: BrowserTab) -> List<Text> { tab.texts(css(".verdict .bad-water")) }

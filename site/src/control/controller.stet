@@ -11,6 +11,7 @@ import ../rules/trouble { Trouble, troubles }
 import ./drift { Drift }
 import ./planner { Plan, Situation }
 import ./trial { Trial }
+import ./warnings { Warning }
 import ./water_books { WaterBooks }
 
 pub type Controller {
@@ -24,6 +25,8 @@ pub type Controller {
   // The minute of the trial at which the grower last measured or cleaned its probe. The probe's gap
   // already has all that the trial saw until then.
   corrected_at: Int = 0,
+  // The warnings that were showing before the latest reading, pen or cleaning.
+  earlier_warnings: List<Warning> = [],
 }
   claim @drift.ec.probe == :ec and @drift.ph.probe == :ph
   // Every dose is on trial until it has been judged.
@@ -87,6 +90,7 @@ pub fn Controller.observe(edit self, reading: Reading) {
     trial.is_spoiled == (was.is_spoiled or (reading.is_spilling and was.dose.pump != :acid))
   }
 
+  @earlier_warnings = @warnings()
   leaked = @books.enter(@reading, reading)
   measured_leak = if @books.is_dry() { leaked } else { 0.0 }
   for probe in Probe.all {
@@ -213,6 +217,16 @@ pub fn Controller.diagnosis(self) -> List<Trouble> {
   troubles.filter(trouble => @suspects(trouble))
 }
 
+pub fn Controller.warnings(self) -> List<Warning> { Warning.all.filter(warning => @warns(warning)) }
+
+pub fn Controller.warns(self, warning: Warning) -> Bool {
+  if @drift.of(warning.probe).is_suspected { return false }
+
+  // The owner's times for warnings go by three places. See the question in README.md.
+  reading = @reading.probes.of(warning.probe).round_to(3)
+  if @earlier_warnings.has(warning) { warning.lasts(reading) } else { warning.starts(reading) }
+}
+
 pub fn Controller.reset_pump(edit self, pump: Pump) {
   claim @ledger.doses == old @ledger.doses
   claim is_reset_alone(pump, old @ledger.misses, @ledger.misses)
@@ -226,6 +240,7 @@ pub fn Controller.hear_measurement(edit self, probe: Probe, measured: F64) {
     other == probe or identical(@drift.of(other), old @drift.of(other))
   }
 
+  @earlier_warnings = @warnings()
   @correct(probe, @reading.probes.of(probe) - measured)
 }
 
@@ -235,6 +250,7 @@ pub fn Controller.hear_of_cleaning(edit self, probe: Probe, fresh_reading: F64) 
     other == probe or identical(@drift.of(other), old @drift.of(other))
   }
 
+  @earlier_warnings = @warnings()
   @reading.probes.of(probe) = fresh_reading
   @correct(probe, 0.0)
 }

@@ -107,3 +107,43 @@ test "a measurement that disagrees with a probe stops its pumps until it's clean
   controller.observe(reading(1.4))
   expect controller.diagnosis().is_empty() and controller.expected(:ec).is_near(1.4, 0.001)
 }
+
+// Takes in a reading of one probe, and has a pen agree so that its jump isn't taken for drift.
+fn warnings_at(edit controller: Controller, probe: Probe, value: F64) -> List<Warning> {
+  var water = reading(1.4)
+  water.probes.of(probe) = value
+  controller.observe(water)
+  controller.hear_measurement(probe, value)
+  controller.warnings()
+}
+
+test "a warning starts at the edge of the range, and ends 0.02 inside it" {
+  (warning, good, bad, nearly_over, over) = each(
+    (Warning.too_weak, 1.2, 1.199, 1.219, 1.22),
+    (Warning.too_strong, 1.599, 1.6, 1.581, 1.58),
+    (Warning.too_sour, 5.601, 5.6, 5.619, 5.62),
+    (Warning.not_sour_enough, 6.4, 6.401, 6.381, 6.38),
+  )
+
+  var controller = Controller(reading(1.4))
+  expect warnings_at(edit controller, warning.probe, good).is_empty()
+  for value in [bad, good, nearly_over] {
+    expect warnings_at(edit controller, warning.probe, value) == [warning]
+  }
+
+  for value in [over, nearly_over, good] {
+    expect warnings_at(edit controller, warning.probe, value).is_empty()
+  }
+}
+
+test "a doubt silences only its own probe's warning, which then has to start afresh" {
+  var controller = Controller(reading(1.19, ph: 6.5))
+  controller.observe(reading(1.21, ph: 6.5))
+  expect controller.warnings() == [:too_weak, :not_sour_enough]
+  controller.hear_measurement(:ec, 1.4)
+  expect controller.warnings() == [:not_sour_enough]
+  controller.hear_measurement(:ec, 1.21)
+  expect controller.diagnosis().is_empty() and controller.warnings() == [:not_sour_enough]
+  controller.hear_of_cleaning(:ec, 1.7)
+  expect controller.warnings() == [:too_strong, :not_sour_enough]
+}

@@ -7,6 +7,8 @@ pub table Probe | label: Str | low: F64 | target: F64 | high: F64 {
   ph            | "pH"       | 5.6      | 6.0         | 6.4
 }
 
+pub fn Probe.with_reading(self, reading: F64) -> Text { "{@label} {reading.to_fixed(2)}" }
+
 // A value for each probe.
 pub data PerProbe<T> { ec: T, ph: T }
 

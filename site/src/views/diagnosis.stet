@@ -1,5 +1,6 @@
 // What the controller thinks is going on, and its evidence against each suspect.
 import icons { Icon }
+import ../control/warnings { Warning }
 import ../evidence { Suspect }
 import ../rules/clock
 import ../rules/pumps { Pump }
@@ -19,10 +20,12 @@ pub view Diagnosis() {
 
 view Verdict() {
   live found = session.farm.controller.diagnosis()
+  live warned = session.farm.controller.warnings()
 
   <div
     class="verdict"
     role="status"
+    class.warned={@found.is_empty() and not @warned.is_empty()}
     class.wet={@found == [:rain]}
     class.bad={@found.any(it => it != :rain)}
   >
@@ -33,6 +36,14 @@ view Verdict() {
         <p>{evidence.advice(first)}</p>
         for other in @found[1..].map(evidence.headline) { <p class="also">"{other}, too."</p> }
         for pump in Pump.all.filter(it => @found.has(:empty(it))) { <ResetButton pump={pump}/> }
+        for warning in @warned { <p class="bad-water"><BadWater warning={warning}/></p> }
+      </div>
+    } else if @warned.first() is some(first) {
+      <Icon name={icons.triangle_alert}/>
+      <div>
+        <strong class="bad-water"><BadWater warning={first}/></strong>
+        for warning in @warned[1..] { <p class="bad-water"><BadWater warning={warning}/></p> }
+        <p>"The controller has found no fault, but lettuce does badly in this water."</p>
       </div>
     } else {
       <Icon name={icons.circle_check}/>
@@ -44,6 +55,14 @@ view Verdict() {
       </div>
     }
   </div>
+}
+
+// The reading changes every minute, and a screen reader shouldn't announce the verdict each time.
+view BadWater(warning: Warning) {
+  live reading = session.farm.controller.reading.probes.of(warning.probe)
+
+  "The water is {warning.words}, at "
+  <span aria-live="off">{warning.probe.with_reading(@reading)}</span>
 }
 
 // A claim in app.stet knows the button below by this, so use it nowhere else.

@@ -1,5 +1,5 @@
 import test_tabs { BrowserTab, css, wait }
-import ../helpers { open_paused, skip_hours, text_of, verdict }
+import ../helpers { open_paused, play_minutes, skip_hours, text_of, verdict, warnings_shown }
 
 with test_tabs
 
@@ -66,4 +66,37 @@ test "several faults are all named" {
   expect verdict(tab) == "The tank is leaking"
   expect tab.texts(css(".also")) == ["The EC probe is drifting, too.", "Acid is locked out, too."]
   expect text_of(tab, ".suspect-bottles .evidence") == "Acid has had no effect 3 times in a row."
+}
+
+test "a downpour's warning starts beneath the diagnosis, stands alone, and then gives way" {
+  tab = open_paused()
+  tab.click("Call a downpour")
+  play_minutes(tab, 39)
+  expect warnings_shown(tab).is_empty()
+  play_minutes(tab, 1)
+  expect text_of(tab, "[role=timer]") == "Day 2, 10:25"
+  expect verdict(tab) == "Rain is diluting the tank"
+  expect warnings_shown(tab) == ["The water is too weak, at EC 1.20"]
+  play_minutes(tab, 13)
+  expect verdict(tab) == "The water is too weak, at EC 1.18" and tab.count(css(".warned")) == 1
+  play_minutes(tab, 12)
+  expect verdict(tab).starts_with("The water is too weak")
+  play_minutes(tab, 1)
+  expect text_of(tab, "[role=timer]") == "Day 2, 10:51"
+  expect verdict(tab) == "Nothing found" and tab.count(css(".warned, .bad-water")) == 0
+}
+
+test "both probes' warnings show, with a diagnosis or without, and don't stop a mystery" {
+  tab = open_paused()
+  for button in ["Open a leak", "Empty Acid"] { tab.click(button) }
+  skip_hours(tab, 24)
+  expect verdict(tab) == "The tank is leaking" and warnings_shown(tab).size == 2
+  tab.click("Patch the leak")
+  skip_hours(tab, 1)
+  for button in ["Refill Acid", "Reset Acid"] { tab.click(button) }
+  [ec, ph] = tab.texts(css(".readout")) else panic("there are two probes")
+  expect warnings_shown(tab)
+    == ["The water is too weak, at EC {ec}", "The water is not sour enough, at pH {ph}"]
+  tab.click("Hide a fault")
+  expect tab.is_visible("Something has gone wrong. What is it?")
 }
