@@ -237,4 +237,5 @@ fn Farm.note(edit self, take event: Event) {
 fn Farm.update_records(edit self) {
   @history.record(@rooftop, @controller)
   @journal.follow(@now(), @controller.diagnosis())
+  @journal.follow_warnings(@now(), @controller)
 }

@@ -37,3 +37,9 @@ pub fn has_style(tab: BrowserTab, selector: Str, style: Str) -> Bool {
 pub fn verdict(tab: BrowserTab) -> Text { text_of(tab, ".verdict strong") }
 
 pub fn warnings_shown(tab: BrowserTab) -> List<Text> { tab.texts(css(".verdict .bad-water")) }
+
+// The journal's entries that have some words in them, oldest first, each after its time.
+pub fn journal_about(tab: BrowserTab, words: Str) -> List<Text> {
+  (times, events) = (tab.texts(css(".journal time")), tab.texts(css(".journal .event")))
+  List.filled_by(times.size, i => "{times[i]} {events[i]}").filter(it => it.contains(words)).reversed()
+}

@@ -1,4 +1,6 @@
 // What the grower did and what the controller concluded, so that the two can be compared.
+import ./control/controller { Controller }
+import ./control/warnings { Warning }
 import ./evidence
 import ./hand_check { HandCheck }
 import ./recent
@@ -16,10 +18,13 @@ pub type Event =
   | checked(HandCheck)
   | found(Trouble)
   | cleared(Trouble)
+  | warned(Warning, F64)
+  | recovered(Warning, F64)
+  | withdrew(Warning)
 
 pub data Entry { key number: Int, at: Minute, event: Event }
 
-pub type Journal { pub readonly entries: List<Entry> = [], diagnosis: List<Trouble> = [] }
+pub type Journal { pub readonly entries: List<Entry> = [], diagnosis: List<Trouble> = [], warnings: List<Warning> = [] }
 
 pub fn Journal.new() -> Journal { Journal {} }
 
@@ -40,7 +45,27 @@ pub fn Journal.follow(edit self, at: Minute, take diagnosis: List<Trouble>) {
   }
 }
 
-pub fn Event.is_controllers(self) -> Bool { self is :found(_) | :cleared(_) }
+// A warning that ends because its probe is in doubt says nothing about the water.
+pub fn Journal.follow_warnings(edit self, at: Minute, controller: Controller) {
+  showing = controller.warnings()
+  earlier = replace(edit @warnings, copy showing)
+  readings = controller.reading.probes
+  for warning in earlier.filter(it => not showing.has(it)) {
+    if controller.suspects(:fouled(warning.probe)) {
+      @write(at, :withdrew(warning))
+    } else {
+      @write(at, :recovered(warning, readings.of(warning.probe)))
+    }
+  }
+
+  for warning in showing.filter(it => not earlier.has(it)) {
+    @write(at, :warned(warning, readings.of(warning.probe)))
+  }
+}
+
+pub fn Event.is_controllers(self) -> Bool {
+  self is :found(_) | :cleared(_) | :warned(_, _) | :recovered(_, _) | :withdrew(_)
+}
 
 pub fn Event.words(self) -> Text {
   match self {
@@ -60,6 +85,12 @@ pub fn Event.words(self) -> Text {
     :cleared(:leak) => "The leak has stopped."
     :cleared(:fouled(probe)) => "The {probe.label} probe is trusted again."
     :cleared(:empty(pump)) => "{pump.label} can dose again."
+    :warned(warning, reading) =>
+      "The water is {warning.words}, at {warning.probe.with_reading(reading)}."
+    :recovered(warning, reading) =>
+      "The water is {warning.recovery}, at {warning.probe.with_reading(reading)}."
+    :withdrew(warning) =>
+      "The {warning.probe.label} probe is in doubt, so its warning is withdrawn. The water may still be {warning.words}."
   }
 }
 

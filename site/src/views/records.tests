@@ -1,5 +1,5 @@
 import test_tabs { css }
-import ../helpers { open_paused, skip_hours }
+import ../helpers { journal_about, open_paused, skip_hours, warnings_shown }
 
 with test_tabs
 
@@ -20,6 +20,31 @@ test "the journal sets what the grower did beside what the controller found, new
   ]
   expect tab.texts(css(".journal .badge"))[..4] == ["You", "You", "Controller", "You"]
   expect tab.texts(css(".journal time"))[1..4] == ["Day 2, 10:45", "Day 2, 09:59", "Day 2, 09:45"]
+}
+
+test "the journal notes a warning's start and its end, once each" {
+  tab = open_paused()
+  tab.click("Call a downpour")
+  skip_hours(tab, 2)
+  expect journal_about(tab, "too weak") == [
+    "Day 2, 10:25 The water is too weak, at EC 1.20.",
+    "Day 2, 10:51 The water is no longer too weak, at EC 1.22.",
+  ]
+  expect tab.texts(css(".journal .badge"))[..3] == List.filled(3, "Controller")
+}
+
+test "a doubt withdraws a warning without saying that the water recovered, and a cleaning brings it back" {
+  tab = open_paused()
+  tab.click("Empty Acid")
+  skip_hours(tab, 8)
+  tab.click("Foul pH probe")
+  skip_hours(tab, 2)
+  expect warnings_shown(tab).is_empty() and journal_about(tab, "sour enough").size == 2
+  expect tab.texts(css(".journal .event"))[0]
+    == "The pH probe is in doubt, so its warning is withdrawn. The water may still be not sour enough."
+  tab.click("Clean pH probe")
+  [warning] = warnings_shown(tab) else panic("the warning should be back")
+  expect journal_about(tab, "sour enough")[2..] == ["Day 2, 19:45 {warning}."]
 }
 
 test "the table has each dose once it has been judged, newest first" {
