@@ -1,8 +1,9 @@
 // What's really in the tank and the bottles. The controller never sees this.
 import ../rules/handbook { full_liters, overflow_liters }
 import ../rules/ledger { Dose }
-import ../rules/probes { PerProbe }
+import ../rules/probes { PerProbe, Probe }
 import ../rules/pumps { PerPump, Pump }
+import ../rules/water_change { Elapsed, Stage, low_liters }
 
 pub const leak_liters_a_minute = 0.14
 
@@ -27,6 +28,11 @@ pub type Tank {
   pub readonly plumes: List<Plume> = [],
   // What the float valve let in during the last minute.
   pub readonly tap_liters: F64 = 0.0,
+  // What the drain let out and the barrel let in, during the last minute.
+  pub readonly drain_liters: F64 = 0.0,
+  pub readonly barrel_liters: F64 = 0.0,
+  // This is none unless the water is being changed.
+  pub readonly changing_for: Elapsed? = none,
   pub readonly is_spilling: Bool = false,
   // Every run that a pump has made.
   pub readonly runs: List<Dose> = [],
@@ -76,9 +82,14 @@ pub fn Tank.run_pump(edit self, dose: Dose) {
   if ml > 0 { @plumes.push(Plume { pump: dose.pump, ml }) }
 }
 
+pub fn Tank.start_change(edit self) { @changing_for = 0 }
+
+pub fn Tank.stage(self) -> Stage? { water_change.stage_after(try @changing_for) }
+
 pub fn Tank.step(edit self, sky: Sky) {
   claim is_a_minute_on(old @plumes, @plumes)
 
+  liters_before = @liters
   @tap_liters = if @wants_tap_water() { valve_liters_a_minute } else { 0.0 }
   if @is_leaking { @liters -= leak_liters_a_minute }
 
@@ -87,13 +98,37 @@ pub fn Tank.step(edit self, sky: Sky) {
   @liters += @tap_liters + sky.rain_liters - handbook.evaporation(sky.sun) * sky.breeze
   @water.ec = salt / @liters
   @water.ph += handbook.ph_rise(@water.ph, sky.sun, @tap_liters / @liters)
+  @change_water(liters_before)
   @is_spilling = @liters > overflow_liters
   @liters = min(@liters, overflow_liters)
   @mix()
 }
 
-// Once the valve has opened, it stays open until the tank is full.
+// The drain and the barrel make up for the weather and any leak, so the level moves evenly from
+// where it was a minute ago.
+fn Tank.change_water(edit self, liters_before: F64) {
+  @drain_liters = 0.0
+  @barrel_liters = 0.0
+  elapsed = @changing_for else return
+  minutes_left = F64(water_change.left_in_stage(elapsed))
+  gained = @liters - liters_before
+  match water_change.stage_after(elapsed) {
+    :draining => @drain_liters = gained + (liters_before - low_liters) / minutes_left
+    :filling => @barrel_liters = (full_liters - liters_before) / minutes_left - gained
+    :mixing => {}
+  }
+
+  @liters += @barrel_liters - @drain_liters
+  for probe in Probe.all {
+    @water.of(probe) += water_change.blend(probe, @water.of(probe), @barrel_liters / @liters)
+  }
+
+  @changing_for = Elapsed.of(elapsed + 1)
+}
+
+// Once the valve has opened, it stays open until the tank is full, or a change shuts it.
 fn Tank.wants_tap_water(self) -> Bool {
+  if @stage() is some(:draining | :filling) { return false }
   @liters < (if @tap_liters > 0.0 { full_liters } else { valve_opens_at })
 }
 
