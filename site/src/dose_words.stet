@@ -21,6 +21,7 @@ pub fn status(pump: Pump, controller: Controller, now: Minute) -> Text {
 
 table reason(hold: Hold) -> Str {
   :locked_out         => "Locked out"
+  :changing_water     => "Held by the water change"
   :probe_suspected    => "Held: its probe is in doubt"
   :partner_locked_out => "Held: its partner is locked out"
   :raining            => "Held until the rain stops"
@@ -30,9 +31,13 @@ table reason(hold: Hold) -> Str {
 
 pub fn minutes_left(dose: Dose, now: Minute) -> Text { "{dose.mixed_at() - now} min left" }
 
-pub fn refusal(why: Refusal, pump: Pump, controller: Controller) -> Text {
+pub fn refusal(why: Refusal, pump: Pump, controller: Controller, now: Minute) -> Text {
   reading = controller.reading.probes
   match why {
+    :changing_water => {
+      open = controller.ledger.open_change(now) else panic("only an open change refuses a dose")
+      "The water change ends at {clock.when(open.ends_at(), now)}, so nothing can go in before then."
+    }
     :locked_out => "{pump.label} is locked out until you reset it."
     :over_limit => "That would take {pump.label} past {pump.daily_limit} mL in 24 hours."
     :wrong_size => "{pump.label} gives {pump.smallest_dose} to {pump.largest_dose} mL at a time."

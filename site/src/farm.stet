@@ -91,7 +91,7 @@ pub fn Farm.run(edit self, minutes: Int) {
 
   // Each dose that the controller gives keeps its holds, by the latest reading.
   claim before Farm.give(farm, pump, _) {
-    not is_held(farm.controller, pump)
+    not is_held(farm.controller, pump, farm.now())
       and last Rooftop.read returned reading
       and identical(farm.controller.reading, reading)
   }

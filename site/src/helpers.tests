@@ -41,5 +41,8 @@ pub fn warnings_shown(tab: BrowserTab) -> List<Text> { tab.texts(css(".verdict .
 // The journal's entries that have some words in them, oldest first, each after its time.
 pub fn journal_about(tab: BrowserTab, words: Str) -> List<Text> {
   (times, events) = (tab.texts(css(".journal time")), tab.texts(css(".journal .event")))
-  List.filled_by(times.size, i => "{times[i]} {events[i]}").filter(it => it.contains(words)).reversed()
+  List
+    .filled_by(times.size, i => "{times[i]} {events[i]}")
+    .filter(it => it.contains(words))
+    .reversed()
 }

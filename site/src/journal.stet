@@ -24,7 +24,11 @@ pub type Event =
 
 pub data Entry { key number: Int, at: Minute, event: Event }
 
-pub type Journal { pub readonly entries: List<Entry> = [], diagnosis: List<Trouble> = [], warnings: List<Warning> = [] }
+pub type Journal {
+  pub readonly entries: List<Entry> = [],
+  diagnosis: List<Trouble> = [],
+  warnings: List<Warning> = [],
+}
 
 pub fn Journal.new() -> Journal { Journal {} }
 
@@ -89,8 +93,7 @@ pub fn Event.words(self) -> Text {
       "The water is {warning.words}, at {warning.probe.with_reading(reading)}."
     :recovered(warning, reading) =>
       "The water is {warning.recovery}, at {warning.probe.with_reading(reading)}."
-    :withdrew(warning) =>
-      "The {warning.probe.label} probe is in doubt, so its warning is withdrawn. The water may still be {warning.words}."
+    :withdrew(warning) => "The {warning.probe.label} probe is in doubt, so its warning is withdrawn. The water may still be {warning.words}."
   }
 }
 

@@ -81,7 +81,7 @@ pub fn dose_by_hand(pump: Pump) {
   claim never uses Farm.reset_pump
 
   @farm.give(pump, pump.smallest_dose) catch why {
-    toasts.show(dose_words.refusal(why, pump, @farm.controller), kind: :warning)
+    toasts.show(dose_words.refusal(why, pump, @farm.controller, @farm.now()), kind: :warning)
   }
 }
 

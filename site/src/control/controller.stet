@@ -2,8 +2,8 @@
 import ../rules/clock { Minute }
 import ../rules/handbook
 import ../rules/ledger {
-  Dose, Ledger, Refusal, is_counted, is_reset_alone, is_settled, is_within_limit, keeps_the_rules,
-  safe_from,
+  Dose, Ledger, Refusal, are_changes_over, is_counted, is_reset_alone, is_settled, is_within_limit,
+  keeps_the_rules, safe_from,
 }
 import ../rules/probes { PerProbe, Probe, Reading }
 import ../rules/pumps { Pump }
@@ -31,7 +31,9 @@ pub type Controller {
   claim @drift.ec.probe == :ec and @drift.ph.probe == :ph
   // Every dose is on trial until it has been judged.
   claim @trial?.dose == @ledger.pending()
-  claim every method except [begin, conclude, reset_pump] { identical(@ledger, old @ledger) }
+  claim every method except [begin, conclude, reset_pump, book_change] {
+    identical(@ledger, old @ledger)
+  }
   claim every method except [begin, observe, conclude] { identical(@trial, old @trial) }
   // Only the grower can put a doubt about a probe to rest.
   claim every method except [hear_measurement, hear_of_cleaning, correct] {
@@ -53,9 +55,9 @@ pub spec fn is_allowed(controller: Controller, dose: Dose) -> Bool {
 
 // Whether the controller has to leave a pump alone. This names each pump's probe and partner again,
 // so that a slip in the code's can't change them too.
-pub spec fn is_held(controller: Controller, pump: Pump) -> Bool {
+pub spec fn is_held(controller: Controller, pump: Pump, now: Minute) -> Bool {
   (reading, misses) = (controller.reading.probes, controller.ledger.misses)
-  controller.suspects(:rain) or match pump {
+  not are_changes_over(controller.ledger, now) or controller.suspects(:rain) or match pump {
     :acid => controller.suspects(:fouled(:ph)) or reading.ph <= 5.6 or misses.acid >= 3
     :a | :b =>
       controller.suspects(:fouled(:ec)) or reading.ec >= 1.6 or misses.a >= 3 or misses.b >= 3
@@ -70,11 +72,12 @@ pub spec fn is_dose_due(controller: Controller, now: Minute) -> Bool {
 }
 
 spec fn is_free(controller: Controller, pump: Pump, ml: Int, now: Minute) -> Bool {
-  not is_held(controller, pump) and is_within_limit(controller.ledger, Dose { pump, ml, at: now })
+  not is_held(controller, pump, now)
+    and is_within_limit(controller.ledger, Dose { pump, ml, at: now })
 }
 
 pub fn Controller.new(reading: Reading) -> Controller {
-  claim result.ledger.doses.is_empty()
+  claim result.ledger.doses.is_empty() and result.ledger.changes.is_empty()
 
   drift = PerProbe { ec: Drift(:ec), ph: Drift(:ph) }
   Controller { reading, ledger: Ledger(), books: WaterBooks(), drift }
@@ -148,10 +151,13 @@ pub fn Controller.begin(edit self, dose: Dose) {
   claim if fails { identical(self, old self) }
 
   // The reason that the grower is given is a true one.
+  claim (fails Refusal.changing_water) == not are_changes_over(old @ledger, dose.at)
   claim if fails Refusal.overflowing { dose.pump != :acid and @books.is_spilling() }
   claim if fails Refusal.too_strong { dose.pump != :acid and @reading.probes.ec >= 1.6 }
   claim if fails Refusal.too_sour { dose.pump == :acid and @reading.probes.ph <= 5.6 }
 
+  // This comes ahead of the readings, since it's about to change them.
+  if @ledger.open_change(dose.at) is not none { fail Refusal.changing_water }
   if dose.pump == :acid {
     if @reading.probes.ph <= Probe.ph.low { fail Refusal.too_sour }
   } else {
@@ -163,6 +169,11 @@ pub fn Controller.begin(edit self, dose: Dose) {
   @trial = Trial(dose, @reading.liters)
   @corrected_at = 0
 }
+
+pub fn Controller.book_change(edit self, now: Minute) { @ledger.book_change(now) }
+
+// The barrel's water has both concentrates alike, so neither has anything left to match.
+pub fn Controller.finish_change(edit self) { @part_a_lead = 0 }
 
 pub fn Controller.plan(self, pump: Pump, now: Minute) -> Plan {
   probe = handbook.probe_for(pump)
@@ -177,12 +188,13 @@ pub fn Controller.plan(self, pump: Pump, now: Minute) -> Plan {
       and @ledger.is_locked_out(if pump == :a { :b } else { :a }),
     is_probe_suspected: @drift.of(probe).is_suspected,
     is_raining: @books.is_raining(),
+    is_changing_water: @ledger.open_change(now) is not none,
   })
 }
 
 // Acid goes first, since a leak can keep the concentrates busy for hours.
 pub fn Controller.next_dose(self, now: Minute) -> Dose? {
-  claim if result is some(dose) { dose.at == now and not is_held(self, dose.pump) }
+  claim if result is some(dose) { dose.at == now and not is_held(self, dose.pump, now) }
   claim if result is some(dose) and is_settled(@ledger, now) { is_allowed(self, dose) }
   claim if is_dose_due(self, now) and not @ledger.is_waiting { result is not none }
 

@@ -147,3 +147,33 @@ test "a doubt silences only its own probe's warning, which then has to start afr
   controller.hear_of_cleaning(:ec, 1.7)
   expect controller.warnings() == [:too_strong, :not_sour_enough]
 }
+
+test "a change holds every pump that isn't locked out, and is the reason for every refusal" {
+  var controller = Controller(reading(1.0))
+  for at in [0, 21, 42] {
+    see_through(edit controller, Dose { pump: :b, ml: 40, at }, 1.0)
+  }
+
+  controller.observe(Reading { ..reading(1.7, ph: 5.5), is_spilling: true })
+  controller.book_change(64)
+  held = Plan.hold(:changing_water)
+  expect Pump.all.map(pump => controller.plan(pump, 123)) == [held, :hold(:locked_out), held]
+  for pump in Pump.all {
+    expect controller.begin(Dose {
+      pump,
+      ml: pump.smallest_dose,
+      at: 123,
+    }) fails Refusal.changing_water
+
+    expect controller.plan(pump, 124) != held
+  }
+}
+
+test "after a change, neither concentrate matches what its partner gave before it" {
+  var controller = Controller(reading(1.4))
+  see_through(edit controller, Dose { pump: each(Pump.a, Pump.b), ml: 40, at: 0 }, 1.45)
+  expect controller.next_dose(21) is not none
+  controller.book_change(21)
+  controller.finish_change()
+  expect controller.next_dose(81) is none
+}

@@ -17,10 +17,12 @@ pub data Situation {
   is_partner_locked_out: Bool = false,
   is_probe_suspected: Bool = false,
   is_raining: Bool = false,
+  is_changing_water: Bool = false,
 }
 
 pub type Hold =
   | locked_out
+  | changing_water
   | probe_suspected
   | partner_locked_out
   | raining
@@ -44,6 +46,7 @@ pub fn plan(situation: Situation) -> Plan {
   claim if situation.pump == :acid and situation.reading <= 5.6 { result is not :dose(_) }
 
   if situation.misses >= misses_to_lock_out { return :hold(:locked_out) }
+  if situation.is_changing_water { return :hold(:changing_water) }
   if situation.is_probe_suspected { return :hold(:probe_suspected) }
   if situation.is_partner_locked_out { return :hold(:partner_locked_out) }
   if situation.is_raining { return :hold(:raining) }

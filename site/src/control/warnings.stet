@@ -2,10 +2,10 @@
 import ../rules/probes { Probe }
 
 // Each ends 0.02 inside its probe's range, so that it can't flicker.
-pub table Warning | probe: Probe | ends_at: F64 | words: Str | recovery: Str {
-  too_weak        | :ec          | 1.22         | "too weak" | "no longer too weak"
-  too_strong      | :ec          | 1.58         | "too strong" | "no longer too strong"
-  too_sour        | :ph          | 5.62         | "too sour" | "no longer too sour"
+pub table Warning | probe: Probe | ends_at: F64 | words: Str        | recovery: Str {
+  too_weak        | :ec          | 1.22         | "too weak"        | "no longer too weak"
+  too_strong      | :ec          | 1.58         | "too strong"      | "no longer too strong"
+  too_sour        | :ph          | 5.62         | "too sour"        | "no longer too sour"
   not_sour_enough | :ph          | 6.38         | "not sour enough" | "sour enough again"
 }
 

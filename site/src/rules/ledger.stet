@@ -1,6 +1,7 @@
-// The ledger has every dose that was ever given, and refuses any that would break a rule.
+// The ledger has every dose and every change of water, and refuses any that would break a rule.
 import ./clock { Minute, minutes_a_day }
 import ./pumps { PerPump, Pump }
+import ./water_change { Change }
 
 pub const misses_to_lock_out = 3
 
@@ -14,8 +15,9 @@ pub fn Dose.mixed_at(self) -> Int { @at + pumping_minutes + @pump.mixing_minutes
 // A response is unclear if something kept the probe from showing it, such as an overflow.
 pub type Response = worked | no_effect | unclear
 
-// The ledger finds the first four. The rest depend on the readings, so the controller finds them.
+// The ledger finds the first five. The rest depend on the readings, so the controller finds them.
 pub type Refusal =
+  | changing_water
   | locked_out
   | still_mixing
   | wrong_size
@@ -24,16 +26,28 @@ pub type Refusal =
   | too_sour
   | too_strong
 
+pub data BarrelNotReady { used_by: Change }
+
 pub type Ledger {
   pub readonly doses: List<Dose> = [],
   // This is true from the start of the last dose until its response has been judged.
   pub readonly is_waiting: Bool = false,
   // How many of each pump's doses have shown no effect, since one worked or the pump was reset.
   pub readonly misses: PerPump<Int> = PerPump { a: 0, b: 0, acid: 0 },
+  // A change is entered when the grower asks for it.
+  pub readonly changes: List<Change> = [],
 }
   // No dose follows another until that one's mixing time has passed.
   claim every later in 0..@doses.size {
     every earlier in 0..later { safe_from(@doses[earlier]) <= @doses[later].at }
+  }
+  // A change and a dose never overlap, counting the mixing time of each.
+  claim every change in @changes {
+    every dose in @doses { safe_from(dose) <= change.at or change.at + 60 <= dose.at }
+  }
+  // The barrel is used once in 24 hours at most.
+  claim every later in 0..@changes.size {
+    every earlier in 0..later { @changes[earlier].at + 24 * 60 <= @changes[later].at }
   }
   // No pump passes its limit in any 24 hours, wherever they start.
   claim every pump: Pump {
@@ -47,6 +61,7 @@ pub type Ledger {
   // A dose is never struck out, so nothing can renew an allowance or cut a mixing time short.
   claim every method except [give] { @doses == old @doses }
   claim every method except [judge, reset] { @misses == old @misses }
+  claim every method except [book_change] { @changes == old @changes }
 
 // The claims spell these times and amounts out again, so that a slip in the code's can't change
 // them too.
@@ -72,11 +87,21 @@ pub spec fn is_settled(ledger: Ledger, at: Int) -> Bool {
   not ledger.is_waiting and every other in ledger.doses { safe_from(other) <= at }
 }
 
+// Whether no change of water is waiting or under way at this time.
+pub spec fn are_changes_over(ledger: Ledger, at: Int) -> Bool {
+  every change in ledger.changes { change.at + 60 <= at }
+}
+
+pub spec fn is_barrel_ready(ledger: Ledger, at: Int) -> Bool {
+  every change in ledger.changes { change.at + 24 * 60 <= at }
+}
+
 pub spec fn keeps_the_rules(ledger: Ledger, dose: Dose) -> Bool {
   ledger.misses.of(dose.pump) < 3
     and is_right_size(dose)
     and is_within_limit(ledger, dose)
     and is_settled(ledger, dose.at)
+    and are_changes_over(ledger, dose.at)
 }
 
 // A dose that worked clears its pump's misses, one that had no effect adds a miss, and one that was
@@ -116,7 +141,7 @@ spec fn given_in_day_from(doses: [Dose], pump: Pump, start: Int) -> Int {
 }
 
 pub fn Ledger.new() -> Ledger {
-  claim result.doses.is_empty() and not result.is_waiting
+  claim result.doses.is_empty() and result.changes.is_empty() and not result.is_waiting
   claim every pump: Pump { result.misses.of(pump) == 0 }
 
   Ledger {}
@@ -125,6 +150,22 @@ pub fn Ledger.new() -> Ledger {
 // The dose whose response hasn't been judged yet.
 pub fn Ledger.pending(self) -> Dose? {
   if @is_waiting { @doses.last() } else { none }
+}
+
+// The change of water that's waiting or under way.
+pub fn Ledger.open_change(self, now: Minute) -> Change? {
+  claim (result is none) == are_changes_over(self, now)
+
+  last = try @changes.last()
+  if now < last.ends_at() { last } else { none }
+}
+
+// The change that keeps the barrel from being ready.
+pub fn Ledger.barrel_used_by(self, now: Minute) -> Change? {
+  claim (result is none) == is_barrel_ready(self, now)
+
+  last = try @changes.last()
+  if now < last.barrel_ready_at() { last } else { none }
 }
 
 pub fn Ledger.is_locked_out(self, pump: Pump) -> Bool {
@@ -159,12 +200,14 @@ pub fn Ledger.refusal(self, dose: Dose) -> Refusal? {
   claim (result is none) == keeps_the_rules(self, dose)
 
   // The reason that the grower is given is a true one.
+  claim (result == :changing_water) == not are_changes_over(self, dose.at)
   claim if result == :locked_out { @misses.of(dose.pump) >= 3 }
   claim if result == :wrong_size { not is_right_size(dose) }
   claim if result == :over_limit { not is_within_limit(self, dose) }
   claim if result == :still_mixing { not is_settled(self, dose.at) }
 
   pump = dose.pump
+  if @open_change(dose.at) is not none { return :changing_water }
   if @is_locked_out(pump) { return :locked_out }
   if not (pump.smallest_dose <= dose.ml <= pump.largest_dose) { return :wrong_size }
   if dose.ml > pump.daily_limit - @used(pump, dose.at) { return :over_limit }
@@ -185,6 +228,15 @@ pub fn Ledger.give(edit self, dose: Dose) {
   if @refusal(dose) is some(refusal) { fail refusal }
   @doses.push(dose)
   @is_waiting = true
+}
+
+// Enters a change of water, which starts as soon as the last dose has mixed.
+pub fn Ledger.book_change(edit self, now: Minute) {
+  claim succeeds == is_barrel_ready(old self, now)
+  claim if fails { identical(self, old self) }
+
+  if @barrel_used_by(now) is some(used_by) { fail BarrelNotReady { used_by } }
+  @changes.push(Change { at: max(now, @doses.last()?.mixed_at() else now) })
 }
 
 // Records what the pending dose did.

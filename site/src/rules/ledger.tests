@@ -61,3 +61,24 @@ test "a dose that works clears only its own pump's misses" {
   give_and_judge(edit ledger, :a, 40, 60, :worked)
   expect ledger.misses == PerPump { a: 0, b: 1, acid: 0 }
 }
+
+test "a change waits for a dose to mix, and no dose follows until its hour is over" {
+  var ledger = Ledger()
+  ledger.give(Dose { pump: :a, ml: 40, at: 100 })
+  ledger.book_change(105)
+  ledger.judge(:worked)
+  expect ledger.changes == [Change { at: 121 }]
+  expect ledger.refusal(Dose { pump: :b, ml: 40, at: each(105, 121, 180) }) == :changing_water
+  expect ledger.refusal(Dose { pump: :b, ml: 40, at: 181 }) is none
+}
+
+test "the barrel is ready again 24 hours after a change starts" {
+  var ledger = Ledger()
+  ledger.book_change(100)
+  expect ledger.book_change(each(100, 160, 1539)) fails BarrelNotReady {
+    used_by: Change { at: 100 },
+  }
+
+  ledger.book_change(1540)
+  expect ledger.changes.map(change => change.at) == [100, 1540]
+}

@@ -1,10 +1,18 @@
 // A change of the tank's water: its stages, their times and the barrel that it's filled from.
+import ./clock { Minute, minutes_a_day }
 import ./probes { PerProbe, Probe }
 
 pub const stage_minutes = 20
 pub const change_minutes = 3 * stage_minutes
 pub const low_liters = 40.0
 pub const barrel_water: PerProbe<F64> = PerProbe { ec: 1.4, ph: 6.0 }
+
+// `at` is when it starts to drain, which is still to come while it waits for a dose.
+pub data Change { at: Minute }
+
+pub fn Change.ends_at(self) -> Minute { @at + change_minutes }
+
+pub fn Change.barrel_ready_at(self) -> Minute { @at + minutes_a_day }
 
 pub type Stage = draining | filling | mixing
 
