@@ -139,6 +139,7 @@ fn Farm.step(edit self) {
     recent.push(edit @trials, trial, most_trials)
   }
 
+  @follow_change()
   @update_records()
   if @controller.next_dose(@now()) is some(dose) {
     @give(dose.pump, dose.ml) catch refusal { panic("the plan was refused: {refusal.name}") }
@@ -166,6 +167,24 @@ pub fn Farm.give(edit self, pump: Pump, ml: Int) {
   dose = Dose { pump, ml, at: @now() }
   @controller.begin(dose)
   @rooftop.run_pump(dose)
+}
+
+// Changes the water, now or once the dose that's mixing is judged. Fails if the barrel isn't ready.
+pub fn Farm.change_water(edit self) {
+  @controller.book_change(@now())
+  @follow_change()
+}
+
+// Starts or finishes the latest change of water, if this is its minute.
+fn Farm.follow_change(edit self) {
+  change = @controller.ledger.changes.last() else return
+  if @now() == change.at {
+    @rooftop.start_change()
+    @journal.write(@now(), :began_change)
+  } else if @now() == change.ends_at() {
+    @controller.finish_change()
+    @journal.write(@now(), :finished_change)
+  }
 }
 
 pub fn Farm.cause(edit self, trouble: Trouble) {

@@ -262,6 +262,70 @@ test "a pen or a cleaning at any minute of a dose makes the forecast true, and j
   }
 }
 
+test "at any hour, a change is never taken for rain, a leak or drift, and the forecast follows it" {
+  set_time_limit(120s)
+  var farm = farm_at_some_hour(each(0..15))
+
+  // A day's leak with no acid leaves water that the barrel moves a long way.
+  if each(true, false) {
+    for trouble in [Trouble.leak, :empty(:acid)] { farm.cause(trouble) }
+    farm.run(minutes_a_day)
+    farm.mend(:leak)
+    farm.run(120)
+  }
+
+  var unchanged = copy farm
+  farm.change_water()
+  for _ in 0..180 {
+    farm.run(1)
+    unchanged.run(1)
+    expect faults_found(farm).all(found => found == :empty(:acid))
+    expect farm.controller.books.gain().is_near(unchanged.controller.books.gain(), 0.001)
+    expect farm.controller.suspects(:rain) == unchanged.controller.suspects(:rain)
+    for probe in Probe.all {
+      expect farm.controller.expected(probe).is_near(farm.rooftop.tank.water.of(probe), 0.03)
+    }
+  }
+}
+
+test "trouble that comes to a head during a change is found no later than without it, and alone" {
+  set_time_limit(120s)
+  trouble = each(Trouble.rain, Trouble.leak, Trouble.fouled(:ec), Trouble.fouled(:ph))
+  var start = farm_at_some_hour(2 * each(0..8))
+  while start.controller.suspects(:rain) { start.run(1) }
+  start.cause(trouble)
+  var unchanged = copy start
+  while not unchanged.controller.suspects(trouble) { unchanged.run(1) }
+  for head_start in [15, 30, 50] {
+    var farm = copy start
+    farm.run(unchanged.now() - farm.now() - head_start)
+    farm.change_water()
+
+    // An EC film takes a share of the reading, so it shows later if the new water is weaker.
+    farm.run(unchanged.now() - farm.now() + (if trouble == :fouled(:ec) { 20 } else { 0 }))
+    expect farm.controller.suspects(trouble) and faults_found(farm).all(found => found == trouble)
+  }
+}
+
+// The controller can't measure a leak in the rain, and its mistake counts for more in less water.
+test "a change in a long storm that hides a leak, or its patching, isn't taken for drift" {
+  set_time_limit(120s)
+  var farm = farm_at_some_hour(each(0..15))
+  farm.cause(:leak)
+  if each(true, false) {
+    farm.run(90)
+    farm.mend(:leak)
+  }
+
+  pressed_at = each(0, 45, 90)
+  for minute in 0..300 {
+    if minute < 150 { farm.cause(:rain) }
+    if minute == pressed_at { farm.change_water() }
+    farm.run(1)
+    expect faults_found(farm).all(found => found == :leak)
+  }
+}
+
 test "causing or mending one fault leaves the others alone" {
   (fault, other) = (troubles[each(0..7)], troubles[each(0..7)])
   if fault == :rain or other == fault { return }
@@ -300,6 +364,8 @@ test "whatever the grower does, the water holds one unmixed dose at most" (steps
 type Notebook {
   doses: List<Dose> = [],
   misses: PerPump<Int> = PerPump { a: 0, b: 0, acid: 0 },
+  // When the latest change of water starts to drain.
+  drains_at: Int? = none,
   // What really went into the water for the last dose, and whether its probe was trusted then.
   poured: Int = 0,
   was_trusted: Bool = true,
@@ -314,6 +380,7 @@ fn mixed_by(dose: Dose) -> Int {
 fn Notebook.verdict(self, dose: Dose, farm: Farm) -> Str {
   (least, most, limit) = if dose.pump == :acid { (5, 10, 80) } else { (40, 60, 300) }
   today = @doses.filter(other => other.pump == dose.pump and dose.at - other.at < 24 * 60)
+  if @drains_at is some(start) and dose.at < start + 60 { return "changing_water" }
   rain_row = evidence.against(:rain, farm.controller).words
   if dose.pump != :acid and rain_row == "Water is going down the overflow." { return "overflowing" }
   reading = farm.controller.reading.probes
@@ -339,6 +406,11 @@ fn Notebook.watch_a_minute(edit self, edit farm: Farm) {
     if @poured == dose.ml and @was_trusted { expect trial.response() != :no_effect }
   }
 
+  (tank, minutes) = (farm.rooftop.tank, farm.now() - (@drains_at else farm.now()))
+  expect (tank.drain_liters > 0.0) == (0 < minutes <= 20)
+  expect (tank.barrel_liters > 0.0) == (20 < minutes <= 40)
+  if minutes == 20 { expect tank.liters.is_near(40.0, 0.001) }
+  if minutes == 40 { expect tank.liters.is_near(200.0, 0.001) }
   if farm.rooftop.tank.runs.get(@doses.size) is some(dose) {
     expect dose.at == farm.now() and @verdict(dose, farm) == "given"
     holds: List<Trouble> = if dose.pump == :acid {
@@ -365,6 +437,19 @@ fn Notebook.dose_by_hand(edit self, edit farm: Farm, pump: Pump, ml: Int) {
   expect outcome == @verdict(dose, farm)
   if outcome == "given" { @enter(dose, farm) }
   @seen.add(outcome)
+}
+
+fn Notebook.change_water(edit self, edit farm: Farm) {
+  if @drains_at is some(start) and farm.now() < start + 24 * 60 {
+    expect farm.change_water() fails _
+    @seen.add("no barrel")
+    return
+  }
+
+  farm.change_water()
+  mixing = @doses.first_where(dose => farm.now() < mixed_by(dose))
+  @drains_at = mixing.map(mixed_by) else farm.now()
+  @seen.add(if mixing is none { "changed at once" } else { "change waited" })
 }
 
 fn Notebook.do_something(edit self, edit farm: Farm, edit rng: Rng) {
@@ -397,8 +482,24 @@ test "through two weeks of meddling, the farm agrees with a notebook of the rule
     expect farm.controller.ledger.misses == notebook.misses
   }
 
-  // That's three responses, a dose by hand and every refusal but one, which a test below reaches.
+  // That's three responses, a dose by hand and every refusal but two, which tests below reach.
   expect notebook.seen.size == 10 and not notebook.seen.has("too_strong")
+}
+
+test "the farm still agrees with the notebook when the grower keeps asking to change the water" {
+  set_time_limit(120s)
+  seed = each(0..4)
+  var farm = Farm(seed), notebook = Notebook {}, rng = random.new(seed)
+  while farm.now() < 14 * minutes_a_day {
+    if rng.chance(0.2) { notebook.change_water(edit farm) }
+    notebook.do_something(edit farm, edit rng)
+    expect farm.rooftop.tank.runs == notebook.doses
+    expect farm.controller.ledger.misses == notebook.misses
+  }
+
+  for sight in ["changed at once", "change waited", "no barrel", "changing_water"] {
+    expect notebook.seen.has(sight)
+  }
 }
 
 // Tries each pump by hand on a copy of the farm, so that the run goes on as it would have.

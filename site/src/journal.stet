@@ -15,6 +15,8 @@ pub type Event =
   | hid_a_fault
   | mended(Trouble)
   | reset(Pump)
+  | began_change
+  | finished_change
   | checked(HandCheck)
   | found(Trouble)
   | cleared(Trouble)
@@ -83,6 +85,8 @@ pub fn Event.words(self) -> Text {
     :mended(:fouled(probe)) => "Cleaned the {probe.label} probe."
     :mended(:empty(pump)) => "Refilled the {pump.label} bottle."
     :reset(pump) => "Reset the {pump.label} pump."
+    :began_change => "Began to change the water."
+    :finished_change => "Finished changing the water."
     :checked(made) => "{made.measured} {made.outcome.words}"
     :found(trouble) => "{evidence.headline(trouble)}."
     :cleared(:rain) => "The rain has stopped."

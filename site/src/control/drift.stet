@@ -1,7 +1,9 @@
-// Finds a drifting probe. Every minute its reading is compared with what the sun, the rain and the
-// valve should have done, and the surprises are added up. Noise cancels out, but drift doesn't.
+// Finds a drifting probe. Every minute its reading is compared with what the weather, the valve and
+// the barrel should have done, and the surprises are added up. Noise cancels out, but drift
+// doesn't.
 import ../rules/handbook
 import ../rules/probes { PerProbe, Probe, Reading }
+import ../rules/water_change
 
 // The smallest gap that counts as drift.
 pub table threshold(probe: Probe) -> F64 {
@@ -43,7 +45,10 @@ pub fn Drift.surprise(self, before: Reading, after: Reading, leaked: F64) -> F64
     // Nobody knows how much salt goes down the overflow, so any change is taken at its word.
     :ec if after.is_spilling => 0.0
     :ec => moved - (next_ec(believed, before, after, leaked) - believed)
-    :ph => moved - handbook.ph_rise(believed, after.sun, after.tap_liters / after.liters)
+    :ph => {
+      rise = handbook.ph_rise(believed, after.sun, after.tap_liters / after.liters)
+      moved - rise - from_barrel(:ph, believed + rise, after)
+    }
   }
 }
 
@@ -56,7 +61,14 @@ pub fn Drift.narrowing(self, before: Reading, after: Reading, leaked: F64) -> F6
 
 fn next_ec(ec: F64, before: Reading, after: Reading, leaked: F64) -> F64 {
   salt = ec * (before.liters - leaked) + handbook.tap_ec * after.tap_liters - handbook.uptake(ec)
-  salt / after.liters
+
+  // The drain takes salt with its water, so it leaves the EC as it is.
+  unblended = salt / (after.liters + after.drain_liters - after.barrel_liters)
+  unblended + from_barrel(:ec, unblended, after)
+}
+
+fn from_barrel(probe: Probe, value: F64, after: Reading) -> F64 {
+  water_change.blend(probe, value, after.barrel_liters / after.liters)
 }
 
 pub fn Drift.add(edit self, surprise: F64) {

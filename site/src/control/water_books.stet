@@ -1,5 +1,6 @@
-// Tells rain from a leak by keeping accounts of the water. The valve is metered and the sun's share
-// can be worked out, so whatever is left over came from the sky or went onto the roof.
+// Tells rain from a leak by keeping accounts of the water. The valve, the drain and the barrel are
+// metered and the sun's share can be worked out, so whatever is left over came from the sky or went
+// onto the roof.
 import ../recent
 import ../rules/handbook
 import ../rules/probes { Reading }
@@ -31,7 +32,8 @@ pub fn WaterBooks.new() -> WaterBooks { WaterBooks {} }
 
 fn balance(before: Reading, after: Reading) -> Balance {
   if after.is_spilling { return :spilling }
-  explained = after.tap_liters - handbook.evaporation(after.sun)
+  metered = after.tap_liters + after.barrel_liters - after.drain_liters
+  explained = metered - handbook.evaporation(after.sun)
   surplus = after.liters - before.liters - explained
   if surplus > wet_minute_liters { :wet(surplus) } else { :dry(-surplus) }
 }

@@ -27,6 +27,9 @@ pub data Reading {
   sun: F64 = 0.0,
   // What the float valve let in during the minute, by its meter.
   tap_liters: F64 = 0.0,
+  // The drain and the barrel have meters too.
+  drain_liters: F64 = 0.0,
+  barrel_liters: F64 = 0.0,
   // A switch in the overflow pipe says whether water is going down it, but not how much.
   is_spilling: Bool = false,
 }

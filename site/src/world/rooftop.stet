@@ -56,6 +56,8 @@ pub fn Rooftop.run_pump(edit self, dose: Dose) {
   @tank.run_pump(dose)
 }
 
+pub fn Rooftop.start_change(edit self) { @tank.start_change() }
+
 pub fn Rooftop.has(self, trouble: Trouble) -> Bool {
   match trouble {
     :rain => @weather.is_raining(@now)

@@ -45,6 +45,8 @@ pub fn Sensors.read(self, tank: Tank, sun: F64, edit rng: Rng) -> Reading {
     liters: tank.liters + 0.04 * rng.normal(),
     sun,
     tap_liters: tank.tap_liters,
+    drain_liters: tank.drain_liters,
+    barrel_liters: tank.barrel_liters,
     is_spilling: tank.is_spilling,
   }
 }
