@@ -9,6 +9,7 @@
   --panel-radius: 14px;
   --good: light-dark(#1f6e40, #6fd497);
   --wet: light-dark(#17649f, #78bdf2);
+  --fresh: light-dark(#0b6f6a, #5fd6c9);
   --doubt: light-dark(#8f5e00, #f0b94d);
   --bad: light-dark(#b52a24, #ff9188);
 }

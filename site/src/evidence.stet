@@ -3,7 +3,7 @@ import ./control/controller { Controller }
 import ./control/drift
 import ./control/water_books { WaterBooks, leak_threshold, rain_threshold, rain_window }
 import ./rules/ledger { Ledger, misses_to_lock_out }
-import ./rules/probes { Probe }
+import ./rules/probes { Probe, Reading }
 import ./rules/pumps { Pump }
 import ./rules/trouble { Trouble }
 
@@ -31,8 +31,8 @@ pub data Evidence { strength: Int, words: Text }
 
 pub fn against(suspect: Suspect, controller: Controller) -> Evidence {
   (share, words) = match suspect {
-    :rain => of_rain(controller.books)
-    :leak => of_leak(controller.books)
+    :rain => of_rain(controller.books, controller.reading)
+    :leak => of_leak(controller.books, controller.reading)
     :ec_drift => of_drift(:ec, controller.drift.ec.gap)
     :ph_drift => of_drift(:ph, controller.drift.ph.gap)
     :bottles => of_misses(controller.ledger)
@@ -45,19 +45,23 @@ pub fn against(suspect: Suspect, controller: Controller) -> Evidence {
   }
 }
 
-fn of_rain(books: WaterBooks) -> (F64, Text) {
+fn of_rain(books: WaterBooks, reading: Reading) -> (F64, Text) {
   if books.is_spilling() { return (1.0, "Water is going down the overflow.") }
   gain = books.gain()
   if gain == 0.0 { return (0.0, "No water has come from nowhere.") }
-  (
-    gain / rain_threshold,
-    "{gain.to_fixed(1)} L came in {rain_window} minutes, and not through the valve.",
-  )
+  inlet = if reading.barrel_liters > 0.0 { "from the barrel" } else { "through the valve" }
+  (gain / rain_threshold, "{gain.to_fixed(1)} L came in {rain_window} minutes, and not {inlet}.")
 }
 
-fn of_leak(books: WaterBooks) -> (F64, Text) {
+fn of_leak(books: WaterBooks, reading: Reading) -> (F64, Text) {
   loss = books.loss_an_hour()
-  if loss < 1.0 { return (0.0, "The sun explains all the water that's gone.") }
+  causes = if reading.drain_liters > 0.0 {
+    "The sun and the drain explain"
+  } else {
+    "The sun explains"
+  }
+
+  if loss < 1.0 { return (0.0, "{causes} all the water that's gone.") }
   (loss / leak_threshold, "{loss.to_fixed(1)} L an hour is going, beyond the sun's share.")
 }
 

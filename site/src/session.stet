@@ -1,5 +1,6 @@
 // The page's state: the farm, how fast its time runs, and any mystery that's being played.
 import widgets/toasts
+import ./change_words
 import ./dose_words
 import ./evidence { Suspect }
 import ./farm { Farm }
@@ -82,6 +83,12 @@ pub fn dose_by_hand(pump: Pump) {
 
   @farm.give(pump, pump.smallest_dose) catch why {
     toasts.show(dose_words.refusal(why, pump, @farm.controller, @farm.now()), kind: :warning)
+  }
+}
+
+pub fn change_water() {
+  @farm.change_water() catch why {
+    toasts.show(change_words.refusal(why.used_by, @farm.now()), kind: :warning)
   }
 }
 

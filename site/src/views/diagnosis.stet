@@ -5,6 +5,7 @@ import ../evidence { Suspect }
 import ../rules/clock
 import ../rules/pumps { Pump }
 import ../session
+import ./changing { Changing }
 
 const minutes_a_check_is_shown = 180
 
@@ -12,6 +13,7 @@ pub view Diagnosis() {
   <section class="panel diagnosis" aria-labelledby="diagnosis-title">
     <h2 id="diagnosis-title">"The controller's diagnosis"</h2>
     <Verdict/>
+    <Changing/>
     <ul>
       for suspect in Suspect.all { <Inquiry suspect={suspect}/> }
     </ul>
