@@ -1,5 +1,5 @@
 import test_tabs { css, open_tab, wait }
-import ./helpers { number_of, open_paused, skip_hours, text_of }
+import ./helpers { number_of, open_paused, play_minutes, skip_hours, text_of }
 
 with test_tabs
 
@@ -49,6 +49,40 @@ test "the picture draws the tank and each bottle at its own level" {
     == [55.0, 0.0, 56.0]
 }
 
+// A full barrel is 88 units deep.
+test "the picture shows the water leaving, and then arriving from the barrel" {
+  tab = open_paused()
+  tab.click("Change the water")
+  for (minutes, leaving, arriving, depth) in [
+    (10, 0, 0, 88.0), (1, 1, 0, 88.0), (20, 0, 1, 88.0), (15, 0, 1, 22.0), (5, 0, 0, 0.0),
+  ] {
+    play_minutes(tab, minutes)
+    expect tab.count(css(".leaving")) == leaving and tab.count(css(".arriving")) == arriving
+    expect number_of(tab, ".ready-mixed", "height") == depth
+  }
+
+  expect text_of(tab, "figcaption .stage") == "Mixing the new water, 20 min left"
+  skip_hours(tab, 24)
+  expect number_of(tab, ".ready-mixed", "height") == 88.0 and tab.count(css(".stage")) == 0
+}
+
+test "two warnings and each stage of a change fit a small phone" {
+  set_time_limit(120s)
+  tab = open_paused()
+  tab.resize(360, 740)
+  for button in ["Open a leak", "Empty Acid"] { tab.click(button) }
+  skip_hours(tab, 16)
+  expect tab.count(css(".bad-water")) == 2
+  for _ in 0..4 {
+    tab.click("Change the water")
+    for part in ["html", ".verdict", ".changing", "figcaption", ".pump-card.pump-a"] {
+      expect not tab.overflows_horizontally(css(part))
+    }
+
+    play_minutes(tab, 20)
+  }
+}
+
 test "the page fits a small phone, even with everything wrong" {
   set_time_limit(120s)
   tab = open_paused()
@@ -69,8 +103,9 @@ test "no control starts the farm afresh" {
   used = tab.texts(css(".used"))
   for button in [
     "Open a leak", "Patch the leak", "Foul EC probe", "Clean EC probe", "Empty Acid", "Refill Acid",
-    "Call a downpour", "Dip the pH pen", "Show the truth", "6 hours", "How it works", "Fast",
-    "Pause", "Hide a fault", "A leak", "Mend it", "Hide a fault", "A leak", "Leave it broken",
+    "Call a downpour", "Change the water", "Dip the pH pen", "Show the truth", "6 hours",
+    "How it works", "Fast", "Pause", "Hide a fault", "A leak", "Mend it", "Hide a fault", "A leak",
+    "Leave it broken",
   ] {
     tab.click(button)
     expect text_of(tab, "[role=timer]") == "Day 2, 10:45" and tab.texts(css(".used")) == used

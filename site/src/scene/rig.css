@@ -14,6 +14,12 @@
 .stream { stroke: #1c7fc0; stroke-width: 3; stroke-dasharray: 4 6; animation: pour 0.3s linear infinite; animation-play-state: var(--motion); }
 @keyframes pour { to { stroke-dashoffset: -10; } }
 
+.ready-mixed { fill: #2fb5a8; }
+.hoop { stroke: #56646f; stroke-width: 3; stroke-linecap: round; }
+.gush .stream { stroke: #fff; stroke-width: 2; }
+.leaving .pipe { stroke: #3f9fd6; }
+.arriving .pipe { stroke: #2fb5a8; }
+
 text { font-weight: 650; font-variant-numeric: tabular-nums; text-anchor: middle; }
 .name { fill: #a9bcc8; font-size: 11px; }
 .readout { fill: #9df5bd; font-size: 16px; }

@@ -1,8 +1,9 @@
-// The tank, seen through its wall, with its probes, pumps and bottles.
+// The tank, seen through its wall, with its probes, pumps, bottles and barrel.
 import ../farm { Farm }
 import ../rules/handbook { overflow_liters }
 import ../rules/probes { Probe }
 import ../rules/pumps { Pump }
+import ../rules/water_change { stage_minutes }
 import ../world/tank { Plume, bottle_size }
 
 const floor = 318.0
@@ -29,9 +30,16 @@ pub view Rig(farm: Farm, hides_faults: Bool) {
   }
   <text class="volume" x="732" y="306">"{farm.controller.reading.liters.to_fixed(0)} L"</text>
   <Plumbing surface={@surface} is_filling={@tank.tap_liters > 0.0} is_spilling={@tank.is_spilling}/>
+  <Drain is_open={@tank.stage() == :draining}/>
+  <Barrel
+    share_left={left_in_barrel(farm)}
+    is_pouring={@tank.stage() == :filling}
+    surface={@surface}
+  />
   for probe in Probe.all {
     <Stick
       probe={probe}
+      surface={@surface}
       reading={farm.controller.reading.probes.of(probe)}
       is_fouled={farm.rooftop.has(:fouled(probe)) and not hides_faults}
     />
@@ -66,21 +74,61 @@ view Cloud(plume: Plume, surface: F64) {
 
 // The float valve and the overflow.
 view Plumbing(surface: F64, is_filling: Bool, is_spilling: Bool) {
+  // In a drained tank, the float hangs at the end of its arm.
+  live float_y = min(surface, level_y(170.0))
+
   <path class="pipe" d="M 744 {level_y(overflow_liters)} h 10 V 304"/>
   if is_spilling { <path class="stream spill" d="M 754 304 v 22"/> }
   <path class="pipe" d="M 766 318 V 160 H 728 v 18"/>
-  <path class="arm" d="M 728 178 L 718 {surface}"/>
-  <circle class="float" cx="718" cy={surface} r="6"/>
+  <path class="arm" d="M 728 178 L 718 {@float_y}"/>
+  <circle class="float" cx="718" cy={@float_y} r="6"/>
   if is_filling { <path class="stream tap" d="M 729 180 V {surface}"/> }
 }
 
-view Stick(probe: Probe, reading: F64, is_fouled: Bool) {
+view Drain(is_open: Bool) {
+  <ellipse class="board" cx="812" cy="331" rx="17" ry="5"/>
+  <path class="pipe" d="M 730 321 v 9 h 14"/>
+  if is_open { <Gush name="leaving" path="M 749 330 H 810"/> }
+}
+
+fn left_in_barrel(farm: Farm) -> F64 {
+  used_by = farm.controller.ledger.barrel_used_by(farm.now()) else return 1.0
+  minutes_poured = (farm.now() - used_by.at - stage_minutes).clamp(0, stage_minutes)
+  1.0 - F64(minutes_poured) / F64(stage_minutes)
+}
+
+view Barrel(share_left: F64, is_pouring: Bool, surface: F64) {
+  live depth = (88.0 * share_left).round()
+
+  <path class="pipe" d="M 538 238 V 165 H 571 v 12"/>
+  if is_pouring { <Gush name="arriving" path="M 571 183 V {surface}"/> }
+  <g class="barrel" transform="translate(520 332)">
+    <rect class="wall" x="-32" y="-96" width="64" height="96" rx="12"/>
+    <rect class="ready-mixed" x="-29" y={-3.0 - @depth} width="58" height={@depth} rx="9"/>
+    <path class="hoop" d="M -33 -72 h 66 M -33 -24 h 66"/>
+    <rect class="sticker" x="-24" y="-57" width="48" height="18" rx="3"/>
+    <text class="letter" y="-43.5">"Barrel"</text>
+  </g>
+}
+
+view Gush(name: Literal, path: Str) {
+  <g class="gush {name}">
+    <path class="pipe" d={path}/>
+    <path class="stream" d={path}/>
+  </g>
+}
+
+view Stick(probe: Probe, surface: F64, reading: F64, is_fouled: Bool) {
+  // A probe follows the water down, so that its tip stays under.
+  live lowered = max(surface - 250.0, 0.0)
+
   <g class="probe" transform="translate({582 + 60 * Int(probe)} 0)">
-    <path class="arm" d="M 0 150 V 232"/>
-    <rect class="stick" x="-4" y="226" width="8" height="42" rx="4"/>
+    <path class="arm" d="M 0 150 V {232.0 + @lowered}"/>
+    <rect class="stick" x="-4" y={226.0 + @lowered} width="8" height="42" rx="4"/>
     if is_fouled {
       <path
         class="slime"
+        transform="translate(0 {@lowered})"
         d="M -6 246 q 6 -6 12 0 q 5 8 1 14 q 3 12 -4 14 q -3 9 -6 0 q -8 -3 -4 -14 q -4 -7 1 -14"
       />
     }

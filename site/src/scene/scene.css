@@ -10,4 +10,4 @@
 
 figcaption { position: absolute; inset: 10px 10px auto; display: flex; flex-wrap: wrap; gap: 6px; margin: 0; }
 figcaption span { padding: 3px 10px; border-radius: 99px; background: rgb(12 24 36 / 0.68); color: #fff; font-size: 0.85rem; font-weight: 550; }
-.mixing { margin-inline-start: auto; font-variant-numeric: tabular-nums; }
+.mixing, .stage { margin-inline-start: auto; font-variant-numeric: tabular-nums; }

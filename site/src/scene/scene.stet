@@ -1,4 +1,5 @@
 // The picture of the rooftop.
+import ../change_words
 import ../dose_words
 import ../farm { Farm }
 import ../world/weather { sun_height }
@@ -12,7 +13,7 @@ pub view Scene(farm: Farm, is_paused: Bool, hides_faults: Bool) {
       viewBox="0 0 960 340"
       preserveAspectRatio="xMaxYMax slice"
       role="img"
-      aria-label="A rooftop with channels of lettuce, a tank and three dosing pumps"
+      aria-label="A rooftop with channels of lettuce, a tank, a barrel and three dosing pumps"
     >
       <sky.Sky now={farm.now()} cloud={farm.rooftop.weather.cloud}/>
       <Roof daylight={sky.daylight(farm.now())}/>
@@ -28,6 +29,9 @@ pub view Scene(farm: Farm, is_paused: Bool, hides_faults: Bool) {
           <i class="dot"></i>
           " {dose.pump.label} is mixing, {dose_words.minutes_left(dose, farm.now())}"
         </span>
+      }
+      if farm.rooftop.tank.changing_for is some(elapsed) {
+        <span class="stage">{change_words.stage(elapsed)}</span>
       }
     </figcaption>
   </figure>
