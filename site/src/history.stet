@@ -15,6 +15,7 @@ pub data Sample {
   level: Values,
   sun: F64,
   diagnosis: List<Trouble>,
+  is_changing_water: Bool = false,
 }
 
 pub type History { pub readonly samples: List<Sample> = [] }
@@ -33,6 +34,7 @@ pub fn History.record(edit self, rooftop: Rooftop, controller: Controller) {
     },
     sun: controller.reading.sun,
     diagnosis: controller.diagnosis(),
+    is_changing_water: rooftop.tank.changing_for is not none,
   }
 
   if @samples.last()?.at == sample.at and @samples.pop() is some(replaced) {

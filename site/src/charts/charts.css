@@ -34,8 +34,9 @@ header label { font-weight: 400; }
 .key-truth { width: 18px; border-top: 5px solid var(--truth); opacity: 0.6; }
 .key-pen { width: 10px; height: 10px; border: 2px solid var(--ink); border-radius: 50%; }
 .key-dose { width: 9px; height: 10px; background: var(--pump); clip-path: polygon(50% 0, 100% 100%, 0 100%); }
-.key-healthy, .key-sun { width: 14px; height: 11px; border: 1px solid var(--border); background: var(--healthy); }
+.key-healthy, .key-sun, .key-change { width: 14px; height: 11px; border: 1px solid var(--border); background: var(--healthy); }
 .key-sun { background: var(--sunshine); }
+.key-change { border-inline: 1px dashed var(--fresh); background: color-mix(in srgb, var(--fresh) 17%, transparent); }
 
 /* On a phone, each readout goes above its chart. */
 @media (max-width: 640px) {

@@ -3,7 +3,7 @@ import ../farm { Farm }
 import ../history { Sample }
 import ../rules/clock
 import ./plot { Measure, Timeline }
-import ./strip { DoseMarks, Plot }
+import ./strip { ChangeMarks, DoseMarks, Plot }
 
 pub view Charts(farm: Farm, hides_truth: Bool) {
   var hours = 24
@@ -59,6 +59,7 @@ pub view Charts(farm: Farm, hides_truth: Bool) {
             timeline={@timeline}
             shows_truth={@shows_truth}
           />
+          <ChangeMarks changes={farm.controller.ledger.changes} timeline={@timeline}/>
           <DoseMarks measure={measure} doses={@doses} timeline={@timeline}/>
           if @pointer is not none {
             <div class="cursor" style.left="{@timeline.x(@chosen)}%"></div>
@@ -117,6 +118,7 @@ view Legend(shows_truth: Bool) {
       <i class="key-dose pump-acid"></i>
       "Doses"
     </li>
+    <li><i class="key-change"></i>"Water change"</li>
     <li><i class="key-healthy"></i>"Good for lettuce"</li>
     <li><i class="key-sun"></i>"Sun"</li>
   </ul>

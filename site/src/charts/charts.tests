@@ -1,5 +1,5 @@
 import test_tabs { BrowserTab, css }
-import ../helpers { has_style, number_of, open_paused, skip_hours, text_of }
+import ../helpers { has_style, number_of, open_paused, play_minutes, skip_hours, text_of }
 
 with test_tabs
 
@@ -80,6 +80,33 @@ test "doses and diagnoses are drawn at their own times" {
   expect has_style(tab, ".ph .dose-mark:last-of-type", "left: 81.94%")
   expect has_style(tab, ".level .of-leak", "left: 86.94%")
   expect has_style(tab, ".level .of-leak", "width: 13.06")
+}
+
+// The chart first runs from 04:14 to 10:14, and the change starts at 09:56.
+test "each chart marks a change, from when it starts to drain until it has scrolled away" {
+  tab = open_paused()
+  for button in ["6 hours", "Change the water"] { tab.click(button) }
+  expect tab.count(css(".of-change")) == 0
+  play_minutes(tab, 29)
+  expect tab.count(css(".of-change")) == 3
+  expect has_style(tab, ".ec .of-change", "left: 95%")
+    and has_style(tab, ".ec .of-change", "width: 5%")
+  skip_hours(tab, 3)
+  expect has_style(tab, ".ec .of-change", "left: 45%")
+    and has_style(tab, ".ec .of-change", "width: 16.67")
+  skip_hours(tab, 4)
+  expect tab.count(css(".of-change")) == 0 and tab.texts(css(".level .gridline")) == ["200", "220"]
+}
+
+// A day's chart has only every fourth minute.
+test "the level's chart reaches the bottom of a change's dip, whichever minute that falls on" {
+  tab = open_paused()
+  play_minutes(tab, each(11..15))
+  tab.click("Change the water")
+  skip_hours(tab, 2)
+  bottom = points(tab, ".level .reading").map(point => point.1).max()
+  expect bottom?.is_near(100.0 * (240.0 - 40.0) / 240.0, 0.2) == true
+  expect tab.texts(css(".level .gridline")) == ["200", "40"]
 }
 
 test "pointing at a chart reads it at that time" {

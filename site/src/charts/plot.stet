@@ -57,6 +57,7 @@ pub fn Scale.y(self, value: F64) -> F64 { (100.0 * (@high - value) / (@high - @l
 pub fn scale_for(measure: Measure, samples: [Sample], shows_truth: Bool) -> Scale {
   var low = measure.low, high = measure.high
   for sample in samples {
+    if measure == :level and sample.is_changing_water { low = 0.0 }
     values = measure.of(sample)
     truth = if shows_truth { values.truth } else { values.reading }
     for value in [values.reading, values.expected else truth, values.pen else truth, truth] {
@@ -71,11 +72,15 @@ pub fn scale_for(measure: Measure, samples: [Sample], shows_truth: Bool) -> Scal
 }
 
 // The points of a line. A long one is thinned by the clock, so that it doesn't shimmer as it moves.
+// A change of water keeps every minute, or it could lose the bottom of its dip.
 pub fn line(samples: [Sample], timeline: Timeline, y: fn(Sample) -> F64?) -> Text {
   stride = max((timeline.end - timeline.start) / 360, 1)
   var points = List<Text>()
   for sample in samples {
-    if sample.at % stride != 0 and sample.at != timeline.end { continue }
+    if sample.at % stride != 0 and sample.at != timeline.end and not sample.is_changing_water {
+      continue
+    }
+
     if y(sample) is some(height) { points.push("{timeline.x(sample.at)},{height}") }
   }
 

@@ -15,6 +15,8 @@ polyline { fill: none; stroke-linejoin: round; vector-effect: non-scaling-stroke
 .of-rain { --tone: var(--wet); }
 .of-rain span { top: 1.1em; }
 .of-leak, .of-drift { --tone: var(--bad); }
+.of-change { --tone: var(--fresh); border-inline: 1px dashed color-mix(in srgb, var(--tone) 45%, transparent); }
+.of-change span { top: auto; bottom: 0; left: 50%; translate: -50%; }
 
 .pen { width: 10px; height: 10px; border: 2px solid var(--ink); border-radius: 50%; background: var(--panel); translate: -50% -50%; }
 .dose-mark { width: 9px; height: 10px; background: var(--pump); clip-path: polygon(50% 0, 100% 100%, 0 100%); bottom: 0; translate: -50%; }

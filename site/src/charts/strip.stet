@@ -3,6 +3,7 @@ import ../history { Sample }
 import ../rules/handbook
 import ../rules/ledger { Dose }
 import ../rules/trouble { Trouble }
+import ../rules/water_change { Change, low_liters }
 import ./plot { Measure, Scale, Series, Timeline }
 
 pub view Plot(measure: Measure, samples: [Sample], timeline: Timeline, shows_truth: Bool) {
@@ -37,7 +38,8 @@ pub view Plot(measure: Measure, samples: [Sample], timeline: Timeline, shows_tru
     <Gridlines values={[probe.low, probe.target, probe.high]} places={1} scale={@scale}/>
   } else {
     <Spells trouble={:leak} name="leak" samples={samples} timeline={timeline}/>
-    <Gridlines values={[handbook.full_liters, 220.0]} places={0} scale={@scale}/>
+    other_level = if @scale.low < low_liters { low_liters } else { 220.0 }
+    <Gridlines values={[handbook.full_liters, other_level]} places={0} scale={@scale}/>
   }
   if measure != :ph {
     <Spells trouble={:rain} name="rain" samples={samples} timeline={timeline}/>
@@ -58,10 +60,23 @@ view Gridlines(values: [F64], places: Int, scale: Scale) {
 
 view Spells(trouble: Trouble, name: Literal, samples: [Sample], timeline: Timeline) {
   for i, spell in plot.spells(samples, trouble) key i {
-    left = max(timeline.x(spell.start), 0.0)
-    <div class="spell of-{name}" style.left="{left}%" style.width="{timeline.x(spell.end) - left}%">
-      <span>{name}</span>
-    </div>
+    <Spell name={name} spell={spell} timeline={timeline}/>
+  }
+}
+
+view Spell(name: Literal, spell: Timeline, timeline: Timeline) {
+  left = max(timeline.x(spell.start), 0.0)
+
+  <div class="spell of-{name}" style.left="{left}%" style.width="{timeline.x(spell.end) - left}%">
+    <span>{name}</span>
+  </div>
+}
+
+pub view ChangeMarks(changes: [Change], timeline: Timeline) {
+  for change in changes.filter(it => it.at <= timeline.end and it.ends_at() > timeline.start)
+      key change.at {
+    so_far = Timeline { start: change.at, end: min(change.ends_at(), timeline.end) }
+    <Spell name="change" spell={so_far} timeline={timeline}/>
   }
 }
 
