@@ -1,8 +1,10 @@
 // How the controller reasons, and the rules that it keeps.
 import ../control/trial { passing_share }
+import ../rules/handbook { full_liters }
 import ../rules/ledger { misses_to_lock_out }
 import ../rules/probes { Probe }
 import ../rules/pumps { Pump }
+import ../rules/water_change { barrel_water, low_liters, stage_minutes }
 
 pub view Explanation() {
   <div class="explanation">
@@ -12,7 +14,7 @@ pub view Explanation() {
         "EC is how well the water conducts, which shows how much nutrient it holds. The sun takes water and leaves the nutrient, so EC rises. Rain and the float valve bring it down, and so do the roots, which also raise the pH."
       </p>
       <p>
-        "The controller has the two probes, a level sensor, a light sensor, a meter on the valve and a switch in the overflow."
+        "The controller has the two probes, a level sensor, a light sensor, meters on the valve, the drain and the barrel, and a switch in the overflow."
       </p>
     </div>
     <div>
@@ -46,6 +48,33 @@ pub view Explanation() {
           "No acid goes in at a reading of pH {Probe.ph.low.to_fixed(1)} or less, and no nutrient at EC {Probe.ec.high.to_fixed(1)} or more, even if the probe is in doubt. The water is already too sour or too strong."
         </li>
       </ul>
+    </div>
+    <div>
+      <h3>"Warnings"</h3>
+      <p>
+        "The water is too weak below EC {Probe.ec.low.to_fixed(1)}, and too strong at {Probe.ec.high.to_fixed(1)} or more. It's too sour at pH {Probe.ph.low.to_fixed(1)} or less, and not sour enough above {Probe.ph.high.to_fixed(1)}."
+      </p>
+      <p>
+        "A warning ends once its reading is 0.02 back inside the range. It holds no pump. A probe in doubt gives no warning, which doesn't mean that its water is good."
+      </p>
+    </div>
+    <div>
+      <h3>"Changing the water"</h3>
+      <p>
+        "The tank drains to {low_liters.to_fixed(0)} L, fills to {full_liters.to_fixed(0)} L from a barrel at EC {barrel_water.ec.to_fixed(1)} and pH {barrel_water.ph.to_fixed(1)}, and mixes, for {stage_minutes} minutes each. The barrel is ready again 24 hours after draining starts."
+      </p>
+      <p>
+        "A change waits for any dose that's mixing, and no dose starts from your press until its hour is over. It takes nothing from the bottles."
+      </p>
+    </div>
+    <div>
+      <h3>"What a change leaves alone"</h3>
+      <p>
+        "Sun, rain, roots and leaks carry on. The controller allows for the drain and the barrel, so it goes on finding real trouble."
+      </p>
+      <p>
+        "Allowances, misses, lockouts and doubts carry on too. But afterward, the controller no longer matches a nutrient that went in before the change."
+      </p>
     </div>
   </div>
 }

@@ -69,3 +69,14 @@ test "the explanation gives the real limits" {
     "No acid goes in at a reading of pH 5.6 or less, and no nutrient at EC 1.6 or more, even if the probe is in doubt. The water is already too sour or too strong."
   )
 }
+
+test "the explanation gives the figures for warnings and for changing the water" {
+  tab = open_paused()
+  tab.click("How it works")
+  expect tab.is_visible(
+    "The water is too weak below EC 1.2, and too strong at 1.6 or more. It's too sour at pH 5.6 or less, and not sour enough above 6.4."
+  )
+  expect tab.is_visible(
+    "The tank drains to 40 L, fills to 200 L from a barrel at EC 1.4 and pH 6.0, and mixes, for 20 minutes each. The barrel is ready again 24 hours after draining starts."
+  )
+}
