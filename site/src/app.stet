@@ -8,6 +8,7 @@ import ./rules/ledger { Ledger }
 import ./rules/pumps { Pump }
 import ./scene/scene { Scene }
 import ./session
+import ./views/changing
 import ./views/diagnosis { Diagnosis }
 import ./views/guessing { Guessing, Reveal }
 import ./views/mischief { Mischief }
@@ -22,6 +23,10 @@ claim never uses Tank.run_pump except [Farm.give]
 // A dose is either the controller's, which keeps its holds, or one that's asked for on a pump's
 // card.
 claim never uses Farm.give except [Farm.run, PumpCard]
+
+// The water is changed only by way of the ledger, and only from the button for that.
+claim never uses Tank.start_change except [farm.follow_change]
+claim never uses Ledger.book_change except [changing.Changing]
 
 // A pump is reset only from its card's button, the verdict's, or the dialog that ends a mystery.
 // So the page's clock can't do it, and nor can any other control.

@@ -7,7 +7,10 @@ import ./history { History }
 import ./journal { Event, Journal }
 import ./recent
 import ./rules/clock { Minute }
-import ./rules/ledger { Dose, Ledger, is_counted, is_reset_alone, is_settled, safe_from }
+import ./rules/ledger {
+  Dose, Ledger, Refusal, are_changes_over, is_barrel_ready, is_counted, is_reset_alone, is_settled,
+  safe_from,
+}
 import ./rules/probes { Probe }
 import ./rules/pumps { Pump }
 import ./rules/trouble { Trouble }
@@ -40,6 +43,24 @@ pub type Farm {
       and plume.pump == dose.pump
       and plume.ml <= dose.ml
       and dose.at + plume.minutes == @rooftop.now
+  }
+  // The tank's water is being changed for just the hour that the ledger says.
+  claim match @controller.ledger.changes.last() {
+    some(change) if change.at <= @rooftop.now < change.at + 60 =>
+      @rooftop.tank.changing_for is some(elapsed) and change.at + elapsed == @rooftop.now
+    else => @rooftop.tank.changing_for is none
+  }
+  // A change waits only for a dose that's mixing, and only until that's judged.
+  claim every change in @controller.ledger.changes {
+    change.at <= @rooftop.now
+      or (@controller.ledger.pending() is some(dose) and change.at == safe_from(dose))
+  }
+  // The harm that this prevents: no dose is washed away, or judged by the barrel's water.
+  claim if @rooftop.tank.changing_for is not none {
+    @rooftop.tank.plumes.is_empty() and @controller.trial is none
+  }
+  claim every method except [change_water] {
+    @controller.ledger.changes == old @controller.ledger.changes
   }
   // The controller knows of an overflow in the minute that it starts.
   claim if @rooftop.tank.is_spilling { @controller.books.is_spilling() }
@@ -102,6 +123,7 @@ pub fn Farm.run(edit self, minutes: Int) {
   for minute in 0..minutes {
     invariant @now() == old @now() + minute and keeps_lockouts(old self, self)
     invariant keeps_doubts(old self, self, [])
+    invariant @controller.ledger.changes == old @controller.ledger.changes
 
     @step()
   }
@@ -139,7 +161,7 @@ fn Farm.step(edit self) {
     recent.push(edit @trials, trial, most_trials)
   }
 
-  @follow_change()
+  follow_change(edit @rooftop, edit @controller, edit @journal)
   @update_records()
   if @controller.next_dose(@now()) is some(dose) {
     @give(dose.pump, dose.ml) catch refusal { panic("the plan was refused: {refusal.name}") }
@@ -160,6 +182,9 @@ pub fn Farm.give(edit self, pump: Pump, ml: Int) {
     not old @rooftop.tank.is_spilling and not old @controller.books.is_spilling()
   }
 
+  // No dose starts from the press for a change of water until its hour is over.
+  claim (fails Refusal.changing_water) == not are_changes_over(old @controller.ledger, @now())
+
   // Nor does any dose start in water that already reads too sour or too strong for it.
   claim if pump == :acid and old @controller.reading.probes.ph <= 5.6 { fails }
   claim if pump != :acid and old @controller.reading.probes.ec >= 1.6 { fails }
@@ -171,19 +196,27 @@ pub fn Farm.give(edit self, pump: Pump, ml: Int) {
 
 // Changes the water, now or once the dose that's mixing is judged. Fails if the barrel isn't ready.
 pub fn Farm.change_water(edit self) {
+  // Nothing but the barrel can stop it.
+  claim succeeds == is_barrel_ready(old @controller.ledger, @now())
+  claim if succeeds {
+    @controller.ledger.changes.last() is some(change) and change.at >= @now()
+  }
+
+  claim if fails { identical(self, old self) }
+
   @controller.book_change(@now())
-  @follow_change()
+  follow_change(edit @rooftop, edit @controller, edit @journal)
 }
 
 // Starts or finishes the latest change of water, if this is its minute.
-fn Farm.follow_change(edit self) {
-  change = @controller.ledger.changes.last() else return
-  if @now() == change.at {
-    @rooftop.start_change()
-    @journal.write(@now(), :began_change)
-  } else if @now() == change.ends_at() {
-    @controller.finish_change()
-    @journal.write(@now(), :finished_change)
+fn follow_change(edit rooftop: Rooftop, edit controller: Controller, edit journal: Journal) {
+  change = controller.ledger.changes.last() else return
+  if rooftop.now == change.at {
+    rooftop.start_change()
+    journal.write(rooftop.now, :began_change)
+  } else if rooftop.now == change.ends_at() {
+    controller.finish_change()
+    journal.write(rooftop.now, :finished_change)
   }
 }
 

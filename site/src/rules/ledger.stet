@@ -233,6 +233,7 @@ pub fn Ledger.give(edit self, dose: Dose) {
 // Enters a change of water, which starts as soon as the last dose has mixed.
 pub fn Ledger.book_change(edit self, now: Minute) {
   claim succeeds == is_barrel_ready(old self, now)
+  claim identical(self, Ledger { ..old self, changes: @changes })
   claim if fails { identical(self, old self) }
 
   if @barrel_used_by(now) is some(used_by) { fail BarrelNotReady { used_by } }

@@ -89,6 +89,15 @@ pub fn Tank.stage(self) -> Stage? { water_change.stage_after(try @changing_for) 
 pub fn Tank.step(edit self, sky: Sky) {
   claim is_a_minute_on(old @plumes, @plumes)
 
+  // A change lasts for an hour, and the valve is shut while it drains and fills.
+  claim match old @changing_for {
+    some(elapsed) if elapsed < 59 => @changing_for is some(later) and later == elapsed + 1
+    else => @changing_for is none
+  }
+
+  claim if old @changing_for is some(elapsed) and elapsed < 40 { @tap_liters == 0.0 }
+  claim if old @changing_for is none { @drain_liters == 0.0 and @barrel_liters == 0.0 }
+
   liters_before = @liters
   @tap_liters = if @wants_tap_water() { valve_liters_a_minute } else { 0.0 }
   if @is_leaking { @liters -= leak_liters_a_minute }
