@@ -82,6 +82,11 @@ pub spec fn is_within_limit(ledger: Ledger, dose: Dose) -> Bool {
   given_since(ledger.doses, dose.pump, dose.at - 1439) + dose.ml <= limit_for(dose.pump)
 }
 
+spec fn has_room(ledger: Ledger, pump: Pump, at: Int) -> Bool {
+  given_since(ledger.doses, pump, at - 1439) + (if pump == :acid { 5 } else { 40 })
+    <= limit_for(pump)
+}
+
 // Whether every dose so far has been judged, and has mixed by this time.
 pub spec fn is_settled(ledger: Ledger, at: Int) -> Bool {
   not ledger.is_waiting and every other in ledger.doses { safe_from(other) <= at }
@@ -183,8 +188,14 @@ pub fn Ledger.used(self, pump: Pump, now: Minute) -> Int {
 
 // The first minute from now at which a pump's smallest dose fits within its limit.
 pub fn Ledger.next_fit(self, pump: Pump, now: Minute) -> Minute {
+  claim result >= now and has_room(self, pump, result)
+  claim every minute in now..result { not has_room(self, pump, minute) }
+
   var at = now
-  for dose in @doses {
+  for done, dose in @doses {
+    invariant at >= now and every minute in now..at { not has_room(self, pump, minute) }
+    invariant has_room(self, pump, at) or every i in 0..done { @doses[i].at + 24 * 60 <= at }
+
     drops_out_at = dose.at + minutes_a_day
     if drops_out_at > at and @used(pump, at) + pump.smallest_dose > pump.daily_limit {
       at = drops_out_at
