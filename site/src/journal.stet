@@ -53,6 +53,10 @@ pub fn Journal.follow(edit self, at: Minute, take diagnosis: List<Trouble>) {
 
 // A warning that ends because its probe is in doubt says nothing about the water.
 pub fn Journal.follow_warnings(edit self, at: Minute, controller: Controller) {
+  claim before Journal.write(_, _, event) {
+    if event is :recovered(warning, _) { not controller.suspects(:fouled(warning.probe)) }
+  }
+
   showing = controller.warnings()
   earlier = replace(edit @warnings, copy showing)
   readings = controller.reading.probes

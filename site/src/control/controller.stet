@@ -76,6 +76,19 @@ spec fn is_free(controller: Controller, pump: Pump, ml: Int, now: Minute) -> Boo
     and is_within_limit(controller.ledger, Dose { pump, ml, at: now })
 }
 
+// Whether a warning should show, given whether it did before the latest reading.
+spec fn is_warning_due(controller: Controller, warning: Warning, was_showing: Bool) -> Bool {
+  (ec, ph) = (controller.reading.probes.ec.round_to(3), controller.reading.probes.ph.round_to(3))
+  trusts_ec = not controller.suspects(:fouled(:ec))
+  trusts_ph = not controller.suspects(:fouled(:ph))
+  match warning {
+    :too_weak => trusts_ec and (if was_showing { ec < 1.22 } else { ec < 1.2 })
+    :too_strong => trusts_ec and (if was_showing { ec > 1.58 } else { ec >= 1.6 })
+    :too_sour => trusts_ph and (if was_showing { ph < 5.62 } else { ph <= 5.6 })
+    :not_sour_enough => trusts_ph and (if was_showing { ph > 6.38 } else { ph > 6.4 })
+  }
+}
+
 pub fn Controller.new(reading: Reading) -> Controller {
   claim result.ledger.doses.is_empty() and result.ledger.changes.is_empty()
 
@@ -87,6 +100,10 @@ pub fn Controller.new(reading: Reading) -> Controller {
 pub fn Controller.observe(edit self, reading: Reading) {
   claim identical(@reading, reading)
   claim if reading.is_spilling { @books.is_spilling() and @suspects(:rain) }
+
+  claim every warning: Warning {
+    @warns(warning) == is_warning_due(self, warning, old @warns(warning))
+  }
 
   // Only an overflow excuses a dose, and then only a concentrate's.
   claim if old @trial is some(was) and @trial is some(trial) {
@@ -229,9 +246,17 @@ pub fn Controller.diagnosis(self) -> List<Trouble> {
   troubles.filter(trouble => @suspects(trouble))
 }
 
-pub fn Controller.warnings(self) -> List<Warning> { Warning.all.filter(warning => @warns(warning)) }
+pub fn Controller.warnings(self) -> List<Warning> {
+  claim every warning: Warning { result.has(warning) == @warns(warning) }
+
+  Warning.all.filter(warning => @warns(warning))
+}
 
 pub fn Controller.warns(self, warning: Warning) -> Bool {
+  claim if @suspects(:fouled(if warning is :too_weak | :too_strong { :ec } else { :ph })) {
+    not result
+  }
+
   if @drift.of(warning.probe).is_suspected { return false }
 
   // The owner's times for warnings go by three places. See the question in README.md.
