@@ -26,6 +26,7 @@ still goes by the unrounded reading.
 - **Check it by hand.** Each suspect has a measurement, and the page says whether that confirms or
   contradicts the diagnosis. The controller is told what a pen reads, and when a probe is cleaned.
 - **Dose by hand,** under the six rules below. A refusal says why.
+- **Change the water** when the verdict warns that it's bad, or whenever the barrel is ready.
 - **Show the truth** draws the real water on the charts, beside the sensor and the forecast.
 - **Hide a fault** breaks one thing in secret, for you to name.
 
@@ -60,10 +61,11 @@ in `farm.stet` tie them to the pumps, the tank and the clock.
    shows as 1.60 and still takes a dose. A fouled probe reads too weak or not sour enough, so your
    doses on one can still take the real water out of range.
 
-A dose is accepted just when it keeps those rules and is of its pump's size, which is 40 to 60 mL
-for a concentrate and 5 to 10 mL for acid. The reason for a refusal is a true one, though its
-wording is only tested. A refused dose changes nothing: it uses no allowance, starts no wait and is
-no miss. A run takes no more than its dose, and only from its own bottle.
+A dose is accepted just when it keeps those rules, no change of water is waiting or under way, and
+it's of its pump's size, which is 40 to 60 mL for a concentrate and 5 to 10 mL for acid. The reason
+for a refusal is a true one, though its wording is only tested. A refused dose changes nothing: it
+uses no allowance, starts no wait and is no miss. A run takes no more than its dose, and only from
+its own bottle.
 
 Rule 5 has a limit. A concentrate that began before the overflow is still hidden by it, and nothing
 can tell whether it went in. It counts neither way and its partner matches it, so if its bottle was
@@ -78,12 +80,13 @@ dose on a probe in doubt, or give one concentrate while the other is locked out.
 - neither concentrate while one of them is locked out, to keep them in balance.
 
 No dose that the controller plans is ever refused. Nor does the controller sit idle: at a reading
-below EC 1.2 or above pH 6.4, some dose is under way, unless a hold, a lockout or a daily limit
-stops one of that probe's pumps. Which dose it picks, and how large, is only tested. And the
-controller isn't told when you make trouble.
+below EC 1.2 or above pH 6.4, some dose is under way, unless a hold, a lockout, a daily limit or a
+change of water stops one of that probe's pumps. Which dose it picks, and how large, is only tested.
+And the controller isn't told when you make trouble.
 
 On the page, only the controller and a pump's card can start a dose. Only a suspect's row can make a
-check by hand, and only a fault's button or the dialog that ends a mystery can mend one.
+check by hand, and only a fault's button or the dialog that ends a mystery can mend one. Only the
+row with "Change the water" can ask for a change.
 
 **A lockout lasts until you press to reset it, however long the page is open.** Just three buttons
 can reset a pump: the one on its card, the one in the verdict, and the dialog's "Mend it", when the
@@ -102,7 +105,8 @@ The owner has decided these:
 - Dosing goes on during a leak, within the daily limits.
 - Idle pumps get no test dose. So an empty bottle can go unnoticed for over a day, or for as long as
   its pump is held.
-- Nothing is saved. A reload starts the same morning afresh, with its allowances and no lockouts.
+- Nothing is saved. A reload starts the same morning afresh, with its allowances, a full barrel and
+  no lockouts.
 - An overflow doesn't prompt for a pen check.
 
 Where the brief was silent, the figures and the holds above were chosen. So were these two, which
@@ -129,8 +133,12 @@ These go by the reading to three places, though two show. The journal notes each
 probe in doubt gives no warning. If it had one, the journal says that it's withdrawn, and not that
 the water has recovered. Once the probe is trusted again, its water is judged afresh.
 
-A pump that's held by its daily limit says until when: the first minute at which its smallest dose
-fits.
+It's proved that each minute's reading starts and ends warnings just as the table says, that a probe
+in doubt has none, and that the journal records no recovery for one. What a pen or a cleaning does
+to a warning, and what the verdict and the journal show, are only tested.
+
+A pump that's held by its daily limit says until when. That's proved to be the first minute at which
+its smallest dose fits, and the card's words are only tested.
 
 ## Changing the water
 
@@ -151,6 +159,14 @@ leaks carry on, and the drain and the barrel make up for them, so the level keep
 - **A change is never itself taken for rain, a leak or drift.** The drain and the barrel are metered,
   and the controller goes on finding real trouble.
 
+Beside the button is the stage and its minutes left, or when the barrel is next ready. The picture
+shows the barrel and the water moving, the charts mark the hour, and the journal notes its start and
+end. While a change is in view, the level's chart starts at 0 L.
+
+The first four rules are proved, and so is the valve's staying shut. The last is only tested. So are
+the levels and the blend, the words of a refusal, a mystery's count of checks, and the end of
+matching.
+
 ## What's only tested
 
 - **The diagnosis,** at many hours of the day and in different weather. Rain is found in 4 minutes,
@@ -159,12 +175,17 @@ leaks carry on, and the drain and the barrel make up for them, so the level keep
   while, since rain hides a new leak and an overflow hides EC drift. A film on the EC probe takes
   longer to find in water weaker than about EC 0.7, and below about 0.4 it isn't found until doses
   resume.
+- **The diagnosis during a change,** against the same farm left unchanged. Rain, a leak and pH drift
+  are found no later, and EC drift within 20 minutes of that. A leak that rain hides counts for more
+  in a drained tank. The worst storm that was tried took the EC forecast 0.08 out, where 0.1 is
+  called drift.
 - **That a dose is judged rightly,** against what really left its bottle, under each overlap of
   rain, a leak and a fouled probe, and through weeks of random meddling. No dose from an empty
   bottle passes in those, and no full dose misses on a clean probe. One can miss on a fouled EC
   probe, even before that's doubted, in strong water or when rain and a leak come too. The random
   runs also compare the farm with a plain notebook of the rules, which is tried too at each minute
-  of a long storm, and against a grower who presses for a dose every minute.
+  of a long storm, and against a grower who presses for a dose every minute, or keeps asking to
+  change the water.
 - **The forecast,** against the real water, and after a pen or a cleaning at any minute of a dose.
 - **The simulation,** against figures worked out by hand. That includes what a dose does to the
   water, and what the sensors read.
@@ -177,7 +198,7 @@ It's all in site/src.
 
 | | |
 |-|-|
-| `rules/` | The ledger, the pumps' limits, and the handbook's figures for an average day |
+| `rules/` | The ledger, the pumps' limits, a water change's stages, and the handbook's figures for an average day |
 | `world/` | The truth: weather, tank and sensors |
 | `control/` | The controller, which imports nothing from `world/` |
 | `farm.stet` | Joins those two, and keeps the history and the journal |
