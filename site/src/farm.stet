@@ -122,8 +122,6 @@ pub fn Farm.run(edit self, minutes: Int) {
 
   for minute in 0..minutes {
     invariant @now() == old @now() + minute and keeps_lockouts(old self, self)
-    invariant keeps_doubts(old self, self, [])
-    invariant @controller.ledger.changes == old @controller.ledger.changes
 
     @step()
   }

@@ -187,7 +187,11 @@ pub fn Controller.begin(edit self, dose: Dose) {
   @corrected_at = 0
 }
 
-pub fn Controller.book_change(edit self, now: Minute) { @ledger.book_change(now) }
+pub fn Controller.book_change(edit self, now: Minute) {
+  claim @ledger.doses == old @ledger.doses and @ledger.misses == old @ledger.misses
+
+  @ledger.book_change(now)
+}
 
 // The barrel's water has both concentrates alike, so neither has anything left to match.
 pub fn Controller.finish_change(edit self) { @part_a_lead = 0 }

@@ -193,6 +193,7 @@ pub fn Ledger.next_fit(self, pump: Pump, now: Minute) -> Minute {
 
   var at = now
   for done, dose in @doses {
+    // No skipped minute had room, and while there's none, every dose so far has dropped out.
     invariant at >= now and every minute in now..at { not has_room(self, pump, minute) }
     invariant has_room(self, pump, at) or every i in 0..done { @doses[i].at + 24 * 60 <= at }
 
