@@ -46,8 +46,8 @@ test "the last of a storm in the gauge isn't rain that the controller missed" {
   tab = open_paused()
   tab.click("Call a downpour")
   play_minutes(tab, 53)
-  expect tab.texts(css(".journal .event"))[..2]
-    == ["The rain has stopped.", "Rain is diluting the tank."]
+  expect tab.texts(css(".journal .event"))[..3]
+    == ["The rain has stopped.", "The water is too weak, at EC 1.20.", "Rain is diluting the tank."]
   expect check_by_hand(tab, :rain)
     == "10:38 The gauge caught 1.5 mm in 10 minutes. All clear, as diagnosed."
 }
