@@ -217,6 +217,7 @@ pub fn Controller.plan(self, pump: Pump, now: Minute) -> Plan {
 pub fn Controller.next_dose(self, now: Minute) -> Dose? {
   claim if result is some(dose) { dose.at == now and not is_held(self, dose.pump, now) }
   claim if result is some(dose) and is_settled(@ledger, now) { is_allowed(self, dose) }
+  claim if @ledger.is_waiting { result is none }
   claim if is_dose_due(self, now) and not @ledger.is_waiting { result is not none }
 
   if @ledger.is_waiting { return none }
