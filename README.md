@@ -14,10 +14,10 @@ been tried only in Chromium.
 
 ## A question for the owner
 
-Should a warning go by the reading to three places? After a downpour at 09:45, you expect "too weak"
-to start at 10:25, but at 10:24 the probe already reads EC 1.1996. Three places give every time that
-you listed, and neither two places nor the unrounded reading does, so warnings use three. Rule 6
-still goes by the unrounded reading.
+Should a priming wait when it would break one of the six rules? You asked for the pump to prime when
+you top up, but a priming is as large as a dose, so it counts as one. The bottle fills at once, and
+the priming waits until a dose by hand would be taken. That's usually minutes, but it can be hours
+at a daily limit, and a locked-out pump waits for your reset.
 
 ## Using it
 
@@ -26,6 +26,7 @@ still goes by the unrounded reading.
 - **Check it by hand.** Each suspect has a measurement, and the page says whether that confirms or
   contradicts the diagnosis. The controller is told what a pen reads, and when a probe is cleaned.
 - **Dose by hand,** under the six rules below. A refusal says why.
+- **Top up** a bottle from its pump's card, at any level. The pump then primes itself.
 - **Change the water** when the verdict warns that it's bad, or whenever the barrel is ready.
 - **Show the truth** draws the real water on the charts, beside the sensor and the forecast.
 - **Hide a fault** breaks one thing in secret, for you to name.
@@ -36,9 +37,9 @@ for a real farm.
 
 ## The rules
 
-These are proved for every dose, whether it's the controller's or yours. The ledger keeps the
-first four (`rules/ledger.stet`), the controller keeps those that need its readings, and the claims
-in `farm.stet` tie them to the pumps, the tank and the clock.
+These are proved for every dose, whether it's the controller's, yours or a priming. The ledger keeps
+the first four (`rules/ledger.stet`), the controller keeps those that need its readings, and the
+claims in `farm.stet` tie them to the pumps, the tank and the clock.
 
 1. **Parts A and B are never dosed together.** Their doses start more than 20 minutes apart, and
    the tank never holds two doses that haven't mixed.
@@ -108,6 +109,7 @@ The owner has decided these:
 - Nothing is saved. A reload starts the same morning afresh, with its allowances, a full barrel and
   no lockouts.
 - An overflow doesn't prompt for a pen check.
+- Warnings go by the reading to three places, and refusals by the unrounded one.
 
 Where the brief was silent, the figures and the holds above were chosen. So were these two, which
 are only tested:
@@ -166,6 +168,26 @@ end. While a change is in view, the level's chart starts at 0 L.
 The first four rules are proved, and so is the valve's staying shut. The last is only tested. So are
 the levels and the blend, the words of a refusal, a mystery's count of checks, and the end of
 matching.
+
+## Topping up
+
+"Top up" fills its pump's bottle at once, to 2000 mL for a concentrate or 1000 mL for acid, and says
+how much you poured in. Opening the bottle lets air into its tube, so the pump then primes itself,
+with 40 mL of a concentrate or 5 mL of acid. The journal notes the top-up, and the priming when it
+runs. "Empty" and "Refill" don't prime.
+
+- **A top-up fills only its own bottle, and never past full.** If that's already full, you're told
+  so and nothing changes.
+- **In a mystery, every top-up is refused** in the same words, and nothing changes.
+- **A priming is a dose.** It uses its pump's allowance, has its mixing time and is judged, and a
+  concentrate's is matched by its partner as usual. Like a dose by hand, it keeps the six rules and
+  stays clear of a change of water, but isn't bound by the controller's holds.
+- **A priming starts at once if it may, and otherwise waits.** Its card says why. It's tried each
+  minute, ahead of the controller's own doses, and those that may run go in the order of their
+  top-ups.
+- **A pump that's waiting primes just once,** however often its bottle is opened meanwhile. Nothing
+  calls that off, so if you empty the bottle first, the priming runs dry and is a miss.
+- **A priming is never taken for drift.** The forecast expects it, as it does any dose.
 
 ## What's only tested
 

@@ -264,7 +264,7 @@ pub fn Controller.warns(self, warning: Warning) -> Bool {
 
   if @drift.of(warning.probe).is_suspected { return false }
 
-  // The owner's times for warnings go by three places. See the question in README.md.
+  // The owner has decided that warnings go by three places, though refusals don't.
   reading = @reading.probes.of(warning.probe).round_to(3)
   if @earlier_warnings.has(warning) { warning.lasts(reading) } else { warning.starts(reading) }
 }
