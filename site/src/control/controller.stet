@@ -159,6 +159,22 @@ table side(pump: Pump) -> Int {
   :acid => 0
 }
 
+// Says why a dose can't start, or returns none if it can.
+pub fn Controller.refusal(self, dose: Dose) -> Refusal? {
+  claim (result is none) == is_allowed(self, dose)
+
+  // This comes ahead of the readings, since it's about to change them.
+  if @ledger.open_change(dose.at) is not none { return :changing_water }
+  if dose.pump == :acid {
+    if @reading.probes.ph <= Probe.ph.low { return :too_sour }
+  } else {
+    if @books.is_spilling() { return :overflowing }
+    if @reading.probes.ec >= Probe.ec.high { return :too_strong }
+  }
+
+  @ledger.refusal(dose)
+}
+
 // Enters a dose in the ledger, or fails with a refusal.
 pub fn Controller.begin(edit self, dose: Dose) {
   claim succeeds == is_allowed(old self, dose)
@@ -173,15 +189,7 @@ pub fn Controller.begin(edit self, dose: Dose) {
   claim if fails Refusal.too_strong { dose.pump != :acid and @reading.probes.ec >= 1.6 }
   claim if fails Refusal.too_sour { dose.pump == :acid and @reading.probes.ph <= 5.6 }
 
-  // This comes ahead of the readings, since it's about to change them.
-  if @ledger.open_change(dose.at) is not none { fail Refusal.changing_water }
-  if dose.pump == :acid {
-    if @reading.probes.ph <= Probe.ph.low { fail Refusal.too_sour }
-  } else {
-    if @books.is_spilling() { fail Refusal.overflowing }
-    if @reading.probes.ec >= Probe.ec.high { fail Refusal.too_strong }
-  }
-
+  if @refusal(dose) is some(refusal) { fail refusal }
   @ledger.give(dose)
   @trial = Trial(dose, @reading.liters)
   @corrected_at = 0
