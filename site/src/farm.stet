@@ -15,8 +15,11 @@ import ./rules/probes { Probe }
 import ./rules/pumps { Pump }
 import ./rules/trouble { Trouble }
 import ./world/rooftop { Rooftop }
+import ./world/tank { bottle_size }
 
 const most_trials = 200
+
+pub data AlreadyFull {}
 
 pub type Farm {
   pub readonly rooftop: Rooftop,
@@ -27,6 +30,8 @@ pub type Farm {
   pub readonly trials: List<Trial> = [],
   // The latest check of each suspect.
   pub readonly hand_checks: Map<Suspect, HandCheck> = Map(),
+  // The pumps that have air in their tubes, in the order that their bottles were opened.
+  pub readonly unprimed: List<Pump> = [],
 }
   // The pumps have made just the runs that are in the ledger, so its rules hold for the real water.
   claim @rooftop.tank.runs == @controller.ledger.doses
@@ -72,8 +77,10 @@ pub type Farm {
   claim every method except [run, step, reset_pump] {
     @controller.ledger.misses == old @controller.ledger.misses
   }
-  // Nothing that the grower does runs a pump, unless she asks for a dose.
-  claim every method except [run, step, give] { @rooftop.tank.runs == old @rooftop.tank.runs }
+  // Nothing that the grower does runs a pump, unless she asks for a dose or tops up a bottle.
+  claim every method except [run, step, give, give_planned, top_up, prime] {
+    @rooftop.tank.runs == old @rooftop.tank.runs
+  }
   claim every method except [mend, check_by_hand] { keeps_doubts(old self, self, []) }
 
 spec fn keeps_doubts(earlier: Farm, later: Farm, but_for: [Trouble]) -> Bool {
@@ -110,15 +117,18 @@ pub fn Farm.run(edit self, minutes: Int) {
   claim never uses Ledger.reset
   claim @now() == old @now() + max(minutes, 0)
 
+  // A dose that starts by itself is either a priming or the controller's.
+  claim never uses Farm.give except [Farm.prime, Farm.give_planned]
+
   // Each dose that the controller gives keeps its holds, by the latest reading.
-  claim before Farm.give(farm, pump, _) {
-    not is_held(farm.controller, pump, farm.now())
+  claim before Farm.give_planned(farm, dose) {
+    not is_held(farm.controller, dose.pump, farm.now())
       and last Rooftop.read returned reading
       and identical(farm.controller.reading, reading)
   }
 
   // It starts no dose while the tank is really overflowing.
-  claim before Farm.give(farm, _, _) { not farm.rooftop.tank.is_spilling }
+  claim before Farm.give_planned(farm, _) { not farm.rooftop.tank.is_spilling }
 
   for minute in 0..minutes {
     invariant @now() == old @now() + minute and keeps_lockouts(old self, self)
@@ -130,7 +140,8 @@ pub fn Farm.run(edit self, minutes: Int) {
 fn Farm.step(edit self) {
   claim @now() == old @now() + 1
 
-  // The controller's own plan is never refused, so the panic below can't be reached.
+  // Neither the controller's own plan nor a priming is ever refused, so their panics can't be
+  // reached.
   claim Farm.give never failed
 
   // A dose is judged once it has mixed, and counts just as the table of doses shows it.
@@ -161,12 +172,16 @@ fn Farm.step(edit self) {
 
   follow_change(edit @rooftop, edit @controller, edit @journal)
   @update_records()
-  if @controller.next_dose(@now()) is some(dose) {
-    @give(dose.pump, dose.ml) catch refusal { panic("the plan was refused: {refusal.name}") }
-  }
+  if @unprimed.first_where(pump => @priming_refusal(pump) is none) is some(pump) { @prime(pump) }
+  if @controller.next_dose(@now()) is some(dose) { @give_planned(dose) }
 }
 
-// Gives a dose now, or fails with a refusal. The grower's own doses come this way too.
+// The claims in `run` know the controller's own doses by this.
+fn Farm.give_planned(edit self, dose: Dose) {
+  @give(dose.pump, dose.ml) catch refusal { panic("the plan was refused: {refusal.name}") }
+}
+
+// Gives a dose now, or fails with a refusal. Primings and the grower's own doses come this way too.
 pub fn Farm.give(edit self, pump: Pump, ml: Int) {
   claim succeeds == is_allowed(old @controller, Dose { pump, ml, at: @now() })
   claim if succeeds {
@@ -190,6 +205,29 @@ pub fn Farm.give(edit self, pump: Pump, ml: Int) {
   dose = Dose { pump, ml, at: @now() }
   @controller.begin(dose)
   @rooftop.run_pump(dose)
+}
+
+// Fills a bottle, and returns how much that took. Its pump primes now, or else as soon as it may.
+pub fn Farm.top_up(edit self, pump: Pump) -> Int {
+  ml = bottle_size(pump) - @rooftop.tank.bottles.of(pump)
+  if ml == 0 { fail AlreadyFull {} }
+  @rooftop.mend(:empty(pump))
+  if not @unprimed.has(pump) { @unprimed.push(pump) }
+  @note(:topped_up(pump, ml))
+  if @priming_refusal(pump) is none { @prime(pump) }
+  ml
+}
+
+// Says what a priming would have to wait for. It reaches the water as a dose does, so it keeps the
+// same rules.
+pub fn Farm.priming_refusal(self, pump: Pump) -> Refusal? {
+  @controller.refusal(Dose { pump, ml: pump.priming_ml, at: @now() })
+}
+
+fn Farm.prime(edit self, pump: Pump) {
+  @give(pump, pump.priming_ml) catch refusal { panic("a priming was refused: {refusal.name}") }
+  @unprimed.retain(other => other != pump)
+  @journal.write(@now(), :primed(pump))
 }
 
 // Changes the water, now or once the dose that's mixing is judged. Fails if the barrel isn't ready.

@@ -326,6 +326,63 @@ test "a change in a long storm that hides a leak, or its patching, isn't taken f
   }
 }
 
+type Setting = calm | storm | overflow | leak | change
+
+test "at any hour, a priming is never taken for drift, and the forecast follows it" {
+  set_time_limit(120s)
+  var start = farm_at_some_hour(2 * each(0..8))
+  setting = each(Setting.all)
+  match setting {
+    :calm => {}
+    :storm => start.cause(:rain)
+    :overflow => rain_to_the_brim(edit start)
+    :leak => start.cause(:leak)
+    :change => start.change_water()
+  }
+
+  for pumps in [[Pump.a, :b, :acid], [Pump.acid, :b, :a]] {
+    var farm = copy start
+    for pump in pumps {
+      farm.cause(:empty(pump))
+      _ = farm.top_up(pump)
+    }
+
+    for _ in 0..240 {
+      farm.run(1)
+      expect faults_found(farm).all(found => found == :leak and setting == :leak)
+      for probe in Probe.all {
+        expect farm.controller.expected(probe).is_near(farm.rooftop.tank.water.of(probe), 0.03)
+      }
+    }
+
+    expect farm.unprimed.is_empty()
+      and farm.controller.ledger.misses == PerPump { a: 0, b: 0, acid: 0 }
+  }
+}
+
+test "a priming whose bottle was emptied while it waited is a miss, and isn't taken for drift" {
+  pump = each(Pump.all)
+  var farm = Farm(4)
+  farm.run(2025)
+  _ = farm.top_up(pump)
+  farm.cause(:empty(pump))
+  farm.run(11 + pump.mixing_minutes + 1)
+  expect farm.trials.last()?.dose == Dose { pump, ml: pump.priming_ml, at: 2036 }
+  expect farm.controller.ledger.misses.of(pump) == 1 and farm.unprimed.is_empty()
+  expect Probe.all.all(probe => is_forecast_true(farm, probe))
+}
+
+test "a daily round of top-ups keeps the bottles from running dry for a month, with no false alarm" {
+  set_time_limit(120s)
+  var farm = Farm(4)
+  farm.run(2025)
+  for _ in 0..30 {
+    for pump in Pump.all { _ = farm.top_up(pump) }
+    expect first_faults_found(edit farm, minutes_a_day).is_empty()
+    expect farm.unprimed.is_empty() and Pump.all.all(pump => not farm.rooftop.has(:empty(pump)))
+  }
+}
+
 test "causing or mending one fault leaves the others alone" {
   (fault, other) = (troubles[each(0..7)], troubles[each(0..7)])
   if fault == :rain or other == fault { return }
@@ -366,6 +423,8 @@ type Notebook {
   misses: PerPump<Int> = PerPump { a: 0, b: 0, acid: 0 },
   // When the latest change of water starts to drain.
   drains_at: Int? = none,
+  // The pumps that are still to prime, oldest first.
+  to_prime: List<Pump> = [],
   // What really went into the water for the last dose, and whether its probe was trusted then.
   poured: Int = 0,
   was_trusted: Bool = true,
@@ -411,7 +470,9 @@ fn Notebook.watch_a_minute(edit self, edit farm: Farm) {
   expect (tank.barrel_liters > 0.0) == (20 < minutes <= 40)
   if minutes == 20 { expect tank.liters.is_near(40.0, 0.001) }
   if minutes == 40 { expect tank.liters.is_near(200.0, 0.001) }
-  if farm.rooftop.tank.runs.get(@doses.size) is some(dose) {
+  if @to_prime.first_where(pump => @verdict(priming(pump, farm), farm) == "given") is some(pump) {
+    @enter_priming(pump, farm)
+  } else if farm.rooftop.tank.runs.get(@doses.size) is some(dose) {
     expect dose.at == farm.now() and @verdict(dose, farm) == "given"
     holds: List<Trouble> = if dose.pump == :acid {
       [:rain, :fouled(:ph)]
@@ -437,6 +498,39 @@ fn Notebook.dose_by_hand(edit self, edit farm: Farm, pump: Pump, ml: Int) {
   expect outcome == @verdict(dose, farm)
   if outcome == "given" { @enter(dose, farm) }
   @seen.add(outcome)
+}
+
+fn priming(pump: Pump, farm: Farm) -> Dose {
+  Dose { pump, ml: if pump == :acid { 5 } else { 40 }, at: farm.now() }
+}
+
+fn Notebook.enter_priming(edit self, pump: Pump, farm: Farm) {
+  expect farm.rooftop.tank.runs[@doses.size..] == [priming(pump, farm)]
+  expect farm.journal.entries.last()?.event == :primed(pump)
+  @to_prime.retain(other => other != pump)
+  @enter(priming(pump, farm), farm)
+}
+
+fn Notebook.top_up(edit self, edit farm: Farm, pump: Pump) {
+  var bottles = copy farm.rooftop.tank.bottles
+  room = (if pump == :acid { 1000 } else { 2000 }) - bottles.of(pump)
+  if room == 0 {
+    expect farm.top_up(pump) fails AlreadyFull {}
+    @seen.add("top-up: full")
+  } else {
+    outcome: Text = @verdict(priming(pump, farm), farm)
+    expect farm.top_up(pump) == room
+    bottles.of(pump) += room
+    if not @to_prime.has(pump) { @to_prime.push(pump) }
+    if outcome == "given" {
+      bottles.of(pump) -= priming(pump, farm).ml
+      @enter_priming(pump, farm)
+    }
+
+    @seen.add("top-up: {outcome}")
+  }
+
+  expect farm.rooftop.tank.bottles == bottles
 }
 
 fn Notebook.change_water(edit self, edit farm: Farm) {
@@ -500,6 +594,38 @@ test "the farm still agrees with the notebook when the grower keeps asking to ch
   for sight in ["changed at once", "change waited", "no barrel", "changing_water"] {
     expect notebook.seen.has(sight)
   }
+}
+
+test "the farm still agrees with the notebook when the grower keeps topping up" {
+  set_time_limit(120s)
+  seed = each(0..4)
+  var farm = Farm(seed), notebook = Notebook {}, rng = random.new(seed)
+  while farm.now() < 14 * minutes_a_day {
+    if rng.chance(0.15) { notebook.top_up(edit farm, Pump.all[rng.below(3)]) }
+    if rng.chance(0.005) { notebook.change_water(edit farm) }
+    notebook.do_something(edit farm, edit rng)
+    expect farm.rooftop.tank.runs == notebook.doses and farm.unprimed == notebook.to_prime
+    expect farm.controller.ledger.misses == notebook.misses
+  }
+
+  for outcome in ["full", "given", "still_mixing", "over_limit", "changing_water", "overflowing"] {
+    expect notebook.seen.has("top-up: {outcome}")
+  }
+}
+
+test "a grower who tops up every minute is left waiting once the water reads too sour or too strong" {
+  set_time_limit(120s)
+  (pumps, refusal) = each(([Pump.acid, :acid], "too_sour"), ([Pump.a, :b], "too_strong"))
+  var farm = Farm(each(0..3)), notebook = Notebook {}
+  for minute in 0..480 {
+    pump = pumps[minute % 2]
+    farm.cause(:empty(pump))
+    notebook.top_up(edit farm, pump)
+    notebook.watch_a_minute(edit farm)
+    expect farm.rooftop.tank.water.ph > 5.49 and farm.rooftop.tank.water.ec < 1.66
+  }
+
+  expect notebook.seen.has("top-up: {refusal}")
 }
 
 // Tries each pump by hand on a copy of the farm, so that the run goes on as it would have.

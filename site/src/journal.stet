@@ -15,6 +15,8 @@ pub type Event =
   | hid_a_fault
   | mended(Trouble)
   | reset(Pump)
+  | topped_up(Pump, ml: Int)
+  | primed(Pump)
   | began_change
   | finished_change
   | checked(HandCheck)
@@ -89,6 +91,8 @@ pub fn Event.words(self) -> Text {
     :mended(:fouled(probe)) => "Cleaned the {probe.label} probe."
     :mended(:empty(pump)) => "Refilled the {pump.label} bottle."
     :reset(pump) => "Reset the {pump.label} pump."
+    :topped_up(pump, ml) => "Topped up the {pump.label} bottle with {ml} mL."
+    :primed(pump) => "Primed the {pump.label} pump with {pump.priming_ml} mL."
     :began_change => "Began to change the water."
     :finished_change => "Finished changing the water."
     :checked(made) => "{made.measured} {made.outcome.words}"

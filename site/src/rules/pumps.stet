@@ -1,10 +1,10 @@
 // The three pumps, and the limits that each is held to. Amounts are in whole milliliters.
 
 pub table Pump | label: Str | smallest_dose: Int | largest_dose: Int | daily_limit: Int
-    | mixing_minutes: Int {
-  a    | "Part A" | 40 | 60 | 300 | 20
-  b    | "Part B" | 40 | 60 | 300 | 20
-  acid | "Acid"   | 5  | 10 | 80  | 15
+    | mixing_minutes: Int | priming_ml: Int {
+  a    | "Part A" | 40 | 60 | 300 | 20 | 40
+  b    | "Part B" | 40 | 60 | 300 | 20 | 40
+  acid | "Acid"   | 5  | 10 | 80  | 15 | 5
 }
 
 // A value for each pump.
