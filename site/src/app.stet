@@ -20,9 +20,10 @@ import ./world/tank { Tank }
 // No handler can run a pump except by way of the ledger.
 claim never uses Tank.run_pump except [Farm.give]
 
-// A dose is either the controller's, which keeps its holds, or one that's asked for on a pump's
-// card.
+// A dose is either the controller's, which keeps its holds, one that's asked for on a pump's card,
+// or the priming for a top-up there.
 claim never uses Farm.give except [Farm.run, PumpCard]
+claim never uses Farm.top_up except [PumpCard]
 
 // The water is changed only by way of the ledger, and only from the button for that.
 claim never uses Tank.start_change except [farm.follow_change]

@@ -83,6 +83,19 @@ test "two warnings and each stage of a change fit a small phone" {
   }
 }
 
+test "the cards fit a small phone, with every button and a priming that waits" {
+  set_time_limit(120s)
+  tab = open_paused()
+  tab.resize(360, 740)
+  tab.click("Empty Acid")
+  skip_hours(tab, 3)
+  for button in ["Change the water", "Top up Part A", "Top up Acid"] { tab.click(button) }
+  expect tab.count(css(".unprimed")) == 2 and tab.count(css(".pump-card.pump-acid button")) == 3
+  for part in ["html", ".pump-card.pump-a", ".pump-card.pump-b", ".pump-card.pump-acid"] {
+    expect not tab.overflows_horizontally(css(part))
+  }
+}
+
 test "the page fits a small phone, even with everything wrong" {
   set_time_limit(120s)
   tab = open_paused()
@@ -103,9 +116,9 @@ test "no control starts the farm afresh" {
   used = tab.texts(css(".used"))
   for button in [
     "Open a leak", "Patch the leak", "Foul EC probe", "Clean EC probe", "Empty Acid", "Refill Acid",
-    "Call a downpour", "Change the water", "Dip the pH pen", "Show the truth", "6 hours",
-    "How it works", "Fast", "Pause", "Hide a fault", "A leak", "Mend it", "Hide a fault", "A leak",
-    "Leave it broken",
+    "Call a downpour", "Change the water", "Top up Part A", "Dip the pH pen", "Show the truth",
+    "6 hours", "How it works", "Fast", "Pause", "Hide a fault", "A leak", "Mend it", "Hide a fault",
+    "A leak", "Leave it broken",
   ] {
     tab.click(button)
     expect text_of(tab, "[role=timer]") == "Day 2, 10:45" and tab.texts(css(".used")) == used

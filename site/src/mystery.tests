@@ -1,5 +1,5 @@
 import test_tabs { BrowserTab, css, wait }
-import ./helpers { open_paused, play_minutes, skip_hours, text_of, verdict }
+import ./helpers { journal_about, open_paused, play_minutes, skip_hours, text_of, verdict }
 
 with test_tabs
 
@@ -96,6 +96,33 @@ test "a mystery counts only its own time and checks" {
   tab.click("A leak")
   expect text_of(tab, ".timing")
     == "You answered after 5 min, with 1 check by hand. The controller didn't suspect it yet."
+}
+
+test "every top-up is refused in the same words, whichever fault is hidden" {
+  set_time_limit(120s)
+  tab = open_paused()
+  play_minutes(tab, 11)
+  var hidden = Set<Text>()
+  while hidden.size < faults.size {
+    tab.click("Hide a fault")
+    for pump in ["Part A", "Part B", "Acid"] {
+      wait(10s)
+      expect tab.count(css(".toast")) == 0
+      tab.click("Top up {pump}")
+      expect text_of(tab, ".toast")
+        == "No top-ups during a mystery, since the amount would give it away. ×"
+    }
+
+    expect tab.texts(css(".journal .event"))[0] == "Had a fault hidden on the rooftop."
+    tab.click("A leak")
+    hidden.add(text_of(tab, ".fault strong"))
+    tab.click("Leave it broken")
+    tab.click(css(".faulty"))
+  }
+
+  play_minutes(tab, 1)
+  expect journal_about(tab, "Topped").is_empty() and tab.count(css(".unprimed")) == 0
+  expect text_of(tab, "#response-title") == "Latest dose: 5 mL of Acid at 09:40"
 }
 
 test "any fault that's really there is a right answer" {

@@ -86,6 +86,22 @@ pub fn dose_by_hand(pump: Pump) {
   }
 }
 
+pub fn top_up(pump: Pump) {
+  // Even "already full" would say which bottle isn't the empty one.
+  if @unsolved is not none {
+    toasts.show("No top-ups during a mystery, since the amount would give it away.", kind: :warning)
+    return
+  }
+
+  ml = @farm.top_up(pump) catch _ {
+    toasts.show("The {pump.label} bottle is already full.")
+    return
+  }
+
+  priming = if @farm.unprimed.has(pump) { "has to wait to prime" } else { "is priming" }
+  toasts.show("You poured {ml} mL into the {pump.label} bottle. Its pump {priming}.", kind: :success)
+}
+
 pub fn change_water() {
   @farm.change_water() catch why {
     toasts.show(change_words.refusal(why.used_by, @farm.now()), kind: :warning)

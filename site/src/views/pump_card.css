@@ -1,6 +1,7 @@
 .pump-card { --fill: var(--pump); }
 .pump-card small { font-size: 0.85rem; font-variant-numeric: tabular-nums; }
 .doing { margin: 0; font-size: 0.93rem; font-weight: 600; font-variant-numeric: tabular-nums; }
+.unprimed { color: var(--doubt); }
 .locked-out { border-color: var(--bad); }
 .locked-out .doing { color: var(--bad); }
 

@@ -26,6 +26,7 @@ pub view PumpCard(pump: Pump) {
       <small class="muted">{contents(pump)}</small>
     </div>
     <p class="doing">{dose_words.status(pump, session.farm.controller, session.farm.now())}</p>
+    if session.farm.unprimed.has(pump) { <Unprimed pump={pump}/> }
     <div>
       <div class="bar"><div style.width="{100 * @used / pump.daily_limit}%"></div></div>
       <small class="used">"{@used} of {pump.daily_limit} mL in 24 hours"</small>
@@ -41,9 +42,21 @@ pub view PumpCard(pump: Pump) {
       >
         <Icon name={icons.pipette}/>"Dose {pump.smallest_dose} mL"
       </button>
+      <button aria-label="Top up {pump.label}" on.click={session.top_up(pump)}>
+        <Icon name={icons.milk}/>"Top up"
+      </button>
       if @is_locked_out { <ResetButton pump={pump}/> }
     </footer>
   </section>
+}
+
+view Unprimed(pump: Pump) {
+  <small class="unprimed">
+    "Waiting to prime with {pump.priming_ml} mL."
+    if session.farm.priming_refusal(pump) is some(why) {
+      " {dose_words.refusal(why, pump, session.farm.controller, session.farm.now())}"
+    }
+  </small>
 }
 
 // A claim in app.stet knows the button below by this, so use it nowhere else.
