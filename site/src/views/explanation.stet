@@ -5,6 +5,7 @@ import ../rules/ledger { misses_to_lock_out }
 import ../rules/probes { Probe }
 import ../rules/pumps { Pump }
 import ../rules/water_change { barrel_water, low_liters, stage_minutes }
+import ../world/tank { bottle_size }
 
 pub view Explanation() {
   <div class="explanation">
@@ -74,6 +75,24 @@ pub view Explanation() {
       </p>
       <p>
         "Allowances, misses, lockouts and doubts carry on too. But afterward, the controller no longer matches a nutrient that went in before the change."
+      </p>
+    </div>
+    <div>
+      <h3>"Topping up"</h3>
+      <p>
+        "“Top up” fills a pump's bottle at once, to {bottle_size(:a)} mL for a nutrient or {bottle_size(:acid)} mL for acid, and says how much you poured in. It's refused during a mystery, since the amount would give the game away."
+      </p>
+      <p>
+        "Opening a bottle lets air into its tube, so the pump then primes itself with {Pump.a.priming_ml} mL of a nutrient or {Pump.acid.priming_ml} mL of acid. “Empty” and “Refill” don't prime."
+      </p>
+    </div>
+    <div>
+      <h3>"A priming is a dose"</h3>
+      <p>
+        "It counts toward its pump's daily limit, and is judged like any dose. The controller expects it in the forecast, and matches a nutrient with its partner as usual."
+      </p>
+      <p>
+        "If a rule for doses or a change of water stands in its way, the bottle still fills, and the priming waits until it may run. The pump's card says why."
       </p>
     </div>
   </div>

@@ -80,3 +80,10 @@ test "the explanation gives the figures for warnings and for changing the water"
     "The tank drains to 40 L, fills to 200 L from a barrel at EC 1.4 and pH 6.0, and mixes, for 20 minutes each. The barrel is ready again 24 hours after draining starts."
   )
 }
+
+test "the explanation gives the figures for topping up" {
+  tab = open_paused()
+  tab.click("How it works")
+  expect tab.has_text(css(".explanation"), "to 2000 mL for a nutrient or 1000 mL for acid")
+  expect tab.has_text(css(".explanation"), "primes itself with 40 mL of a nutrient or 5 mL of acid")
+}
