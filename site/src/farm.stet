@@ -81,6 +81,8 @@ pub type Farm {
   claim every method except [run, step, give, give_planned, top_up, prime] {
     @rooftop.tank.runs == old @rooftop.tank.runs
   }
+  // Only a top-up calls for a priming, and nothing else that she does calls one off.
+  claim every method except [run, step, top_up, prime] { @unprimed == old @unprimed }
   claim every method except [mend, check_by_hand] { keeps_doubts(old self, self, []) }
 
 spec fn keeps_doubts(earlier: Farm, later: Farm, but_for: [Trouble]) -> Bool {
@@ -102,6 +104,15 @@ spec fn keeps_lockouts(earlier: Farm, later: Farm) -> Bool {
 
 spec fn runs_of(farm: Farm, pump: Pump) -> Int {
   farm.rooftop.tank.runs.count(run => run.pump == pump)
+}
+
+// The claims spell these amounts out again, so that a slip in the code's can't change them too.
+spec fn priming_of(pump: Pump, at: Minute) -> Dose {
+  Dose { pump, ml: if pump == :acid { 5 } else { 40 }, at }
+}
+
+spec fn full_ml(pump: Pump) -> Int {
+  if pump == :acid { 1000 } else { 2000 }
 }
 
 pub fn Farm.new(seed: Int) -> Farm {
@@ -164,6 +175,18 @@ fn Farm.step(edit self) {
   // A dose that's due is given that minute, unless another is still mixing.
   claim if is_dose_due(@controller, @now()) { @controller.ledger.is_waiting }
 
+  // A pump stops waiting to prime just when its priming runs, and none is left that could run now.
+  claim every pump: Pump {
+    if old @unprimed.has(pump) {
+      @unprimed.has(pump)
+        or @rooftop.tank.runs == old @rooftop.tank.runs + [priming_of(pump, @now())]
+    } else {
+      not @unprimed.has(pump)
+    }
+  }
+
+  claim every pump in @unprimed { not is_allowed(@controller, priming_of(pump, @now())) }
+
   @rooftop.step()
   @controller.observe(@rooftop.read())
   if @controller.conclude(@rooftop.now) is some(trial) {
@@ -209,6 +232,33 @@ pub fn Farm.give(edit self, pump: Pump, ml: Int) {
 
 // Fills a bottle, and returns how much that took. Its pump primes now, or else as soon as it may.
 pub fn Farm.top_up(edit self, pump: Pump) -> Int {
+  spec room = full_ml(pump) - old @rooftop.tank.bottles.of(pump)
+  spec priming = priming_of(pump, old @now())
+  claim fails == (room == 0)
+  claim Farm.give never failed  // So the panic in `prime` can't be reached.
+  claim if fails { identical(self, old self) } else { result == room }
+
+  // It never overfills its own bottle, and leaves the others alone.
+  claim @rooftop.tank.bottles.of(pump) <= full_ml(pump)
+  claim every other: Pump {
+    other == pump
+      or (@rooftop.tank.bottles.of(other) == old @rooftop.tank.bottles.of(other)
+        and @unprimed.has(other) == old @unprimed.has(other))
+  }
+
+  // The pump primes at once just when a dose by hand would be taken.
+  claim if succeeds and is_allowed(old @controller, priming) {
+    @rooftop.tank.runs == old @rooftop.tank.runs + [priming]
+      and @rooftop.tank.bottles.of(pump) == full_ml(pump) - priming.ml
+      and not @unprimed.has(pump)
+  }
+
+  claim if succeeds and not is_allowed(old @controller, priming) {
+    @rooftop.tank.runs == old @rooftop.tank.runs
+      and @rooftop.tank.bottles.of(pump) == full_ml(pump)
+      and @unprimed.has(pump)
+  }
+
   ml = bottle_size(pump) - @rooftop.tank.bottles.of(pump)
   if ml == 0 { fail AlreadyFull {} }
   @rooftop.mend(:empty(pump))
@@ -225,6 +275,10 @@ pub fn Farm.priming_refusal(self, pump: Pump) -> Refusal? {
 }
 
 fn Farm.prime(edit self, pump: Pump) {
+  // A pump primes only for a top-up, and only once.
+  proved require @unprimed.has(pump)
+  claim not @unprimed.has(pump)
+
   @give(pump, pump.priming_ml) catch refusal { panic("a priming was refused: {refusal.name}") }
   @unprimed.retain(other => other != pump)
   @journal.write(@now(), :primed(pump))

@@ -87,6 +87,10 @@ pub fn dose_by_hand(pump: Pump) {
 }
 
 pub fn top_up(pump: Pump) {
+  claim before Farm.top_up(_, filled) { filled == pump }
+  claim if old @unsolved is not none { Farm.top_up never called }
+  claim never uses Farm.reset_pump
+
   // Even "already full" would say which bottle isn't the empty one.
   if @unsolved is not none {
     toasts.show("No top-ups during a mystery, since the amount would give it away.", kind: :warning)
@@ -99,7 +103,10 @@ pub fn top_up(pump: Pump) {
   }
 
   priming = if @farm.unprimed.has(pump) { "has to wait to prime" } else { "is priming" }
-  toasts.show("You poured {ml} mL into the {pump.label} bottle. Its pump {priming}.", kind: :success)
+  toasts.show(
+    "You poured {ml} mL into the {pump.label} bottle. Its pump {priming}.",
+    kind: :success,
+  )
 }
 
 pub fn change_water() {
