@@ -49,8 +49,8 @@ claims in `farm.stet` tie them to the pumps, the tank and the clock.
    that its wait ends. It's a miss if less than 35% of its expected effect was seen, and otherwise
    it clears its pump's misses. If the tank overflowed while a concentrate mixed, that dose counts
    neither way. At three misses the pump makes no more runs, until you reset that very pump. No
-   wait, cleaning, refill or check by hand does that. Working out what was expected and what was
-   seen is only tested.
+   wait, cleaning, refill, top-up or check by hand does that. Working out what was expected and what
+   was seen is only tested.
 4. **Each pump stays within its daily limit, in whole milliliters.** That's 300 mL for a
    concentrate and 80 mL for acid, in any 24 hours, so midnight doesn't renew it. Nor does a reset.
 5. **No concentrate starts while the tank overflows,** since that would hide the dose. Acid may go
@@ -85,9 +85,10 @@ below EC 1.2 or above pH 6.4, some dose is under way, unless a hold, a lockout, 
 change of water stops one of that probe's pumps. Which dose it picks, and how large, is only tested.
 And the controller isn't told when you make trouble.
 
-On the page, only the controller and a pump's card can start a dose. Only a suspect's row can make a
-check by hand, and only a fault's button or the dialog that ends a mystery can mend one. Only the
-row with "Change the water" can ask for a change.
+On the page, only the controller, a pump's card and a priming can start a dose, and only a pump's
+card can top up a bottle. Only a suspect's row can make a check by hand. Apart from a top-up, only a
+fault's button or the dialog that ends a mystery can mend a fault. Only the row with "Change the
+water" can ask for a change.
 
 **A lockout lasts until you press to reset it, however long the page is open.** Just three buttons
 can reset a pump: the one on its card, the one in the verdict, and the dialog's "Mend it", when the
@@ -189,6 +190,17 @@ runs. "Empty" and "Refill" don't prime.
   calls that off, so if you empty the bottle first, the priming runs dry and is a miss.
 - **A priming is never taken for drift.** The forecast expects it, as it does any dose.
 
+Topping up both concentrates adds about 0.1 to EC, whether or not the water needs it. In a trial
+month of doing that every morning, the water went past EC 1.6 on about one day in three, and as far
+as 1.68. With refills alone it stayed below 1.6.
+
+It's proved that a top-up fills just its own bottle, to exactly full, and that one on a full bottle
+or in a mystery changes nothing on the farm. It's proved too that a priming keeps the six rules,
+runs only for a top-up and only once, is never dropped, and never waits past a minute in which it
+could start. That it's never taken for drift is only tested, at many hours and in rain, an overflow,
+a leak and after a change of water. So are the order of primings, the matching, and the words on the
+page and in the journal.
+
 ## What's only tested
 
 - **The diagnosis,** at many hours of the day and in different weather. Rain is found in 4 minutes,
@@ -207,7 +219,7 @@ runs. "Empty" and "Refill" don't prime.
   probe, even before that's doubted, in strong water or when rain and a leak come too. The random
   runs also compare the farm with a plain notebook of the rules, which is tried too at each minute
   of a long storm, and against a grower who presses for a dose every minute, or keeps asking to
-  change the water.
+  change the water or topping up.
 - **The forecast,** against the real water, and after a pen or a cleaning at any minute of a dose.
 - **The simulation,** against figures worked out by hand. That includes what a dose does to the
   water, and what the sensors read.
