@@ -37,9 +37,11 @@ for a real farm.
 
 ## The rules
 
-These are proved for every dose, whether it's the controller's, yours or a priming. The ledger keeps
-the first four (`rules/ledger.stet`), the controller keeps those that need its readings, and the
-claims in `farm.stet` tie them to the pumps, the tank and the clock.
+Everything that this file calls proved shares two gaps. The proofs take the controller's findings as
+given, so whether it's right about rain, a leak, drift or a dose's effect is only tested. And they
+don't cover what the page says or draws, including the journal's words.
+
+These six rules are proved for every dose, whether it's the controller's, yours or a priming.
 
 1. **Parts A and B are never dosed together.** Their doses start more than 20 minutes apart, and
    the tank never holds two doses that haven't mixed.
@@ -49,28 +51,31 @@ claims in `farm.stet` tie them to the pumps, the tank and the clock.
    that its wait ends. It's a miss if less than 35% of its expected effect was seen, and otherwise
    it clears its pump's misses. If the tank overflowed while a concentrate mixed, that dose counts
    neither way. At three misses the pump makes no more runs, until you reset that very pump. No
-   wait, cleaning, refill, top-up or check by hand does that. Working out what was expected and what
-   was seen is only tested.
+   wait, cleaning, refill, top-up or check by hand ends a lockout.
 4. **Each pump stays within its daily limit, in whole milliliters.** That's 300 mL for a
    concentrate and 80 mL for acid, in any 24 hours, so midnight doesn't renew it. Nor does a reset.
 5. **No concentrate starts while the tank overflows,** since that would hide the dose. Acid may go
    in, and so may a concentrate in rain that isn't overflowing. The refusal lasts for as long as the
    Rain row says "Water is going down the overflow", which is until 10 minutes have passed without
-   a spill. The row's words and those 10 minutes are only tested.
+   a spill. Those 10 minutes are only tested.
 6. **No acid starts at a reading of pH 5.6 or less, and no concentrate at EC 1.6 or more,** even if
    that probe is in doubt. This goes by the reading before it's rounded for the page, so EC 1.597
    shows as 1.60 and still takes a dose. A fouled probe reads too weak or not sour enough, so your
    doses on one can still take the real water out of range.
 
-A dose is accepted just when it keeps those rules, no change of water is waiting or under way, and
-it's of its pump's size, which is 40 to 60 mL for a concentrate and 5 to 10 mL for acid. The reason
-for a refusal is a true one, though its wording is only tested. A refused dose changes nothing: it
-uses no allowance, starts no wait and is no miss. A run takes no more than its dose, and only from
-its own bottle.
-
 Rule 5 has a limit. A concentrate that began before the overflow is still hidden by it, and nothing
 can tell whether it went in. It counts neither way and its partner matches it, so if its bottle was
 empty, the lettuce gets that much of the partner alone.
+
+These are proved too:
+
+- A dose is accepted just when it keeps those rules, is of its pump's size, and no change of water is
+  waiting or under way. The sizes are 40 to 60 mL for a concentrate, and 5 to 10 mL for acid.
+- A refused dose changes nothing: it uses no allowance, starts no wait and is no miss.
+- A pump takes no more than its dose, and only from its own bottle.
+
+A refusal gives a true reason. That's proved when the reason is a change of water, the overflow or a
+reading. When it's a lockout, a daily limit or a dose that's mixing, it's only tested.
 
 It's also proved that the controller's own doses keep these holds. They don't bind you, so you may
 dose on a probe in doubt, or give one concentrate while the other is locked out. It gives:
@@ -85,16 +90,22 @@ below EC 1.2 or above pH 6.4, some dose is under way, unless a hold, a lockout, 
 change of water stops one of that probe's pumps. Which dose it picks, and how large, is only tested.
 And the controller isn't told when you make trouble.
 
-On the page, only the controller, a pump's card and a priming can start a dose, and only a pump's
-card can top up a bottle. Only a suspect's row can make a check by hand. Apart from a top-up, only a
-fault's button or the dialog that ends a mystery can mend a fault. Only the row with "Change the
-water" can ask for a change.
+It's proved that these can come from just the places named:
+
+- A dose comes from the controller, a priming or a pump's card.
+- A top-up comes from a pump's card.
+- A check by hand comes from its row in the diagnosis.
+- A change of water comes from the row with "Change the water".
+
+A fault is mended only by its own button, the dialog that ends a mystery, or a top-up of an empty
+bottle. That's only partly proved: no other control can ask to mend one, but the proof would miss a
+reset, say, that patched a leak as a side effect.
 
 **A lockout lasts until you press to reset it, however long the page is open.** Just three buttons
 can reset a pump: the one on its card, the one in the verdict, and the dialog's "Mend it", when the
 hidden fault is that pump's empty bottle. It's proved that nothing else does, so a timer can't, at
-any delay. That claim knows each button by the function that writes its label, so it wouldn't see a
-timer on the button itself, or one that calls that function.
+any delay. The proof knows each button by its label, so it would miss a timer that was built into
+the button or that used its label.
 
 Claims about a page rest on Stet's experimental model of one. It's only tested that those controls
 wait for a press, which is tried by leaving the page paused for a year, that each button names the
@@ -138,10 +149,10 @@ the water has recovered. Once the probe is trusted again, its water is judged af
 
 It's proved that each minute's reading starts and ends warnings just as the table says, that a probe
 in doubt has none, and that the journal records no recovery for one. What a pen or a cleaning does
-to a warning, and what the verdict and the journal show, are only tested.
+to a warning is only tested.
 
 A pump that's held by its daily limit says until when. That's proved to be the first minute at which
-its smallest dose fits, and the card's words are only tested.
+its smallest dose fits.
 
 ## Changing the water
 
@@ -166,9 +177,9 @@ Beside the button is the stage and its minutes left, or when the barrel is next 
 shows the barrel and the water moving, the charts mark the hour, and the journal notes its start and
 end. While a change is in view, the level's chart starts at 0 L.
 
-The first four rules are proved, and so is the valve's staying shut. The last is only tested. So are
-the levels and the blend, the words of a refusal, a mystery's count of checks, and the end of
-matching.
+It's proved when a change starts, that it never overlaps a dose, when the barrel is ready, that a
+change leaves allowances, lockouts and doubts alone, and that the valve stays shut. The rest is only
+tested. A change can still be taken for drift, in a storm that hides a leak (REVIEWS.md, bug 2).
 
 ## Topping up
 
@@ -194,25 +205,35 @@ Topping up both concentrates adds about 0.1 to EC, whether or not the water need
 month of doing that every morning, the water went past EC 1.6 on about one day in three, and as far
 as 1.68. With refills alone it stayed below 1.6.
 
-It's proved that a top-up fills just its own bottle, to exactly full, and that one on a full bottle
-or in a mystery changes nothing on the farm. It's proved too that a priming keeps the six rules,
-runs only for a top-up and only once, is never dropped, and never waits past a minute in which it
-could start. That it's never taken for drift is only tested, at many hours and in rain, an overflow,
-a leak and after a change of water. So are the order of primings, the matching, and the words on the
-page and in the journal.
+This much is proved:
+
+- A top-up fills just its own bottle, to exactly full. On a full bottle, it changes nothing.
+- No top-up is made in a mystery.
+- A priming keeps the six rules, and starts with its top-up if it may.
+- Nothing that you do to the farm calls a priming off, and only a top-up calls for one.
+- As each minute begins, a waiting priming either runs once or goes on waiting. It goes on waiting
+  only if a rule stops it, as when another dose has just started.
+
+So a priming that you free by a reset waits for the next minute, and a dose or a top-up before then
+goes ahead of it (REVIEWS.md, bug 3).
+
+The rest is only tested. That includes the order of primings, their going ahead of the controller's
+doses, that none is lost as the clock runs on, the matching, and that a refusal in a mystery changes
+nothing else. That a priming is never taken for drift is tried at many hours, in rain, an overflow
+and a leak, and after a change of water.
 
 ## What's only tested
 
 - **The diagnosis,** at many hours of the day and in different weather. Rain is found in 4 minutes,
   a leak in 90 and a fouled probe in 4 hours, and a healthy week raises no false alarm. An empty
-  bottle is found only once its pump has tried three doses. Faults that overlap can fool it for a
-  while, since rain hides a new leak and an overflow hides EC drift. A film on the EC probe takes
-  longer to find in water weaker than about EC 0.7, and below about 0.4 it isn't found until doses
-  resume.
+  bottle is found only once its pump has tried three doses. Rarely, two that run dry together are
+  taken for EC drift (REVIEWS.md, bug 1). Faults that overlap can fool it for a while, since rain
+  hides a new leak and an overflow hides EC drift. A film on the EC probe takes longer to find in
+  water weaker than about EC 0.7, and below about 0.4 it isn't found until doses resume.
 - **The diagnosis during a change,** against the same farm left unchanged. Rain, a leak and pH drift
   are found no later, and EC drift within 20 minutes of that. A leak that rain hides counts for more
-  in a drained tank. The worst storm that was tried took the EC forecast 0.08 out, where 0.1 is
-  called drift.
+  in a drained tank. The worst storm in the tests takes the EC forecast 0.08 out, where 0.1 is
+  called drift. Stronger water can take it past that.
 - **That a dose is judged rightly,** against what really left its bottle, under each overlap of
   rain, a leak and a fouled probe, and through weeks of random meddling. No dose from an empty
   bottle passes in those, and no full dose misses on a clean probe. One can miss on a fouled EC
@@ -235,7 +256,7 @@ It's all in site/src.
 | `rules/` | The ledger, the pumps' limits, a water change's stages, and the handbook's figures for an average day |
 | `world/` | The truth: weather, tank and sensors |
 | `control/` | The controller, which imports nothing from `world/` |
-| `farm.stet` | Joins those two, and keeps the history and the journal |
+| `farm.stet` | Joins those two, and keeps the history and the journal. Its claims tie the rules to the pumps, the tank and the clock |
 | `session.stet` | The page's state and its clock |
 | `scene/`, `charts/`, `views/` | What's drawn |
 
