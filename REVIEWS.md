@@ -73,3 +73,61 @@ These look deliberate or are named as gaps, but each could hurt the lettuce or m
 In a copy, `stet prove` still passed with all four of these slips: a pump's reset also patches the
 leak; a top-up that's refused in a mystery empties its bottle; `Farm.run` drops every waiting priming
 as it ends; and a dose that's over its limit or too soon is refused as "locked out".
+
+## 2027-01-09, a second look, of ffdaa82
+
+I looked where the review above didn't: mysteries, checks by hand, the verdict's words, the charts,
+the table of doses, touch screens, dark mode, double clicks on controls that move, and a page left
+open for 100 days. On the page's own farm I tried each fault alone at 430 starting hours, and 16
+daily routines for 120 days each. Every fault was named rightly, and no routine raised a false
+alarm. In 40,000 random sessions, no dry dose passed and no sound pump was locked out. The one false
+drift among them was bug 1 above. I also searched for top-ups that end in a false doubt.
+
+### Bugs
+
+Each was seen on the page. Start from a fresh one, paused at Day 2, 09:45. They're numbered on from
+the three above, which are still open.
+
+**4. Two top-ups, in storms that hide a leak, get a clean EC probe blamed.** This is like bug 2, but
+with no change of water. It's rare, and turned up only in the search, so keep to the times given.
+
+- **Input.** Skip 120 hours, to Day 7, 09:45. At 09:55, open a leak and call a downpour. Top up Part
+  A at 11:55, and patch the leak at 14:10. At 14:45, open a leak and call a downpour. Top up Part A
+  at 15:00, and call a downpour at 15:40. At 17:00, patch the leak, and skip 24 hours.
+- **Right answer.** Rain and a leak, and no drift, since no probe was fouled. The ticket and
+  README.md say that a priming is never taken for drift. Without either top-up, or without both, the
+  same steps raise no doubt, and end with "Nothing found" and thriving lettuce.
+- **What it did.** At 16:31 the journal says "The EC probe is drifting". On Day 8 at 17:00 that's
+  still the verdict, both concentrates are held, and the lettuce is yellowing. The pen gives "Pen
+  1.30, probe 1.30. That contradicts the diagnosis."
+
+**5. The verdict says that dosing goes on, when every pump has stopped.**
+
+- **Input.** Open a leak, empty Part A and the acid, and skip 4 hours.
+- **Right answer.** The verdict shouldn't say that dosing goes on. No pump will run by itself until
+  the grower resets one.
+- **What it did.** It says "The tank is leaking. Dosing goes on within its limits", and then that
+  Part A and the acid are locked out, with no word of refilling them. Part B is "Held: its partner is
+  locked out". It says the same of a leak in a downpour, when all three cards say "Held until the
+  rain stops": open a leak, skip an hour, call a downpour, and look at 11:00.
+
+**6. On a small phone with a touch screen, "Skip an hour" is cut off.** This one is small.
+
+- **Input.** Open the page 360 px wide in Chromium, with a touch screen (in a test, by
+  `add_touch_screen`). Then skip 184 hours, to Day 10.
+- **Right answer.** The whole button shows. The tickets ask that the page fit a phone, and its tests
+  take that to be 360 px. With a mouse it does fit, as the review above found.
+- **What it did.** The button runs from 338 to 370 px, and its bar doesn't scroll. From Day 10 it
+  runs from 347 to 379, so only 13 of its 32 px show, and it's clipped at 375 px too. It fits at 390.
+
+### For the owner to decide
+
+- **Should a second dip of the pen clear a probe that's still fouled?** Foul the pH probe, and dip
+  its pen at 10:33, which finds the drift. Dip it again at 10:36. The page says "Pen 5.94, probe 6.06.
+  That contradicts the diagnosis", and trusts the probe again. That keeps README.md's margin of 0.125.
+- **Should a mystery wait for an old fault's last dose?** Empty the acid. At 11:55, refill it and hide
+  a fault. At 12:09 the verdict is "Acid is locked out", for doses from before the game, and a player
+  who trusts it is told "Not this time", unless that's the hidden fault too.
+- **Should a doubted probe's figures show after a long overflow?** Foul the EC probe, skip 8 hours,
+  and call a downpour each hour for 12 hours. The page says "expected 0.50", and "The probe reads 0.33
+  lower than it should". The pen gives 0.25, so the probe is just 0.08 low.
