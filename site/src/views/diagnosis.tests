@@ -1,5 +1,7 @@
 import test_tabs { BrowserTab, css, wait }
-import ../helpers { open_paused, play_minutes, skip_hours, text_of, verdict, warnings_shown }
+import ../helpers {
+  journal_about, open_paused, play_minutes, skip_hours, text_of, verdict, warnings_shown,
+}
 
 with test_tabs
 
@@ -99,4 +101,23 @@ test "both probes' warnings show, with a diagnosis or without, and don't stop a 
     == ["The water is too weak, at EC {ec}", "The water is not sour enough, at pH {ph}"]
   tab.click("Hide a fault")
   expect tab.is_visible("Something has gone wrong. What is it?")
+}
+
+// The last doses show 37% and 40% of their effect, and so pass.
+test "bottles that run dry together end in a lockout and a warning, and not in drift" {
+  set_time_limit(120s)
+  tab = open_paused()
+  skip_hours(tab, 11)
+  tab.click("Call a downpour")
+  skip_hours(tab, 6)
+  tab.click("Open a leak")
+  skip_hours(tab, 140)
+  tab.click("Patch the leak")
+  skip_hours(tab, 48)
+  expect text_of(tab, "[role=timer]") == "Day 10, 22:45"
+  expect journal_about(tab, "drifting").is_empty()
+  expect verdict(tab) is "Part A is locked out" | "Part B is locked out"
+  expect warnings_shown(tab).any(it => it.starts_with("The water is too weak"))
+  tab.click("Weigh the bottles")
+  expect tab.has_text(css(".suspect-bottles .checked"), "Part A 0 mL, Part B 0 mL")
 }
