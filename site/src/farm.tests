@@ -85,6 +85,53 @@ test "an empty bottle's pump is locked out after three doses, and gives no more"
   expect farm.controller.ledger.doses.count(dose => dose.pump == pump) == before + 3
 }
 
+// Doses by hand until a concentrate's bottle holds `left`, which has to take 80 mL or more.
+fn run_down(edit farm: Farm, pump: Pump, left: Int) {
+  while farm.rooftop.tank.bottles.of(pump) > left {
+    spare = farm.rooftop.tank.bottles.of(pump) - left
+    farm.give(pump, spare / spare.ceil_div(60)) catch _ {}
+    farm.run(21)
+  }
+}
+
+// The leak makes room for the doses, and the doubt keeps the controller from giving its own.
+fn farm_with_low_bottles(number: Int) -> Farm {
+  var farm = farm_at_some_hour(number)
+  for trouble in [Trouble.leak, :fouled(:ec)] { farm.cause(trouble) }
+  farm.run(300)
+  for left in reverse 1..=8 {
+    for pump in [Pump.a, :b] { run_down(edit farm, pump, 200 * left) }
+  }
+
+  farm
+}
+
+test "whatever is left in the bottles, their last drops end in a lockout or a top-up, and no doubt" {
+  set_time_limit(120s)
+  low = farm_with_low_bottles(each(0..4))
+  var rng = random.new(low.now())
+
+  // A dose of 60 mL just passes with 22, and falls furthest short of those that do.
+  for left in [10, 20, 22, 23, 24, 26, 40, 82] {
+    var start = copy low
+    for pump in [Pump.a, :b] { run_down(edit start, pump, left + rng.below(2)) }
+    start.run(minutes_a_day + rng.below(minutes_a_day))
+    start.mend(:fouled(:ec))
+    for tops_up in [false, true] {
+      var farm = copy start
+      for _ in 0..600 {
+        farm.run(1)
+        expect not faults_found(farm).any(found => found is :fouled(_))
+        for pump in [Pump.a, :b] {
+          if tops_up and farm.rooftop.has(:empty(pump)) { _ = farm.top_up(pump) }
+        }
+      }
+
+      expect faults_found(farm).any(found => found is :empty(:a | :b)) == not tops_up
+    }
+  }
+}
+
 test "rain on a fouled EC probe doesn't pass for a dose from an empty bottle" {
   var farm = farm_at_some_hour(each(0..4))
   farm.cause(:fouled(:ec))

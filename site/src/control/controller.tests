@@ -66,6 +66,21 @@ test "Part B's lockout holds Part A too, but not the acid" {
   expect controller.next_dose(64) == Dose { pump: :acid, ml: 7, at: 64 }
 }
 
+// In the lowest water that the valve allows, 10 mL of acid should lower the pH by 0.21.
+test "the last drops of acid don't get the pH probe doubted, however few they are" {
+  drop = 4.0 * F64(each(0..=10)) / 188.0
+  var controller = Controller(Reading { ..reading(1.4, ph: 6.3), liters: 188.0 })
+  controller.begin(Dose { pump: :acid, ml: 10, at: 0 })
+  for minute in 0..16 {
+    controller.observe(Reading {
+      ..reading(1.4, ph: if minute < 8 { 6.3 } else { 6.3 - drop }),
+      liters: 188.0,
+    })
+  }
+
+  expect controller.conclude(16) is not none and controller.diagnosis().is_empty()
+}
+
 test "a probe that's in doubt holds its own pumps, and no others" {
   var doubts_ph = Controller(reading(1.0, ph: 7.0)), doubts_ec = Controller(reading(1.0, ph: 7.0))
   doubts_ph.hear_measurement(:ph, 6.0)
