@@ -131,6 +131,20 @@ are only tested:
 - A dose is credited with what its probe does while it's arriving, from 4 minutes after it begins
   until 3 before it's judged. A leak is allowed for only in the minutes when rain doesn't hide it.
 
+## Doubting the EC probe
+
+The controller adds up how far the probe strays from the forecast, and doubts it at a gap of 0.1.
+But the readings can't always tell a film from other things, so the probe gets the benefit of the
+doubt: at least 0.04 of that gap has to be firm. A pen's measurement is firm, and so is whatever
+reads too low, except by this rule.
+
+- **The last drops.** A bottle runs out only once, but a film dulls every dose. So when a dose of a
+  concentrate works but falls short, that's firm only as far as the last one that worked from its
+  pump fell short too. A miss is never firm.
+
+Until enough is firm, the probe is trusted, so its pumps and its warnings carry on. The EC drift row
+gives the gap, and says what else could explain it.
+
 ## Warnings
 
 The verdict warns of bad water, with the reading. Every warning shows, beneath any diagnosis or in
@@ -226,10 +240,10 @@ and a leak, and after a change of water.
 
 - **The diagnosis,** at many hours of the day and in different weather. Rain is found in 4 minutes,
   a leak in 90 and a fouled probe in 4 hours, and a healthy week raises no false alarm. An empty
-  bottle is found only once its pump has tried three doses. Rarely, two that run dry together are
-  taken for EC drift (REVIEWS.md, bug 1). Faults that overlap can fool it for a while, since rain
-  hides a new leak and an overflow hides EC drift. A film on the EC probe takes longer to find in
-  water weaker than about EC 0.7, and below about 0.4 it isn't found until doses resume.
+  bottle is found only once its pump has tried three doses. Faults that overlap can fool it for a
+  while, since rain hides a new leak and an overflow hides EC drift. A film on the EC probe takes
+  longer to find in water weaker than about EC 0.7, and below about 0.4 it isn't found until doses
+  resume.
 - **The diagnosis during a change,** against the same farm left unchanged. Rain, a leak and pH drift
   are found no later, and EC drift within 20 minutes of that. A leak that rain hides counts for more
   in a drained tank. The worst storm in the tests takes the EC forecast 0.08 out, where 0.1 is

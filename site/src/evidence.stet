@@ -1,6 +1,6 @@
 // Puts the controller's reasoning into words.
 import ./control/controller { Controller }
-import ./control/drift
+import ./control/drift { Drift }
 import ./control/water_books { WaterBooks, leak_threshold, rain_threshold, rain_window }
 import ./rules/ledger { Ledger, misses_to_lock_out }
 import ./rules/probes { Probe, Reading }
@@ -33,8 +33,8 @@ pub fn against(suspect: Suspect, controller: Controller) -> Evidence {
   (share, words) = match suspect {
     :rain => of_rain(controller.books, controller.reading)
     :leak => of_leak(controller.books, controller.reading)
-    :ec_drift => of_drift(:ec, controller.drift.ec.gap)
-    :ph_drift => of_drift(:ph, controller.drift.ph.gap)
+    :ec_drift => of_drift(controller.drift.ec)
+    :ph_drift => of_drift(controller.drift.ph)
     :bottles => of_misses(controller.ledger)
   }
 
@@ -65,13 +65,13 @@ fn of_leak(books: WaterBooks, reading: Reading) -> (F64, Text) {
   (loss / leak_threshold, "{loss.to_fixed(1)} L an hour is going, beyond the sun's share.")
 }
 
-fn of_drift(probe: Probe, gap: F64) -> (F64, Text) {
-  share = gap.abs() / drift.threshold(probe)
+fn of_drift(sums: Drift) -> (F64, Text) {
+  share = sums.gap.abs() / drift.threshold(sums.probe)
   if share < 0.2 { return (0.0, "The probe follows the weather and the doses.") }
-  (
-    share,
-    "The probe reads {gap.abs().to_fixed(2)} {if gap < 0.0 { "lower" } else { "higher" }} than it should.",
-  )
+  side = if sums.gap < 0.0 { "lower" } else { "higher" }
+  is_excused = sums.is_wide() and not sums.is_suspected
+  excuse = if is_excused { ", but a bottle's last drops could explain that" } else { "" }
+  (share, "The probe reads {sums.gap.abs().to_fixed(2)} {side} than it should{excuse}.")
 }
 
 fn of_misses(ledger: Ledger) -> (F64, Text) {

@@ -74,6 +74,39 @@ test "a fouled probe is found within four hours, before it has done harm" {
   expect first_faults_found(edit farm, minutes_a_day).is_empty()
 }
 
+// Leaks the water down to a given EC, with the concentrates locked out to keep it there.
+fn farm_with_weak_water(number: Int, ec: F64) -> Farm {
+  var farm = farm_at_some_hour(number)
+  for trouble in [Trouble.leak, :empty(:a)] { farm.cause(trouble) }
+  while farm.rooftop.tank.water.ec > ec { farm.run(1) }
+  farm.mend(:leak)
+  farm
+}
+
+test "a film is found within four hours in weak water too, even if one dose follows another" {
+  set_time_limit(120s)
+  var farm = farm_with_weak_water(each(0..15), each(0.75, 1.0))
+  farm.mend(:empty(:a))
+  farm.reset_pump(:a)
+  farm.cause(:fouled(:ec))
+  farm.run(240)
+  expect faults_found(farm) == [:fouled(:ec)]
+}
+
+// The film stops growing after eight hours, so only the doses can show it.
+test "a film that grew in an overflow is found by the doses that follow" {
+  set_time_limit(120s)
+  var farm = farm_at_some_hour(each(0..8))
+  rain_to_the_brim(edit farm)
+  farm.cause(:fouled(:ec))
+  for _ in 0..12 {
+    farm.cause(:rain)
+    farm.run(45)
+  }
+
+  expect first_faults_found(edit farm, 240) == [:fouled(:ec)]
+}
+
 test "an empty bottle's pump is locked out after three doses, and gives no more" {
   (number, pump) = (each(0..8), each(Pump.a, Pump.b, Pump.acid))
   var farm = farm_at_some_hour(number)

@@ -9,6 +9,7 @@ import ../rules/probes { PerProbe, Probe, Reading }
 import ../rules/pumps { Pump }
 import ../rules/trouble { Trouble, troubles }
 import ./drift { Drift }
+import ./firm_gap { FirmGap }
 import ./planner { Plan, Situation }
 import ./trial { Trial }
 import ./warnings { Warning }
@@ -19,6 +20,7 @@ pub type Controller {
   pub readonly ledger: Ledger,
   pub readonly books: WaterBooks,
   pub readonly drift: PerProbe<Drift>,
+  pub readonly firm_gap: FirmGap = FirmGap(0.0),
   pub readonly trial: Trial? = none,
   // How many more milliliters of Part A than of Part B are thought to have gone in.
   part_a_lead: Int = 0,
@@ -113,6 +115,10 @@ pub fn Controller.observe(edit self, reading: Reading) {
   @earlier_warnings = @warnings()
   leaked = @books.enter(@reading, reading)
   measured_leak = if @books.is_dry() { leaked } else { 0.0 }
+  @firm_gap.fade()
+
+  // The firm gap takes the last reading at its word, since the rest of the gap may be a mistake.
+  @firm_gap.follow(Drift(:ec).surprise(@reading, reading, leaked), @trial)
   for probe in Probe.all {
     var surprise = @drift.of(probe).surprise(@reading, reading, leaked)
     if edit @trial is some(trial) and trial.probe() == probe {
@@ -125,10 +131,15 @@ pub fn Controller.observe(edit self, reading: Reading) {
       surprise -= seen
     }
 
-    @drift.of(probe).add(surprise)
+    @add_to_gap(probe, surprise)
   }
 
   @reading = reading
+}
+
+fn Controller.add_to_gap(edit self, probe: Probe, surprise: F64) {
+  is_excused = probe == :ec and not @firm_gap.is_enough()
+  @drift.of(probe).add(surprise, is_excused)
 }
 
 // Judges the pending dose if its mixing time is over, and returns its trial.
@@ -148,7 +159,8 @@ pub fn Controller.conclude(edit self, now: Minute) -> Trial? {
   response = trial.response()
   @trial = none
   @ledger.judge(response)
-  @drift.of(trial.probe()).add(trial.unexplained(@corrected_at))
+  @firm_gap.conclude(trial)
+  @add_to_gap(trial.probe(), trial.unexplained(@corrected_at))
   if response != :no_effect { @part_a_lead += side(trial.dose.pump) * trial.dose.ml }
   trial
 }
@@ -307,5 +319,6 @@ pub fn Controller.hear_of_cleaning(edit self, probe: Probe, fresh_reading: F64) 
 
 fn Controller.correct(edit self, probe: Probe, measured_gap: F64) {
   @drift.of(probe).correct(measured_gap)
+  if probe == :ec { @firm_gap = FirmGap(measured_gap) }
   if @trial is some(trial) and trial.probe() == probe { @corrected_at = trial.minutes() }
 }

@@ -25,7 +25,7 @@ expect is_off(:ec, -0.05) and not is_off(:ec, 0.049)
 expect is_off(:ph, 0.125) and not is_off(:ph, -0.124)
 
 // A small gap fades over this long, or the handbook's own errors would add up to a false alarm.
-const fading_minutes = 720.0
+pub const fading_minutes = 720.0
 
 pub type Drift {
   pub readonly probe: Probe,
@@ -36,6 +36,9 @@ pub type Drift {
 }
 
 pub fn Drift.new(probe: Probe) -> Drift { Drift { probe } }
+
+// Whether the gap is enough for a doubt, if nothing else could explain it.
+pub fn Drift.is_wide(self) -> Bool { @gap.abs() >= threshold(@probe) }
 
 // How much further the probe moved in a minute than it should have, leaving doses aside.
 pub fn Drift.surprise(self, before: Reading, after: Reading, leaked: F64) -> F64 {
@@ -53,9 +56,9 @@ pub fn Drift.surprise(self, before: Reading, after: Reading, leaked: F64) -> F64
 }
 
 // A fouled EC probe reads a share of the truth, so its gap narrows as rain dilutes the water. This
-// is that part of a minute's surprise, or none for a pH probe or one that's trusted.
+// is that part of a minute's surprise, or none for a pH probe or a trusted one with a small gap.
 pub fn Drift.narrowing(self, before: Reading, after: Reading, leaked: F64) -> F64? {
-  if @probe != :ec or not @is_suspected { return none }
+  if @probe != :ec or not (@is_suspected or @is_wide()) { return none }
   @surprise(before, after, leaked) - Drift(:ec).surprise(before, after, leaked)
 }
 
@@ -71,10 +74,10 @@ fn from_barrel(probe: Probe, value: F64, after: Reading) -> F64 {
   water_change.blend(probe, value, after.barrel_liters / after.liters)
 }
 
-pub fn Drift.add(edit self, surprise: F64) {
+pub fn Drift.add(edit self, surprise: F64, is_excused: Bool) {
   if not @is_suspected { @gap -= @gap / fading_minutes }
   @gap += surprise
-  if @gap.abs() >= threshold(@probe) { @is_suspected = true }
+  if @is_wide() and not is_excused { @is_suspected = true }
 }
 
 // A gap that was measured replaces the one that was worked out.
@@ -108,11 +111,11 @@ test "the rain narrows a fouled EC probe's gap" {
 
 test "small surprises add up to a suspicion, which only a measurement clears" {
   var drift = Drift(:ph)
-  for _ in 0..90 { drift.add(0.0025) }
+  for _ in 0..90 { drift.add(0.0025, false) }
   expect not drift.is_suspected
-  for _ in 0..30 { drift.add(0.0025) }
+  for _ in 0..30 { drift.add(0.0025, false) }
   expect drift.is_suspected
-  drift.add(-0.2)
+  drift.add(-0.2, true)
   expect drift.is_suspected
   drift.correct(0.01)
   expect not drift.is_suspected and drift.gap == 0.01

@@ -35,11 +35,14 @@ pub fn Trial.expected_after(self, minutes: Int) -> F64 {
   @expected * handbook.mixed_share(@dose.pump, minutes)
 }
 
+// How far the dose should move the probe in the coming minute.
+pub fn Trial.arriving(self) -> F64 {
+  @expected_after(@minutes() + 1) - @expected_after(@minutes())
+}
+
 // Whether some of the dose reaches the probe in the coming minute. In any other minute the probe's
 // movement is drift, and a growing film would only take it off the dose's effect.
-pub fn Trial.is_arriving(self) -> Bool {
-  @expected_after(@minutes() + 1) != @expected_after(@minutes())
-}
+pub fn Trial.is_arriving(self) -> Bool { @arriving() != 0.0 }
 
 pub fn Trial.follow(edit self, surprise: F64, is_spilling: Bool) {
   claim @is_spoiled == (old @is_spoiled or (is_spilling and @dose.pump != :acid))

@@ -111,7 +111,11 @@ test "bottles that run dry together end in a lockout and a warning, and not in d
   tab.click("Call a downpour")
   skip_hours(tab, 6)
   tab.click("Open a leak")
-  skip_hours(tab, 140)
+  skip_hours(tab, 139)
+  play_minutes(tab, 38)
+  expect text_of(tab, ".suspect-ec_drift .evidence")
+    == "The probe reads 0.10 lower than it should, but a bottle's last drops could explain that."
+  play_minutes(tab, 22)
   tab.click("Patch the leak")
   skip_hours(tab, 48)
   expect text_of(tab, "[role=timer]") == "Day 10, 22:45"
