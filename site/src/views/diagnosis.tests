@@ -125,3 +125,62 @@ test "bottles that run dry together end in a lockout and a warning, and not in d
   tab.click("Weigh the bottles")
   expect tab.has_text(css(".suspect-bottles .checked"), "Part A 0 mL, Part B 0 mL")
 }
+
+// Plays on to each time of day, and presses its button.
+fn press_at(tab: BrowserTab, presses: List<(Text, Text)>) {
+  for (time, button) in presses {
+    (_, some(now)) = text_of(tab, "[role=timer]").cut(',') else panic("the clock has a time")
+    play_minutes(tab, minute_of(time) - minute_of(now.trim()))
+    expect text_of(tab, "[role=timer]").ends_with(time)
+    tab.click(button)
+  }
+}
+
+fn minute_of(time: Str) -> Int {
+  (hours, minutes) = (time[..2].to_int(), time[3..].to_int())
+  60 * (hours else panic("no hours")) + (minutes else panic("no minutes"))
+}
+
+fn expect_just_rain_and_a_leak(tab: BrowserTab) {
+  expect not journal_about(tab, "Rain is diluting the tank").is_empty()
+  expect not journal_about(tab, "The tank is leaking").is_empty()
+  expect journal_about(tab, "drifting").is_empty() and verdict(tab) == "Nothing found"
+}
+
+test "a change of water, in storms that hide a leak, isn't taken for drift" {
+  set_time_limit(120s)
+  tab = open_paused()
+  skip_hours(tab, 49)
+  press_at(tab, [
+    ("10:55", "Top up Part B"), ("11:10", "Top up Part B"), ("12:45", "Open a leak"),
+    ("12:45", "Call a downpour"), ("12:50", "Top up Part A"), ("13:00", "Top up Part A"),
+    ("13:40", "Call a downpour"), ("14:30", "Call a downpour"), ("14:30", "Change the water"),
+    ("17:30", "Patch the leak"),
+  ])
+  skip_hours(tab, 12)
+  expect text_of(tab, "[role=timer]") == "Day 5, 05:30"
+  expect_just_rain_and_a_leak(tab)
+}
+
+test "top-ups, in storms that hide a leak, aren't taken for drift" {
+  set_time_limit(120s)
+  tab = open_paused()
+  skip_hours(tab, 120)
+  press_at(tab, [
+    ("09:55", "Open a leak"), ("09:55", "Call a downpour"), ("11:55", "Top up Part A"),
+    ("14:10", "Patch the leak"), ("14:45", "Open a leak"), ("14:45", "Call a downpour"),
+    ("15:00", "Top up Part A"), ("15:40", "Call a downpour"), ("17:00", "Patch the leak"),
+  ])
+  skip_hours(tab, 24)
+  expect text_of(tab, "[role=timer]") == "Day 8, 17:00"
+  expect_just_rain_and_a_leak(tab)
+}
+
+test "a film that starts in a downpour is still found within four hours" {
+  tab = open_paused()
+  for button in ["Foul EC probe", "Call a downpour"] { tab.click(button) }
+  skip_hours(tab, 4)
+  expect verdict(tab) == "The EC probe is drifting"
+  tab.click("Dip the EC pen")
+  expect tab.has_text(css(".suspect-ec_drift .checked"), "Diagnosis confirmed.")
+}
