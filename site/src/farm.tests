@@ -150,8 +150,17 @@ test "whatever is left in the bottles, their last drops end in a lockout or a to
     for pump in [Pump.a, :b] { run_down(edit start, pump, left + rng.below(2)) }
     start.run(minutes_a_day + rng.below(minutes_a_day))
     start.mend(:fouled(:ec))
-    for tops_up in [false, true] {
+    for (tops_up, is_raining) in [(false, false), (true, false), (false, true), (true, true)] {
       var farm = copy start
+
+      // The controller takes the leak to go on beneath this rain, or never learns of it.
+      if is_raining {
+        farm.mend(:leak)
+        farm.run(rng.below(2) * 30)
+        farm.cause(:rain)
+        if not farm.controller.suspects(:leak) { farm.cause(:leak) }
+      }
+
       for _ in 0..600 {
         farm.run(1)
         expect not faults_found(farm).any(found => found is :fouled(_))
@@ -406,6 +415,46 @@ test "a change in a long storm that hides a leak, or its patching, isn't taken f
   }
 }
 
+// A hidden leak counts for most in strong water, and for longest if the tank starts low.
+fn farm_with_strong_water(number: Int) -> Farm {
+  var farm = farm_at_some_hour(number)
+  while farm.rooftop.tank.liters > 195.0 { farm.run(1) }
+  for minute in 0..90 {
+    farm.give(Pump.all[minute % 2], 60) catch _ {}
+    farm.run(1)
+  }
+
+  farm
+}
+
+test "however rain, a leak, top-ups and a change fall together, a clean probe is never doubted" {
+  set_time_limit(120s)
+  start = farm_with_strong_water(each(0..8))
+  var rng = random.new(start.now())
+  for _ in 0..30 {
+    var farm = copy start
+    farm.cause(:leak)
+
+    // The rain hides the leak from its start, or else hides its patching.
+    if rng.chance(0.3) {
+      farm.run(40)
+      farm.mend(:leak)
+    }
+
+    (rains_for, changes_at, top_ups) = (rng.below(240), rng.below(120), 0.05 * rng.float())
+    for minute in 0..360 {
+      if minute <= rains_for { farm.cause(:rain) }
+      if minute == changes_at { farm.change_water() }
+      if rng.chance(top_ups) {
+        _ = farm.top_up(Pump.all[rng.below(3)]) catch _ {}
+      }
+
+      farm.run(1)
+      expect faults_found(farm).all(found => found == :leak)
+    }
+  }
+}
+
 type Setting = calm | storm | overflow | leak | change
 
 test "at any hour, a priming is never taken for drift, and the forecast follows it" {
@@ -543,6 +592,10 @@ fn Notebook.watch_a_minute(edit self, edit farm: Farm) {
     // The judgment is right, except that a probe in doubt may be too dull to show a good dose.
     if @poured == 0 { expect trial.response() != :worked }
     if @poured == dose.ml and @was_trusted { expect trial.response() != :no_effect }
+  }
+
+  for probe in Probe.all {
+    if farm.controller.suspects(:fouled(probe)) { expect farm.rooftop.has(:fouled(probe)) }
   }
 
   (tank, minutes) = (farm.rooftop.tank, farm.now() - (@drains_at else farm.now()))
