@@ -136,14 +136,29 @@ are only tested:
 The controller adds up how far the probe strays from the forecast, and doubts it at a gap of 0.1.
 But the readings can't always tell a film from other things, so the probe gets the benefit of the
 doubt: at least 0.04 of that gap has to be firm. A pen's measurement is firm, and so is whatever
-reads too low, except by this rule.
+reads too low, except by these two rules.
 
 - **The last drops.** A bottle runs out only once, but a film dulls every dose. So when a dose of a
   concentrate works but falls short, that's firm only as far as the last one that worked from its
   pump fell short too. A miss is never firm.
+- **The rain.** Rain can hide a leak, or its patching. So nothing that the probe does while rain is
+  falling is firm.
 
 Until enough is firm, the probe is trusted, so its pumps and its warnings carry on. The EC drift row
-gives the gap, and says what else could explain it.
+gives the gap, and says what else could explain it. The forecast keeps the whole gap, so on a clean
+probe it can be about 0.1 out, which fades over a day or so.
+
+A real film can be found later for these rules. The figures are from 60,000 random trials.
+
+| While the film grows | It's found |
+|-|-|
+| No rain falls | no later, even if one dose follows another |
+| One downpour | usually no later, and at worst about an hour later, but not so as to pass 4 hours |
+| Two downpours | up to about 2 hours later |
+| Rain goes on for hours | after an hour or two of dry weather. That can pass 4 hours if the tank overflows, or if a change of water makes room for more rain |
+| Rain goes on for most of its 8 hours | by the doses that follow, about six of them. A daily limit can make that a day later, and a lockout holds it off until you reset the pump |
+
+A pen finds it at once, whatever the weather.
 
 ## Warnings
 
@@ -193,7 +208,7 @@ end. While a change is in view, the level's chart starts at 0 L.
 
 It's proved when a change starts, that it never overlaps a dose, when the barrel is ready, that a
 change leaves allowances, lockouts and doubts alone, and that the valve stays shut. The rest is only
-tested. A change can still be taken for drift, in a storm that hides a leak (REVIEWS.md, bug 2).
+tested.
 
 ## Topping up
 
@@ -242,12 +257,14 @@ and a leak, and after a change of water.
   a leak in 90 and a fouled probe in 4 hours, and a healthy week raises no false alarm. An empty
   bottle is found only once its pump has tried three doses. Faults that overlap can fool it for a
   while, since rain hides a new leak and an overflow hides EC drift. A film on the EC probe takes
-  longer to find in water weaker than about EC 0.7, and below about 0.4 it isn't found until doses
-  resume.
+  longer to find in water weaker than about EC 0.7, or that a downpour takes below about 0.85. Below
+  about 0.4 it isn't found until doses resume.
 - **The diagnosis during a change,** against the same farm left unchanged. Rain, a leak and pH drift
   are found no later, and EC drift within 20 minutes of that. A leak that rain hides counts for more
-  in a drained tank. The worst storm in the tests takes the EC forecast 0.08 out, where 0.1 is
-  called drift. Stronger water can take it past that.
+  in a drained tank.
+- **That a clean probe is never doubted,** with many different last drops in the bottles, and in
+  random storms over a leak, with top-ups and a change of water. The benefit of the doubt doesn't
+  take a film past 4 hours in weak water, among doses or with a downpour at any point.
 - **That a dose is judged rightly,** against what really left its bottle, under each overlap of
   rain, a leak and a fouled probe, and through weeks of random meddling. No dose from an empty
   bottle passes in those, and no full dose misses on a clean probe. One can miss on a fouled EC

@@ -70,7 +70,7 @@ fn of_drift(sums: Drift) -> (F64, Text) {
   if share < 0.2 { return (0.0, "The probe follows the weather and the doses.") }
   side = if sums.gap < 0.0 { "lower" } else { "higher" }
   is_excused = sums.is_wide() and not sums.is_suspected
-  excuse = if is_excused { ", but a bottle's last drops could explain that" } else { "" }
+  excuse = if is_excused { ", but rain or a bottle's last drops could explain that" } else { "" }
   (share, "The probe reads {sums.gap.abs().to_fixed(2)} {side} than it should{excuse}.")
 }
 

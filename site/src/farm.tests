@@ -93,6 +93,28 @@ test "a film is found within four hours in weak water too, even if one dose foll
   expect faults_found(farm) == [:fouled(:ec)]
 }
 
+test "whenever a downpour comes, the benefit of the doubt doesn't take a film past four hours" {
+  set_time_limit(120s)
+  number = each(0..8)
+  (is_weak, is_leaking) = (each(true, false), each(true, false))
+  var start = if is_weak { farm_with_weak_water(number, 1.0) } else { farm_at_some_hour(number) }
+  if is_leaking { start.cause(:leak) }
+  start.cause(:fouled(:ec))
+  for rains_at in 0..180 by 30 {
+    var farm = copy start
+    farm.run(rains_at)
+    farm.cause(:rain)
+    var was_wide = false
+    for _ in rains_at..240 {
+      farm.run(1)
+      if farm.controller.drift.ec.is_wide() { was_wide = true }
+    }
+
+    // Rain can dilute weak water so far that the gap itself is still short of 0.1.
+    expect farm.controller.suspects(:fouled(:ec)) == (was_wide or not is_weak)
+  }
+}
+
 // The film stops growing after eight hours, so only the doses can show it.
 test "a film that grew in an overflow is found by the doses that follow" {
   set_time_limit(120s)
@@ -184,6 +206,26 @@ test "rain on a fouled EC probe doesn't pass for a dose from an empty bottle" {
   farm.give(:a, 40)
   farm.run(21)
   expect farm.trials.last()?.response() == :no_effect and farm.controller.ledger.misses.a == 1
+}
+
+// The barrel's water shows up the whole film at once, but in the rain none of that is firm.
+test "nor does rain on a fouled EC probe that's still given the benefit of the doubt" {
+  var farm = farm_at_some_hour(each(0..4))
+  rain_to_the_brim(edit farm)
+  farm.cause(:fouled(:ec))
+  for minute in 0..540 {
+    if minute == 480 { farm.change_water() }
+    farm.cause(:rain)
+    farm.run(1)
+  }
+
+  expect farm.controller.drift.ec.is_wide() and not farm.controller.suspects(:fouled(:ec))
+  while farm.controller.ledger.is_waiting { farm.run(1) }
+  farm.cause(:empty(:a))
+  farm.give(:a, 40)
+  farm.run(21)
+  trial = farm.trials.last() else panic("the dose wasn't judged")
+  expect trial.response() == :no_effect and trial.seen() / trial.expected < 0.2
 }
 
 test "a leak that's patched in the rain doesn't pass for a dose from an empty bottle" {

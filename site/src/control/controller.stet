@@ -117,8 +117,12 @@ pub fn Controller.observe(edit self, reading: Reading) {
   measured_leak = if @books.is_dry() { leaked } else { 0.0 }
   @firm_gap.fade()
 
-  // The firm gap takes the last reading at its word, since the rest of the gap may be a mistake.
-  @firm_gap.follow(Drift(:ec).surprise(@reading, reading, leaked), @trial)
+  // Rain can hide a leak or its patching, so only a dry minute is firm. It takes the last reading
+  // at its word, since the rest of the gap may be a mistake.
+  if @books.is_dry() {
+    @firm_gap.follow(Drift(:ec).surprise(@reading, reading, leaked), @trial)
+  }
+
   for probe in Probe.all {
     var surprise = @drift.of(probe).surprise(@reading, reading, leaked)
     if edit @trial is some(trial) and trial.probe() == probe {

@@ -1,5 +1,6 @@
 // The part of the EC probe's gap that only a film could explain. The readings can't always tell a
-// film from a bottle's last drops, so the probe isn't doubted until there's enough of this too.
+// film from a bottle's last drops or from a leak under rain, so the probe isn't doubted until
+// there's enough of this too.
 import ../rules/pumps { PerPump }
 import ./drift { fading_minutes }
 import ./trial { Trial }
@@ -23,7 +24,7 @@ pub fn FirmGap.is_enough(self) -> Bool { @size >= least_firm_gap }
 
 pub fn FirmGap.fade(edit self) { @size -= @size / fading_minutes }
 
-// Takes in a minute's surprise, before any trial has followed that minute.
+// Takes in a dry minute's surprise, before any trial has followed that minute.
 pub fn FirmGap.follow(edit self, surprise: F64, pending: Trial?) {
   if pending is some(trial) and trial.probe() == :ec and trial.is_arriving() {
     @shortfall += trial.arriving() - surprise

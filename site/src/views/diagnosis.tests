@@ -114,7 +114,7 @@ test "bottles that run dry together end in a lockout and a warning, and not in d
   skip_hours(tab, 139)
   play_minutes(tab, 38)
   expect text_of(tab, ".suspect-ec_drift .evidence")
-    == "The probe reads 0.10 lower than it should, but a bottle's last drops could explain that."
+    == "The probe reads 0.10 lower than it should, but rain or a bottle's last drops could explain that."
   play_minutes(tab, 22)
   tab.click("Patch the leak")
   skip_hours(tab, 48)
