@@ -184,3 +184,39 @@ test "a film that starts in a downpour is still found within four hours" {
   tab.click("Dip the EC pen")
   expect tab.has_text(css(".suspect-ec_drift .checked"), "Diagnosis confirmed.")
 }
+
+const leak_advice = "Nutrients are running onto the roof, so patch the leak."
+
+fn verdict_lines(tab: BrowserTab) -> List<Text> { tab.texts(css(".verdict p:not(.bad-water)")) }
+
+test "beneath a leak, the verdict says once what to do about the pumps that are locked out" {
+  tab = open_paused()
+  for button in ["Open a leak", "Empty Part A", "Empty Acid"] { tab.click(button) }
+  skip_hours(tab, 4)
+  expect verdict(tab) == "The tank is leaking"
+  expect verdict_lines(tab) == [
+    leak_advice,
+    "Part A is locked out, too.",
+    "Acid is locked out, too.",
+    "A locked-out pump's bottle may be empty. Refill it, and reset the pump.",
+  ]
+  expect tab.texts(css(".verdict button")) == ["Reset Part A", "Reset Acid"]
+}
+
+test "a leak's advice is the same while a change of water holds every pump" {
+  tab = open_paused()
+  for button in ["Open a leak", "Change the water"] { tab.click(button) }
+  play_minutes(tab, 31)
+  expect tab.texts(css(".doing")) == List.filled(3, "Held by the water change")
+  expect verdict(tab) == "The tank is leaking" and verdict_lines(tab) == [leak_advice]
+}
+
+test "a leak's advice is the same while rain holds every pump" {
+  tab = open_paused()
+  tab.click("Open a leak")
+  skip_hours(tab, 1)
+  tab.click("Call a downpour")
+  play_minutes(tab, 15)
+  expect tab.texts(css(".doing")) == List.filled(3, "Held until the rain stops")
+  expect verdict_lines(tab) == [leak_advice, "Rain is diluting the tank, too."]
+}
