@@ -220,3 +220,52 @@ test "a leak's advice is the same while rain holds every pump" {
   expect tab.texts(css(".doing")) == List.filled(3, "Held until the rain stops")
   expect verdict_lines(tab) == [leak_advice, "Rain is diluting the tank, too."]
 }
+
+// Whatever heads the verdict, its advice has to fit the pumps' own cards.
+fn expect_advice_to_fit_the_cards(tab: BrowserTab) {
+  words = verdict_lines(tab).join(" ").lower_ascii()
+  lockouts = tab.count(css(".pump-card.locked-out"))
+  expect tab.count(css(".verdict button")) == lockouts
+  for step in ["refill", "reset"] {
+    expect words.split_text(step).list().size - 1 == min(lockouts, 1)
+  }
+
+  is_stopped = tab.texts(css(".doing")).all(it => it.starts_with("Held") or it == "Locked out")
+  if is_stopped {
+    expect not words.contains("dosing") or words.contains("dosing waits")
+  }
+}
+
+test "under any headline, the verdict says to refill and reset just once, and only for a lockout" {
+  set_time_limit(120s)
+  tab = open_paused()
+  emptied: List<Text> = each([], ["Acid"], ["Part A", "Acid"])
+  for pump in emptied {
+    tab.click("Empty {pump}")
+    for _ in 0..3 {
+      tab.click("Skip an hour")
+      if pump == "Part A" { tab.click("Dose 40 mL of Part A") }
+    }
+  }
+
+  skip_hours(tab, 1)
+  expect tab.count(css(".pump-card.locked-out")) == emptied.size
+  expect_advice_to_fit_the_cards(tab)
+
+  // Each of these takes the headline from the one before.
+  for (button, headline) in [
+    ("Foul pH probe", "The pH probe is drifting"),
+    ("Foul EC probe", "The EC probe is drifting"),
+    ("Open a leak", "The tank is leaking"),
+  ] {
+    tab.click(button)
+    skip_hours(tab, 4)
+    expect verdict(tab) == headline
+    expect_advice_to_fit_the_cards(tab)
+  }
+
+  tab.click("Call a downpour")
+  play_minutes(tab, 10)
+  expect verdict_lines(tab).has("Rain is diluting the tank, too.")
+  expect_advice_to_fit_the_cards(tab)
+}
