@@ -160,6 +160,12 @@ A real film can be found later for these rules. The figures are from 60,000 rand
 
 A pen finds it at once, whatever the weather.
 
+## The verdict
+
+The most pressing trouble heads the verdict, with its advice, and the rest are listed beneath it. A
+leak's advice is always to patch it, and says nothing of dosing, since any pump may be held. Whenever
+a pump is locked out, the verdict says once to refill its bottle and reset it.
+
 ## Warnings
 
 The verdict warns of bad water, with the reading. Every warning shows, beneath any diagnosis or in

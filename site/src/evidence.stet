@@ -93,7 +93,10 @@ pub fn headline(trouble: Trouble) -> Text {
 
 pub table advice(trouble: Trouble) -> Str {
   :rain      => "Nothing is broken. Dosing waits until the rain has passed."
-  :leak      => "Dosing goes on within its limits, but nutrients are running onto the roof."
+  :leak      => "Nutrients are running onto the roof, so patch the leak."
   :fouled(_) => "The water didn't change as the probe says it did, so no dose relies on it now."
   :empty(_)  => "Its doses did nothing, so its bottle may be empty. Refill it, and reset the pump."
 }
+
+// This is for a lockout that's listed beneath some other trouble.
+pub const lockout_advice = "A locked-out pump's bottle may be empty. Refill it, and reset the pump."

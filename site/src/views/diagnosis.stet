@@ -22,6 +22,7 @@ pub view Diagnosis() {
 
 view Verdict() {
   live found = session.farm.controller.diagnosis()
+  live locked_out = Pump.all.filter(it => @found.has(:empty(it)))
   live warned = session.farm.controller.warnings()
 
   <div
@@ -37,7 +38,10 @@ view Verdict() {
         <strong>{evidence.headline(first)}</strong>
         <p>{evidence.advice(first)}</p>
         for other in @found[1..].map(evidence.headline) { <p class="also">"{other}, too."</p> }
-        for pump in Pump.all.filter(it => @found.has(:empty(it))) { <ResetButton pump={pump}/> }
+        if first is not :empty(_) and not @locked_out.is_empty() {
+          <p>{evidence.lockout_advice}</p>
+        }
+        for pump in @locked_out { <ResetButton pump={pump}/> }
         for warning in @warned { <p class="bad-water"><BadWater warning={warning}/></p> }
       </div>
     } else if @warned.first() is some(first) {
