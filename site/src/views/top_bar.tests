@@ -33,3 +33,13 @@ test "the clock and its controls fit a small phone with a touch screen" {
   expect text_of(tab, "[role=timer]") == "Day 10, 01:45"
   for width in [360, 375] { expect_bar_to_fit(tab, width) }
 }
+
+// Day 999 is too far to skip to. Its two extra digits take 20 px, so a screen of 340 stands in for
+// one of 360 then. The other widths are on each side of a change in the layout.
+test "the clock and its controls fit any screen from 360 px up, by touch or mouse" {
+  set_time_limit(120s)
+  tab = open_on(each(true, false))
+  for width in [340, 360, 375, 390, 520, 521, 640, 641, 1000, 1001, 1180, 1181, 1920] {
+    expect_bar_to_fit(tab, width)
+  }
+}
