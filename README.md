@@ -282,7 +282,8 @@ and a leak, and after a change of water.
 - **The simulation,** against figures worked out by hand. That includes what a dose does to the
   water, and what the sensors read.
 - **The page:** its figures, charts, picture, hand checks and game, random clicks, the keyboard's
-  way to the charts, and a phone's width.
+  way to the charts, and a phone's width. The clock and its controls show whole from 360 px up, by
+  touch or mouse, with room for Day 999.
 
 ## The code
 

@@ -14,7 +14,9 @@ hgroup p { margin: 0; color: var(--muted-foreground); }
 
 @media (max-width: 1000px) {
   .time { position: fixed; inset: auto 0 0; z-index: 5; flex-wrap: nowrap; gap: 6px; padding: 8px 10px; border-top: 1px solid var(--border); background: var(--panel); }
-  [role=timer] { margin-inline-end: auto; font-size: 1rem; white-space: nowrap; }
+  /* The controls keep their size. If there's no room beside them, the time goes beneath the day. */
+  .time > :not([role=timer]) { flex: none; }
+  [role=timer] { margin-inline-end: auto; font-size: 1rem; line-height: 1.1; }
 }
 
 @media (max-width: 520px) {
