@@ -12,13 +12,6 @@ been tried only in Chromium.
     stet test
     stet prove
 
-## A question for the owner
-
-Should a priming wait when it would break one of the six rules? You asked for the pump to prime when
-you top up, but a priming is as large as a dose, so it counts as one. The bottle fills at once, and
-the priming waits until a dose by hand would be taken. That's usually minutes, but it can be hours
-at a daily limit, and a locked-out pump waits for your reset.
-
 ## Using it
 
 - **Make trouble.** Call a downpour, open a leak, foul a probe or empty a bottle. The controller
@@ -135,8 +128,8 @@ are only tested:
 
 The controller adds up how far the probe strays from the forecast, and doubts it at a gap of 0.1.
 But the readings can't always tell a film from other things, so the probe gets the benefit of the
-doubt: at least 0.04 of that gap has to be firm. A pen's measurement is firm, and so is whatever
-reads too low, except by these two rules.
+doubt: at least 0.04 of that gap has to be firm. A film only makes the probe read low, so what's
+firm is a pen's measurement or a stray in that direction, except by these two rules.
 
 - **The last drops.** A bottle runs out only once, but a film dulls every dose. So when a dose of a
   concentrate works but falls short, that's firm only as far as the last one that worked from its
@@ -158,7 +151,8 @@ A real film can be found later for these rules. The figures are from 60,000 rand
 | Rain goes on for hours | after an hour or two of dry weather. That can pass 4 hours if the tank overflows, or if a change of water makes room for more rain |
 | Rain goes on for most of its 8 hours | by the doses that follow, about six of them. A daily limit can make that a day later, and a lockout holds it off until you reset the pump |
 
-A pen finds it at once, whatever the weather.
+Dosing goes on meanwhile, and in those trials a late finding left the water as strong as EC 1.67. A
+pen finds a film at once in any weather, once the probe is 0.05 out.
 
 ## The verdict
 
@@ -229,9 +223,10 @@ runs. "Empty" and "Refill" don't prime.
 - **A priming is a dose.** It uses its pump's allowance, has its mixing time and is judged, and a
   concentrate's is matched by its partner as usual. Like a dose by hand, it keeps the six rules and
   stays clear of a change of water, but isn't bound by the controller's holds.
-- **A priming starts at once if it may, and otherwise waits.** Its card says why. It's tried each
-  minute, ahead of the controller's own doses, and those that may run go in the order of their
-  top-ups.
+- **A priming waits when it would break one of the six rules,** or for a change of water, and
+  otherwise starts at once. That's usually minutes, but it can be hours at a daily limit, and a
+  locked-out pump waits for your reset. Its card says why. It's tried each minute, ahead of the
+  controller's own doses, and those that may run go in the order of their top-ups.
 - **A pump that's waiting primes just once,** however often its bottle is opened meanwhile. Nothing
   calls that off, so if you empty the bottle first, the priming runs dry and is a miss.
 - **A priming is never taken for drift.** The forecast expects it, as it does any dose.
@@ -250,12 +245,27 @@ This much is proved:
   only if a rule stops it, as when another dose has just started.
 
 So a priming that you free by a reset waits for the next minute, and a dose or a top-up before then
-goes ahead of it (REVIEWS.md, bug 3).
+goes ahead of it. The owner accepts that.
 
 The rest is only tested. That includes the order of primings, their going ahead of the controller's
 doses, that none is lost as the clock runs on, the matching, and that a refusal in a mystery changes
 nothing else. That a priming is never taken for drift is tried at many hours, in rain, an overflow
 and a leak, and after a change of water.
+
+## Known limits
+
+The owner accepts these, and those given above for rule 5, for primings, and for a film in weak or
+overflowing water.
+
+- A double click on "Top up" can prime twice, since the first priming leaves the bottle short of
+  full.
+- The journal says that a pump was primed even if its bottle was empty and nothing went in.
+- A second dip of the pen can clear a probe that's still fouled, if its film is near the pen's
+  margin.
+- A dry dose from just before a mystery can still lock its pump out, and so mislead you.
+- After a long overflow, the forecast and the gap that are shown for a doubted EC probe can be far
+  out.
+- Below 360 px, as at 320, some buttons may be cut off.
 
 ## What's only tested
 

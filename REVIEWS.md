@@ -131,3 +131,8 @@ with no change of water. It's rare, and turned up only in the search, so keep to
 - **Should a doubted probe's figures show after a long overflow?** Foul the EC probe, skip 8 hours,
   and call a downpour each hour for 12 hours. The page says "expected 0.50", and "The probe reads 0.33
   lower than it should". The pen gives 0.25, so the probe is just 0.08 low.
+
+## Since these reviews
+
+Bugs 1, 2, 4, 5 and 6 are fixed. The owner accepts bug 3 and the behavior in all nine questions,
+which README.md now gives.
