@@ -137,9 +137,9 @@ firm is a pen's measurement or a stray in that direction, except by these two ru
 - **The rain.** Rain can hide a leak, or its patching. So nothing that the probe does while rain is
   falling is firm.
 
-Until enough is firm, the probe is trusted, so its pumps and its warnings carry on. The EC drift row
-gives the gap, and says what else could explain it. The forecast keeps the whole gap, so on a clean
-probe it can be about 0.1 out, which fades over a day or so.
+Until enough is firm, the probe is trusted, so its pumps and its warnings carry on. At a gap of 0.1
+or more, the EC drift row says what else could explain it. The forecast keeps the whole gap, so on a
+clean probe it can be about 0.1 out, which fades over a day or so.
 
 A real film can be found later for these rules. The figures are from 60,000 random trials.
 
@@ -157,8 +157,8 @@ pen finds a film at once in any weather, once the probe is 0.05 out.
 ## The verdict
 
 The most pressing trouble heads the verdict, with its advice, and the rest are listed beneath it. A
-leak's advice is always to patch it, and says nothing of dosing, since any pump may be held. Whenever
-a pump is locked out, the verdict says once to refill its bottle and reset it.
+leak's advice is always to patch it, and says nothing of dosing, since any pump may be held.
+Whenever a pump is locked out, the verdict says once to refill its bottle and reset it.
 
 ## Warnings
 
