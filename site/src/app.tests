@@ -1,33 +1,33 @@
 import test_tabs { css, open_tab, wait }
-import ./helpers { number_of, open_paused, play_minutes, skip_hours, text_of }
+import ./helpers { day_and_time, number_of, open_paused, play_minutes, skip_hours, text_of }
 
 with test_tabs
 
 test "time stands still while paused, and runs at the speed that's chosen" {
   tab = open_paused()
   wait(5s)
-  expect text_of(tab, "[role=timer]") == "Day 2, 09:45"
+  expect day_and_time(tab) == "Day 2, 09:45"
   tab.click("Play")
   wait(2.1s)
-  expect text_of(tab, "[role=timer]") == "Day 2, 09:53"
+  expect day_and_time(tab) == "Day 2, 09:53"
   tab.click("Pause")
   tab.click("Slow")
   wait(3.5s)
-  expect text_of(tab, "[role=timer]") == "Day 2, 09:56"
+  expect day_and_time(tab) == "Day 2, 09:56"
 }
 
 test "the fast speed runs half an hour a second" {
   tab = open_paused()
   tab.click("Fast")
   wait(2.05s)
-  expect text_of(tab, "[role=timer]") is "Day 2, 10:45" | "Day 2, 10:46"
+  expect day_and_time(tab) is "Day 2, 10:45" | "Day 2, 10:46"
 }
 
 test "skipping ahead brings the night, and then the next day" {
   tab = open_paused()
   expect tab.count(css(".sun")) == 1 and tab.count(css(".moon")) == 0
   skip_hours(tab, 15)
-  expect text_of(tab, "[role=timer]") == "Day 3, 00:45"
+  expect day_and_time(tab) == "Day 3, 00:45"
   expect tab.count(css(".sun")) == 0 and tab.count(css(".moon")) == 1
 }
 
@@ -121,7 +121,7 @@ test "no control starts the farm afresh" {
     "A leak", "Leave it broken",
   ] {
     tab.click(button)
-    expect text_of(tab, "[role=timer]") == "Day 2, 10:45" and tab.texts(css(".used")) == used
+    expect day_and_time(tab) == "Day 2, 10:45" and tab.texts(css(".used")) == used
   }
 }
 

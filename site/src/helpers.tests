@@ -34,6 +34,30 @@ pub fn has_style(tab: BrowserTab, selector: Str, style: Str) -> Bool {
   tab.attribute(css(selector), "style")?.replace(" ", "").contains(style.replace(" ", "")) == true
 }
 
+// The points of a line on a chart, from left to right.
+pub fn points(tab: BrowserTab, selector: Str) -> List<(F64, F64)> {
+  text = tab.attribute(css(selector), "points") else panic("no line at {selector}")
+  text.split(' ').list().map(point => {
+    (x, some(y)) = point.cut(',') else panic("{point} isn't a point")
+    (x.to_float() else panic("bad x"), y.to_float() else panic("bad y"))
+  })
+}
+
+// The farm's clock, such as "Day 2, 09:45".
+pub fn day_and_time(tab: BrowserTab) -> Text { text_of(tab, "[role=timer]") }
+
+// The dose on the response chart, such as "5 mL of Acid at 09:40".
+pub fn latest_dose(tab: BrowserTab) -> Text {
+  text_of(tab, "#response-title").strip_prefix("Latest dose: ") else panic("the title has changed")
+}
+
+// Whether a probe's chart reads near a figure that was worked out by hand. Such a figure leaves out
+// the sun, the roots and the probe's noise, so the margin is 0.02. The smallest dose moves a probe
+// more than twice as far.
+pub fn reads_about(tab: BrowserTab, probe: Str, value: F64) -> Bool {
+  text_of(tab, ".{probe} .readout-column strong").to_float()?.is_near(value, 0.02) == true
+}
+
 pub fn verdict(tab: BrowserTab) -> Text { text_of(tab, ".verdict strong") }
 
 pub fn warnings_shown(tab: BrowserTab) -> List<Text> { tab.texts(css(".verdict .bad-water")) }

@@ -1,5 +1,7 @@
 import test_tabs { BrowserTab, css, wait }
-import ./helpers { journal_about, open_paused, play_minutes, skip_hours, text_of, verdict }
+import ./helpers {
+  journal_about, latest_dose, open_paused, play_minutes, skip_hours, text_of, verdict,
+}
 
 with test_tabs
 
@@ -122,7 +124,7 @@ test "every top-up is refused in the same words, whichever fault is hidden" {
 
   play_minutes(tab, 1)
   expect journal_about(tab, "Topped").is_empty() and tab.count(css(".unprimed")) == 0
-  expect text_of(tab, "#response-title") == "Latest dose: 5 mL of Acid at 09:40"
+  expect latest_dose(tab) == "5 mL of Acid at 09:40"
 }
 
 test "any fault that's really there is a right answer" {

@@ -1,15 +1,7 @@
 import test_tabs { BrowserTab, css }
-import ../helpers { has_style, number_of, open_paused, play_minutes, skip_hours, text_of }
+import ../helpers { has_style, number_of, open_paused, play_minutes, points, skip_hours, text_of }
 
 with test_tabs
-
-fn points(tab: BrowserTab, selector: Str) -> List<(F64, F64)> {
-  text = tab.attribute(css(selector), "points") else panic("no line at {selector}")
-  text.split(' ').list().map(point => {
-    (x, some(y)) = point.cut(',') else panic("{point} isn't a point")
-    (x.to_float() else panic("bad x"), y.to_float() else panic("bad y"))
-  })
-}
 
 // Whether a line ends at the right edge, at the height of `value` on a scale from `low` to `high`.
 fn ends_at(tab: BrowserTab, selector: Str, value: F64, low: F64, high: F64) -> Bool {

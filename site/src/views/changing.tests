@@ -1,17 +1,12 @@
 import test_tabs { BrowserTab, css }
 import ../helpers {
-  journal_about, open_paused, play_minutes, skip_hours, text_of, verdict, warnings_shown,
+  day_and_time, journal_about, latest_dose, open_paused, play_minutes, reads_about, skip_hours,
+  text_of, verdict, warnings_shown,
 }
 
 with test_tabs
 
-fn time(tab: BrowserTab) -> Text { text_of(tab, "[role=timer]") }
-
 fn status(tab: BrowserTab) -> Text { text_of(tab, "#change-status") }
-
-fn reads_about(tab: BrowserTab, probe: Str, value: F64) -> Bool {
-  text_of(tab, ".{probe} .readout-column strong").to_float()?.is_near(value, 0.03) == true
-}
 
 test "a change rescues the water that a day's leak left weak, while every pump is at its limit" {
   tab = open_paused()
@@ -19,10 +14,10 @@ test "a change rescues the water that a day's leak left weak, while every pump i
   skip_hours(tab, 24)
   tab.click("Patch the leak")
   skip_hours(tab, 1)
-  expect time(tab) == "Day 3, 10:45" and verdict(tab) == "The water is too weak, at EC 0.79"
+  expect day_and_time(tab) == "Day 3, 10:45" and verdict(tab) == "The water is too weak, at EC 0.79"
   expect text_of(tab, ".pump-a .doing") == "Held by its daily limit until 11:29"
   expect text_of(tab, ".pump-acid .doing") == "Held by its daily limit until 11:13"
-  latest_dose = text_of(tab, "#response-title")
+  dose_before = latest_dose(tab)
   tab.click("Change the water")
   expect status(tab) == "Draining the tank, 20 min left"
   play_minutes(tab, 20)
@@ -31,10 +26,10 @@ test "a change rescues the water that a day's leak left weak, while every pump i
   expect text_of(tab, ".volume") == "200 L" and status(tab) == "Mixing the new water, 20 min left"
   play_minutes(tab, 19)
   expect status(tab) == "Mixing the new water, 1 min left"
-  expect text_of(tab, "#response-title") == latest_dose
+  expect latest_dose(tab) == dose_before
   play_minutes(tab, 1)
   expect reads_about(tab, "ec", 1.29) and verdict(tab) == "Nothing found"
-  expect text_of(tab, "#response-title").ends_with("at 11:45")
+  expect latest_dose(tab).ends_with("at 11:45")
   expect status(tab) == "The barrel is next ready on Day 4, 10:45"
 }
 
@@ -64,7 +59,7 @@ test "a change waits for the acid, refuses doses for its hour, and has no barrel
   }
 
   tab.click("Dose 40 mL of Part A")
-  expect text_of(tab, "#response-title") == "Latest dose: 40 mL of Part A at 10:56"
+  expect latest_dose(tab) == "40 mL of Part A at 10:56"
 
   // The journal would have any other verdict.
   expect verdict(tab) == "Nothing found"
@@ -72,7 +67,7 @@ test "a change waits for the acid, refuses doses for its hour, and has no barrel
     == ["Day 2, 09:56 Began to change the water.", "Day 2, 10:56 Finished changing the water."]
   skip_hours(tab, 22)
   play_minutes(tab, 59)
-  expect time(tab) == "Day 3, 09:55" and tab.count(css(".toast")) == 0
+  expect day_and_time(tab) == "Day 3, 09:55" and tab.count(css(".toast")) == 0
   tab.click("Change the water")
   expect tab.has_text(css(".toast"), "The barrel is next ready on Day 3, 09:56.")
   play_minutes(tab, 1)
@@ -98,7 +93,7 @@ test "a change goes ahead of Part B, which then has nothing to match" {
 
   expect tab.has_text(css(".toast"), "The water change ends at 11:17,")
   play_minutes(tab, 21)
-  expect time(tab) == "Day 2, 10:17" and status(tab) == "Draining the tank, 20 min left"
+  expect day_and_time(tab) == "Day 2, 10:17" and status(tab) == "Draining the tank, 20 min left"
   skip_hours(tab, 1)
   expect reads_about(tab, "ec", 1.42) and text_of(tab, ".pump-b .doing") == "Not needed now"
   expect tab.texts(css(".used"))[..2] == ["140 of 300 mL in 24 hours", "100 of 300 mL in 24 hours"]
@@ -112,7 +107,7 @@ test "a change ends a warning that the water is too sour, and renews no allowanc
     play_minutes(tab, 16)
   }
 
-  expect time(tab) == "Day 2, 12:21" and verdict(tab) == "The water is too sour, at pH 5.57"
+  expect day_and_time(tab) == "Day 2, 12:21" and verdict(tab) == "The water is too sour, at pH 5.57"
   tab.click("Change the water")
   skip_hours(tab, 1)
   expect reads_about(tab, "ph", 5.96)

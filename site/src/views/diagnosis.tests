@@ -1,6 +1,7 @@
 import test_tabs { BrowserTab, css, wait }
 import ../helpers {
-  journal_about, open_paused, play_minutes, skip_hours, text_of, verdict, warnings_shown,
+  day_and_time, journal_about, open_paused, play_minutes, skip_hours, text_of, verdict,
+  warnings_shown,
 }
 
 with test_tabs
@@ -76,7 +77,7 @@ test "a downpour's warning starts beneath the diagnosis, stands alone, and then 
   play_minutes(tab, 39)
   expect warnings_shown(tab).is_empty()
   play_minutes(tab, 1)
-  expect text_of(tab, "[role=timer]") == "Day 2, 10:25"
+  expect day_and_time(tab) == "Day 2, 10:25"
   expect verdict(tab) == "Rain is diluting the tank"
   expect warnings_shown(tab) == ["The water is too weak, at EC 1.20"]
   play_minutes(tab, 13)
@@ -84,7 +85,7 @@ test "a downpour's warning starts beneath the diagnosis, stands alone, and then 
   play_minutes(tab, 12)
   expect verdict(tab).starts_with("The water is too weak")
   play_minutes(tab, 1)
-  expect text_of(tab, "[role=timer]") == "Day 2, 10:51"
+  expect day_and_time(tab) == "Day 2, 10:51"
   expect verdict(tab) == "Nothing found" and tab.count(css(".warned, .bad-water")) == 0
 }
 
@@ -118,7 +119,7 @@ test "bottles that run dry together end in a lockout and a warning, and not in d
   play_minutes(tab, 22)
   tab.click("Patch the leak")
   skip_hours(tab, 48)
-  expect text_of(tab, "[role=timer]") == "Day 10, 22:45"
+  expect day_and_time(tab) == "Day 10, 22:45"
   expect journal_about(tab, "drifting").is_empty()
   expect verdict(tab) is "Part A is locked out" | "Part B is locked out"
   expect warnings_shown(tab).any(it => it.starts_with("The water is too weak"))
@@ -129,9 +130,9 @@ test "bottles that run dry together end in a lockout and a warning, and not in d
 // Plays on to each time of day, and presses its button.
 fn press_at(tab: BrowserTab, presses: List<(Text, Text)>) {
   for (time, button) in presses {
-    (_, some(now)) = text_of(tab, "[role=timer]").cut(',') else panic("the clock has a time")
+    (_, some(now)) = day_and_time(tab).cut(',') else panic("the clock has a time")
     play_minutes(tab, minute_of(time) - minute_of(now.trim()))
-    expect text_of(tab, "[role=timer]").ends_with(time)
+    expect day_and_time(tab).ends_with(time)
     tab.click(button)
   }
 }
@@ -158,7 +159,7 @@ test "a change of water, in storms that hide a leak, isn't taken for drift" {
     ("17:30", "Patch the leak"),
   ])
   skip_hours(tab, 12)
-  expect text_of(tab, "[role=timer]") == "Day 5, 05:30"
+  expect day_and_time(tab) == "Day 5, 05:30"
   expect_just_rain_and_a_leak(tab)
 }
 
@@ -172,7 +173,7 @@ test "top-ups, in storms that hide a leak, aren't taken for drift" {
     ("15:00", "Top up Part A"), ("15:40", "Call a downpour"), ("17:00", "Patch the leak"),
   ])
   skip_hours(tab, 24)
-  expect text_of(tab, "[role=timer]") == "Day 8, 17:00"
+  expect day_and_time(tab) == "Day 8, 17:00"
   expect_just_rain_and_a_leak(tab)
 }
 

@@ -1,6 +1,7 @@
 import test_tabs { BrowserTab, css, wait }
 import ../helpers {
-  has_style, journal_about, number_of, open_paused, play_minutes, skip_hours, text_of, verdict,
+  day_and_time, has_style, journal_about, latest_dose, number_of, open_paused, play_minutes, points,
+  reads_about, skip_hours, text_of, verdict,
 }
 
 with test_tabs
@@ -52,7 +53,7 @@ test "doses by hand take turns, however they're pressed while the clock runs" {
 // 5 mL of acid in 206 L should take 0.097 off the pH. The probe's noise is about 0.004.
 test "the latest dose is followed as it mixes, and then judged" {
   tab = open_paused()
-  expect text_of(tab, "#response-title") == "Latest dose: 5 mL of Acid at 09:40"
+  expect latest_dose(tab) == "5 mL of Acid at 09:40"
   expect text_of(tab, ".response .badge") == "11 min left"
   expect tab.attribute(css(".elapsed"), "width") == "31.25"
   play_minutes(tab, 11)
@@ -66,8 +67,7 @@ test "the latest dose is followed as it mixes, and then judged" {
 }
 
 fn last_height(tab: BrowserTab, selector: Str) -> F64 {
-  points = tab.attribute(css(selector), "points") else panic("no line at {selector}")
-  points.cut_last(',').1?.to_float() else panic("no points")
+  points(tab, selector).last()?.1 else panic("no points")
 }
 
 test "an empty bottle's pump is locked out, and refilling it isn't enough without a reset" {
@@ -122,8 +122,8 @@ test "an overflow holds every pump, and refuses both concentrates by hand, but n
   expect allowances(tab)[..2] == List.filled(2, "100 of 300 mL in 24 hours")
   tab.click("Dose 5 mL of Acid")
   play_minutes(tab, 16)
-  expect text_of(tab, "[role=timer]") == "Day 2, 11:01" and misses(tab) == "0 0 0"
-  expect text_of(tab, "#response-title") == "Latest dose: 5 mL of Acid at 10:45"
+  expect day_and_time(tab) == "Day 2, 11:01" and misses(tab) == "0 0 0"
+  expect latest_dose(tab) == "5 mL of Acid at 10:45"
   expect text_of(tab, ".response .badge") == "Worked"
 }
 
@@ -133,11 +133,11 @@ test "an empty bottle can't pass in an overflow, so it's locked out before its p
   play_minutes(tab, 54)
   expect_refusal_for_the_overflow(tab, "Part A")
   play_minutes(tab, 1)
-  expect text_of(tab, "#response-title") == "Latest dose: 60 mL of Part A at 11:25"
+  expect latest_dose(tab) == "60 mL of Part A at 11:25"
   play_minutes(tab, 62)
   expect misses(tab) == "2 0 0"
   play_minutes(tab, 1)
-  expect text_of(tab, "[role=timer]") == "Day 2, 12:28" and verdict(tab) == "Part A is locked out"
+  expect day_and_time(tab) == "Day 2, 12:28" and verdict(tab) == "Part A is locked out"
 
   // Part B's bottle is as it was when the page opened.
   tab.click("Weigh the bottles")
@@ -152,7 +152,7 @@ test "a dose that began before the overflow is hidden, isn't a miss, and is matc
   expect text_of(tab, ".response .badge") == "Hidden by the overflow" and misses(tab) == "0 0 0"
   expect allowances(tab)[0] == "140 of 300 mL in 24 hours"
   play_minutes(tab, 34)
-  expect text_of(tab, "#response-title") == "Latest dose: 40 mL of Part B at 11:25"
+  expect latest_dose(tab) == "40 mL of Part B at 11:25"
 }
 
 test "acid by hand goes in until the probe reads too sour" {
@@ -160,7 +160,7 @@ test "acid by hand goes in until the probe reads too sour" {
   skip_hours(tab, 1)
   for time in ["10:45", "11:01", "11:17", "11:33", "11:49", "12:05"] {
     tab.click("Dose 5 mL of Acid")
-    expect text_of(tab, "#response-title") == "Latest dose: 5 mL of Acid at {time}"
+    expect latest_dose(tab) == "5 mL of Acid at {time}"
     play_minutes(tab, 16)
   }
 
@@ -177,11 +177,11 @@ test "concentrates by hand go in until the probe reads too strong" {
   play_minutes(tab, 11)
   tab.click("Dose 40 mL of Part A")
   play_minutes(tab, 21)
-  expect text_of(tab, "#response-title") == "Latest dose: 40 mL of Part B at 10:17"
+  expect latest_dose(tab) == "40 mL of Part B at 10:17"
   play_minutes(tab, 21)
   for (pump, time) in [("Part A", "10:38"), ("Part B", "10:59")] {
     tab.click("Dose 40 mL of {pump}")
-    expect text_of(tab, "#response-title") == "Latest dose: 40 mL of {pump} at {time}"
+    expect latest_dose(tab) == "40 mL of {pump} at {time}"
     play_minutes(tab, 21)
   }
 
@@ -203,7 +203,7 @@ test "one concentrate can be dosed by hand while the other is locked out" {
   play_minutes(tab, 63)
   expect verdict(tab) == "Part A is locked out"
   tab.click("Dose 40 mL of Part B")
-  expect text_of(tab, "#response-title") == "Latest dose: 40 mL of Part B at 10:59"
+  expect latest_dose(tab) == "40 mL of Part B at 10:59"
 }
 
 test "a probe that's in doubt holds its own pump, which can still be dosed by hand" {
@@ -212,7 +212,7 @@ test "a probe that's in doubt holds its own pump, which can still be dosed by ha
   skip_hours(tab, 3)
   expect tab.texts(css(".doing"))
     == ["Not needed now", "Not needed now", "Held: its probe is in doubt"]
-  expect text_of(tab, "[role=timer]") == "Day 2, 12:45" and tab.texts(css(".readout"))[1] == "6.34"
+  expect day_and_time(tab) == "Day 2, 12:45" and tab.texts(css(".readout"))[1] == "6.34"
   tab.click("Dose 5 mL of Acid")
   expect text_of(tab, ".pump-acid .doing") == "Mixing, 16 min left"
 }
@@ -317,14 +317,6 @@ fn expect_weights(tab: BrowserTab, a: Int, b: Int, acid: Int) {
   )
 }
 
-fn reads_about(tab: BrowserTab, probe: Str, value: F64) -> Bool {
-  text_of(tab, ".{probe} .readout-column strong").to_float()?.is_near(value, 0.02) == true
-}
-
-fn latest_dose(tab: BrowserTab) -> Text {
-  text_of(tab, "#response-title").replace("Latest dose: ", "")
-}
-
 test "a top-up fills Part A and primes its pump, which Part B then matches" {
   tab = open_paused()
   play_minutes(tab, 11)
@@ -369,7 +361,7 @@ test "the acid's priming isn't taken for drift" {
       == "The probe follows the weather and the doses."
   }
 
-  expect text_of(tab, "[role=timer]") == "Day 2, 11:01" and reads_about(tab, "ph", 5.98)
+  expect day_and_time(tab) == "Day 2, 11:01" and reads_about(tab, "ph", 5.98)
 }
 
 test "Part A matches the priming of Part B" {
@@ -380,8 +372,7 @@ test "Part A matches the priming of Part B" {
   expect tab.has_text(css(".toast"), "You poured 464 mL into the Part B bottle.")
   expect_weights(tab, 1536, 1960, 815)
   play_minutes(tab, 21)
-  expect text_of(tab, "[role=timer]") == "Day 5, 10:06"
-    and latest_dose(tab) == "40 mL of Part A at 10:06"
+  expect day_and_time(tab) == "Day 5, 10:06" and latest_dose(tab) == "40 mL of Part A at 10:06"
 }
 
 test "a refill doesn't prime, and a full bottle takes no top-up" {

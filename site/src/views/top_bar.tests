@@ -1,5 +1,5 @@
 import test_tabs { BrowserTab, css, open_blank_tab }
-import ../helpers { skip_hours, text_of }
+import ../helpers { day_and_time, skip_hours }
 
 with test_tabs
 
@@ -30,7 +30,7 @@ test "the clock and its controls fit a small phone with a touch screen" {
   tab = open_on(true)
   expect_bar_to_fit(tab, 360)
   skip_hours(tab, 184)
-  expect text_of(tab, "[role=timer]") == "Day 10, 01:45"
+  expect day_and_time(tab) == "Day 10, 01:45"
   for width in [360, 375] { expect_bar_to_fit(tab, width) }
 }
 
