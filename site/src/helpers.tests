@@ -35,7 +35,7 @@ pub fn has_style(tab: BrowserTab, selector: Str, style: Str) -> Bool {
 }
 
 // The points of a line on a chart, from left to right.
-pub fn points(tab: BrowserTab, selector: Str) -> List<(F64, F64)> {
+pub fn line_points(tab: BrowserTab, selector: Str) -> List<(F64, F64)> {
   text = tab.attribute(css(selector), "points") else panic("no line at {selector}")
   text.split(' ').list().map(point => {
     (x, some(y)) = point.cut(',') else panic("{point} isn't a point")
@@ -56,6 +56,14 @@ pub fn latest_dose(tab: BrowserTab) -> Text {
 // more than twice as far.
 pub fn reads_about(tab: BrowserTab, probe: Str, value: F64) -> Bool {
   text_of(tab, ".{probe} .readout-column strong").to_float()?.is_near(value, 0.02) == true
+}
+
+// What Part A, Part B and the acid have used of their daily limits.
+pub fn allowances(tab: BrowserTab) -> List<Text> { tab.texts(css(".used")) }
+
+// How many misses Part A, Part B and the acid have.
+pub fn misses(tab: BrowserTab) -> Text {
+  tab.texts(css(".misses")).map(text => text.first_bytes(1)).join(" ")
 }
 
 pub fn verdict(tab: BrowserTab) -> Text { text_of(tab, ".verdict strong") }

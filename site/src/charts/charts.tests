@@ -1,11 +1,13 @@
 import test_tabs { BrowserTab, css }
-import ../helpers { has_style, number_of, open_paused, play_minutes, points, skip_hours, text_of }
+import ../helpers {
+  has_style, line_points, number_of, open_paused, play_minutes, skip_hours, text_of,
+}
 
 with test_tabs
 
 // Whether a line ends at the right edge, at the height of `value` on a scale from `low` to `high`.
 fn ends_at(tab: BrowserTab, selector: Str, value: F64, low: F64, high: F64) -> Bool {
-  (x, y) = points(tab, selector).last() else return false
+  (x, y) = line_points(tab, selector).last() else return false
   x == 100.0 and y.is_near(100.0 * (high - value) / (high - low), 1.0)
 }
 
@@ -96,7 +98,7 @@ test "the level's chart reaches the bottom of a change's dip, whichever minute t
   play_minutes(tab, each(11..15))
   tab.click("Change the water")
   skip_hours(tab, 2)
-  bottom = points(tab, ".level .reading").map(point => point.1).max()
+  bottom = line_points(tab, ".level .reading").map(point => point.1).max()
   expect bottom?.is_near(100.0 * (240.0 - 40.0) / 240.0, 0.2) == true
   expect tab.texts(css(".level .gridline")) == ["200", "40"]
 }

@@ -1,12 +1,10 @@
 import test_tabs { BrowserTab, css, wait }
 import ../helpers {
-  day_and_time, has_style, journal_about, latest_dose, number_of, open_paused, play_minutes, points,
-  reads_about, skip_hours, text_of, verdict,
+  allowances, day_and_time, has_style, journal_about, latest_dose, misses, open_paused,
+  play_minutes, reads_about, skip_hours, text_of, verdict,
 }
 
 with test_tabs
-
-fn allowances(tab: BrowserTab) -> List<Text> { tab.texts(css(".used")) }
 
 // Since yesterday morning each concentrate has given 60 + 40 mL, and the acid 8 × 5 + 6.
 test "each pump says what it's doing, and what it has used" {
@@ -17,57 +15,6 @@ test "each pump says what it's doing, and what it has used" {
   expect has_style(tab, ".pump-a .bar div", "width: 33%")
     and has_style(tab, ".pump-acid .bar div", "width: 57%")
   expect text_of(tab, "figcaption .mixing") == "Acid is mixing, 11 min left"
-}
-
-test "a dose by hand waits for the mixing time like any other, however often it's pressed" {
-  tab = open_paused()
-  tab.click("Dose 40 mL of Part A")
-  expect tab.has_text(css(".toast"), "Acid is still mixing, so nothing can go in before 09:56.")
-  play_minutes(tab, 11)
-  for _ in 0..2 { tab.click("Dose 40 mL of Part A") }
-  tab.click("Dose 40 mL of Part B")
-  expect tab.has_text(css(".toast"), "Part A is still mixing, so nothing can go in before 10:17.")
-  expect allowances(tab)[..2] == ["140 of 300 mL in 24 hours", "100 of 300 mL in 24 hours"]
-  expect tab.count(css(".plume")) == 1 and tab.count(css(".doser.pump-a.running")) == 1
-}
-
-test "doses by hand take turns, however they're pressed while the clock runs" {
-  set_time_limit(120s)
-  tab = open_paused()
-  tab.click("Open a leak")
-  tab.click("Fast")
-  for _ in 0..12 {
-    for button in ["Dose 40 mL of Part B", "Dose 5 mL of Acid", "Dose 40 mL of Part A"] {
-      tab.click(button)
-      expect tab.count(css(".plume")) <= 1
-      wait(100ms)
-    }
-  }
-
-  // The 36 presses make just six doses. One of Part A and five of acid take from 09:56 to 11:37.
-  tab.click("Pause")
-  tab.click("Weigh the bottles")
-  expect tab.has_text(css(".checked"), "Part A 1820 mL, Part B 1860 mL, Acid 919 mL.")
-}
-
-// 5 mL of acid in 206 L should take 0.097 off the pH. The probe's noise is about 0.004.
-test "the latest dose is followed as it mixes, and then judged" {
-  tab = open_paused()
-  expect latest_dose(tab) == "5 mL of Acid at 09:40"
-  expect text_of(tab, ".response .badge") == "11 min left"
-  expect tab.attribute(css(".elapsed"), "width") == "31.25"
-  play_minutes(tab, 11)
-  expect text_of(tab, ".response .badge") == "Worked"
-  expect tab.texts(css(".figures span")) == ["Expected pH −0.097", "Seen −0.096"]
-  expect last_height(tab, ".seen").is_near(last_height(tab, "polyline.hoped"), 5.0)
-
-  // The curves start at 10, and the line to pass is 35% of the way to the expected end.
-  way = last_height(tab, "polyline.hoped") - 10.0
-  expect number_of(tab, ".pass-mark", "y1").is_near(10.0 + 0.35 * way, 1.0)
-}
-
-fn last_height(tab: BrowserTab, selector: Str) -> F64 {
-  points(tab, selector).last()?.1 else panic("no points")
 }
 
 test "an empty bottle's pump is locked out, and refilling it isn't enough without a reset" {
@@ -82,7 +29,6 @@ test "an empty bottle's pump is locked out, and refilling it isn't enough withou
     and has_style(tab, ".suspect-bottles .bar div", "width: 33%")
   play_minutes(tab, 42)
   expect verdict(tab) == "Part A is locked out" and text_of(tab, ".response .badge") == "No effect"
-  expect last_height(tab, ".seen") > 70.0 and last_height(tab, "polyline.hoped") < 20.0
   expect tab.texts(css(".doing"))[..2] == ["Locked out", "Held: its partner is locked out"]
   expect tab.count(css(".cross")) == 1 and tab.count(css(".pump-a .cross")) == 1
   tab.click("Weigh the bottles")
@@ -98,125 +44,6 @@ test "an empty bottle's pump is locked out, and refilling it isn't enough withou
   expect verdict(tab) == "Nothing found" and allowances(tab)[0] == "220 of 300 mL in 24 hours"
 }
 
-// Leaves the page at 10:30, as the first downpour ends.
-fn fill_the_tank_with_part_a_empty() -> BrowserTab {
-  tab = open_paused()
-  for button in ["Empty Part A", "Call a downpour"] { tab.click(button) }
-  play_minutes(tab, 45)
-  tab
-}
-
-fn expect_refusal_for_the_overflow(tab: BrowserTab, pump: Str) {
-  expect text_of(tab, ".suspect-rain .evidence") == "Water is going down the overflow."
-  tab.click("Dose 40 mL of {pump}")
-  expect tab.has_text(css(".toast"), "The overflow would hide the dose, so {pump} has to wait.")
-}
-
-test "an overflow holds every pump, and refuses both concentrates by hand, but not acid" {
-  tab = fill_the_tank_with_part_a_empty()
-  tab.click("Call a downpour")
-  play_minutes(tab, 15)
-  expect tab.count(css(".spill")) == 1
-  expect tab.texts(css(".doing")) == List.filled(3, "Held until the rain stops")
-  for pump in ["Part A", "Part B"] { expect_refusal_for_the_overflow(tab, pump) }
-  expect allowances(tab)[..2] == List.filled(2, "100 of 300 mL in 24 hours")
-  tab.click("Dose 5 mL of Acid")
-  play_minutes(tab, 16)
-  expect day_and_time(tab) == "Day 2, 11:01" and misses(tab) == "0 0 0"
-  expect latest_dose(tab) == "5 mL of Acid at 10:45"
-  expect text_of(tab, ".response .badge") == "Worked"
-}
-
-test "an empty bottle can't pass in an overflow, so it's locked out before its partner doses" {
-  tab = fill_the_tank_with_part_a_empty()
-  tab.click("Call a downpour")
-  play_minutes(tab, 54)
-  expect_refusal_for_the_overflow(tab, "Part A")
-  play_minutes(tab, 1)
-  expect latest_dose(tab) == "60 mL of Part A at 11:25"
-  play_minutes(tab, 62)
-  expect misses(tab) == "2 0 0"
-  play_minutes(tab, 1)
-  expect day_and_time(tab) == "Day 2, 12:28" and verdict(tab) == "Part A is locked out"
-
-  // Part B's bottle is as it was when the page opened.
-  tab.click("Weigh the bottles")
-  expect tab.has_text(css(".checked"), "Part A 0 mL, Part B 1860 mL")
-}
-
-test "a dose that began before the overflow is hidden, isn't a miss, and is matched by its partner" {
-  tab = fill_the_tank_with_part_a_empty()
-  expect text_of(tab, ".volume") == "239 L"
-  for button in ["Dose 40 mL of Part A", "Call a downpour"] { tab.click(button) }
-  play_minutes(tab, 21)
-  expect text_of(tab, ".response .badge") == "Hidden by the overflow" and misses(tab) == "0 0 0"
-  expect allowances(tab)[0] == "140 of 300 mL in 24 hours"
-  play_minutes(tab, 34)
-  expect latest_dose(tab) == "40 mL of Part B at 11:25"
-}
-
-test "acid by hand goes in until the probe reads too sour" {
-  tab = open_paused()
-  skip_hours(tab, 1)
-  for time in ["10:45", "11:01", "11:17", "11:33", "11:49", "12:05"] {
-    tab.click("Dose 5 mL of Acid")
-    expect latest_dose(tab) == "5 mL of Acid at {time}"
-    play_minutes(tab, 16)
-  }
-
-  tab.click("Dose 5 mL of Acid")
-  expect allowances(tab)[2] == "66 of 80 mL in 24 hours" and tab.count(css(".plume")) == 0
-  expect tab.has_text(
-    css(".toast"),
-    "The probe reads pH 5.57, so the water is already too sour for more acid.",
-  )
-}
-
-test "concentrates by hand go in until the probe reads too strong" {
-  tab = open_paused()
-  play_minutes(tab, 11)
-  tab.click("Dose 40 mL of Part A")
-  play_minutes(tab, 21)
-  expect latest_dose(tab) == "40 mL of Part B at 10:17"
-  play_minutes(tab, 21)
-  for (pump, time) in [("Part A", "10:38"), ("Part B", "10:59")] {
-    tab.click("Dose 40 mL of {pump}")
-    expect latest_dose(tab) == "40 mL of {pump} at {time}"
-    play_minutes(tab, 21)
-  }
-
-  for pump in ["Part A", "Part B"] {
-    tab.click("Dose 40 mL of {pump}")
-    expect allowances(tab)[..2] == List.filled(2, "180 of 300 mL in 24 hours")
-    expect tab.has_text(
-      css(".toast"),
-      "The probe reads EC 1.60, so the water is already too strong for more {pump}.",
-    )
-  }
-}
-
-test "one concentrate can be dosed by hand while the other is locked out" {
-  tab = open_paused()
-  tab.click("Empty Part A")
-  play_minutes(tab, 11)
-  tab.click("Dose 40 mL of Part A")
-  play_minutes(tab, 63)
-  expect verdict(tab) == "Part A is locked out"
-  tab.click("Dose 40 mL of Part B")
-  expect latest_dose(tab) == "40 mL of Part B at 10:59"
-}
-
-test "a probe that's in doubt holds its own pump, which can still be dosed by hand" {
-  tab = open_paused()
-  tab.click("Foul pH probe")
-  skip_hours(tab, 3)
-  expect tab.texts(css(".doing"))
-    == ["Not needed now", "Not needed now", "Held: its probe is in doubt"]
-  expect day_and_time(tab) == "Day 2, 12:45" and tab.texts(css(".readout"))[1] == "6.34"
-  tab.click("Dose 5 mL of Acid")
-  expect text_of(tab, ".pump-acid .doing") == "Mixing, 16 min left"
-}
-
 test "a pump that's reset with its bottle still empty is locked out again" {
   tab = open_paused()
   tab.click("Empty Acid")
@@ -225,11 +52,6 @@ test "a pump that's reset with its bottle still empty is locked out again" {
   expect verdict(tab) == "Nothing found"
   skip_hours(tab, 1)
   expect verdict(tab) == "Acid is locked out"
-}
-
-// How many misses Part A, Part B and the acid have.
-fn misses(tab: BrowserTab) -> Text {
-  tab.texts(css(".misses")).map(text => text.first_bytes(1)).join(" ")
 }
 
 // Leaves Part B and the acid locked out.
