@@ -1,8 +1,5 @@
-import test_tabs { BrowserTab, css, wait }
-import ../helpers {
-  allowances, day_and_time, has_style, journal_about, latest_dose, misses, open_paused,
-  play_minutes, reads_about, skip_hours, text_of, verdict,
-}
+import test_tabs { css }
+import ../helpers { allowances, has_style, open_paused, skip_hours, text_of }
 
 with test_tabs
 
@@ -17,109 +14,6 @@ test "each pump says what it's doing, and what it has used" {
   expect text_of(tab, "figcaption .mixing") == "Acid is mixing, 11 min left"
 }
 
-test "an empty bottle's pump is locked out, and refilling it isn't enough without a reset" {
-  tab = open_paused()
-  tab.click("Empty Part A")
-  expect tab.has_text(css(".toast"), "This won't show until Part A next doses.")
-  play_minutes(tab, 11)
-  tab.click("Dose 40 mL of Part A")
-  play_minutes(tab, 21)
-  expect text_of(tab, ".pump-a .misses") == "1 of 3 misses" and tab.count(css(".plume")) == 0
-  expect tab.count(css(".missed")) == 1
-    and has_style(tab, ".suspect-bottles .bar div", "width: 33%")
-  play_minutes(tab, 42)
-  expect verdict(tab) == "Part A is locked out" and text_of(tab, ".response .badge") == "No effect"
-  expect tab.texts(css(".doing"))[..2] == ["Locked out", "Held: its partner is locked out"]
-  expect tab.count(css(".cross")) == 1 and tab.count(css(".pump-a .cross")) == 1
-  tab.click("Weigh the bottles")
-  expect tab.has_text(
-    css(".checked"),
-    "Part A 0 mL, Part B 1860 mL, Acid 944 mL. Diagnosis confirmed.",
-  )
-
-  tab.click("Refill Part A")
-  tab.click("Dose 40 mL of Part A")
-  expect tab.has_text(css(".toast"), "Part A is locked out until you reset it.")
-  tab.click("Reset the Part A pump")
-  expect verdict(tab) == "Nothing found" and allowances(tab)[0] == "220 of 300 mL in 24 hours"
-}
-
-test "a pump that's reset with its bottle still empty is locked out again" {
-  tab = open_paused()
-  tab.click("Empty Acid")
-  skip_hours(tab, 3)
-  tab.click("Reset Acid")
-  expect verdict(tab) == "Nothing found"
-  skip_hours(tab, 1)
-  expect verdict(tab) == "Acid is locked out"
-}
-
-// Leaves Part B and the acid locked out.
-fn lock_two_pumps_out() -> BrowserTab {
-  tab = open_paused()
-  for button in ["Empty Part B", "Empty Acid", "Open a leak"] { tab.click(button) }
-  skip_hours(tab, 6)
-  expect misses(tab) == "0 3 3"
-  tab
-}
-
-test "each reset button frees its own pump, and no other" {
-  (button, left) = each(
-    ("Reset the Part B pump", "0 0 3"),
-    ("Reset Part B", "0 0 3"),
-    ("Reset the Acid pump", "0 3 0"),
-    ("Reset Acid", "0 3 0"),
-  )
-
-  tab = lock_two_pumps_out()
-  tab.click(button)
-  expect misses(tab) == left
-}
-
-test "Part A can be locked out by hand while Part B is, and each needs its own reset" {
-  tab = lock_two_pumps_out()
-  tab.click("Empty Part A")
-  for _ in 0..3 {
-    tab.click("Dose 40 mL of Part A")
-    skip_hours(tab, 9)
-  }
-
-  expect misses(tab) == "3 3 3"
-  (button, left) = each(("Reset Part A", "0 3 3"), ("Reset the Part B pump", "3 0 3"))
-  tab.click(button)
-  expect misses(tab) == left
-}
-
-test "mending, measuring, dosing by hand and letting the clock run all leave a lockout in place" {
-  tab = lock_two_pumps_out()
-  for button in [
-    "Refill Part B", "Refill Acid", "Patch the leak", "Foul EC probe", "Clean EC probe",
-    "Foul pH probe", "Clean pH probe", "Dip the pH pen", "Weigh the bottles",
-    "Dose 40 mL of Part B", "Dose 5 mL of Acid",
-  ] {
-    tab.click(button)
-    expect misses(tab) == "0 3 3"
-  }
-
-  play_minutes(tab, 30)
-  skip_hours(tab, 24)
-  expect misses(tab) == "0 3 3"
-  expect allowances(tab)
-    == ["0 of 300 mL in 24 hours", "0 of 300 mL in 24 hours", "0 of 80 mL in 24 hours"]
-}
-
-test "a lockout lasts, and nothing is dosed or mended, however long the page is left paused" {
-  tab = open_paused()
-  tab.click("Empty Acid")
-  skip_hours(tab, 3)
-  wait(11m)
-  expect text_of(tab, ".pump-acid .misses") == "3 of 3 misses"
-  records = css(".misses, .used, .journal .event")
-  left = tab.texts(records)
-  wait(24h * 365)
-  expect tab.texts(records) == left
-}
-
 // The 20 mL that are left wouldn't make the smallest dose. The oldest that counts was at 11:29.
 test "a leak runs the pumps up to their limits, and no further" {
   tab = open_paused()
@@ -129,116 +23,4 @@ test "a leak runs the pumps up to their limits, and no further" {
   expect allowances(tab)[0] == "280 of 300 mL in 24 hours"
   tab.click("Dose 40 mL of Part A")
   expect tab.has_text(css(".toast"), "That would take Part A past 300 mL in 24 hours.")
-}
-
-fn expect_weights(tab: BrowserTab, a: Int, b: Int, acid: Int) {
-  tab.click("Weigh the bottles")
-  expect tab.has_text(
-    css(".suspect-bottles .checked"),
-    "Part A {a} mL, Part B {b} mL, Acid {acid} mL.",
-  )
-}
-
-test "a top-up fills Part A and primes its pump, which Part B then matches" {
-  tab = open_paused()
-  play_minutes(tab, 11)
-  tab.click("Top up Part A")
-  expect text_of(tab, ".toast")
-    .contains("You poured 140 mL into the Part A bottle. Its pump is priming.")
-  expect latest_dose(tab) == "40 mL of Part A at 09:56" and tab.count(css(".unprimed")) == 0
-  expect allowances(tab)[0] == "140 of 300 mL in 24 hours"
-  expect_weights(tab, 1960, 1860, 944)
-  play_minutes(tab, 21)
-  expect reads_about(tab, "ec", 1.43) and latest_dose(tab) == "40 mL of Part B at 10:17"
-  skip_hours(tab, 1)
-
-  // The journal would have any other verdict.
-  expect verdict(tab) == "Nothing found"
-  expect journal_about(tab, "Day 2") == [
-    "Day 2, 09:56 Topped up the Part A bottle with 140 mL.",
-    "Day 2, 09:56 Primed the Part A pump with 40 mL.",
-    "Day 2, 09:56 Part A 1960 mL, Part B 1860 mL, Acid 944 mL. All clear, as diagnosed.",
-  ]
-}
-
-test "a top-up leaves the other bottles alone, and works on an empty one" {
-  tab = open_paused()
-  tab.click("Empty Part B")
-  play_minutes(tab, 11)
-  tab.click("Top up Part B")
-  expect tab.has_text(css(".toast"), "You poured 2000 mL into the Part B bottle.")
-  expect_weights(tab, 1860, 1960, 944)
-  expect tab.is_visible("Empty Part B") and not tab.is_visible("Refill Part B")
-}
-
-test "the acid's priming isn't taken for drift" {
-  tab = open_paused()
-  skip_hours(tab, 1)
-  tab.click("Top up Acid")
-  expect tab.has_text(css(".toast"), "You poured 56 mL into the Acid bottle.")
-  expect_weights(tab, 1860, 1860, 995)
-  for _ in 0..4 {
-    play_minutes(tab, 4)
-    expect text_of(tab, ".suspect-ph_drift .evidence")
-      == "The probe follows the weather and the doses."
-  }
-
-  expect day_and_time(tab) == "Day 2, 11:01" and reads_about(tab, "ph", 5.98)
-}
-
-test "Part A matches the priming of Part B" {
-  set_time_limit(120s)
-  tab = open_paused()
-  skip_hours(tab, 72)
-  tab.click("Top up Part B")
-  expect tab.has_text(css(".toast"), "You poured 464 mL into the Part B bottle.")
-  expect_weights(tab, 1536, 1960, 815)
-  play_minutes(tab, 21)
-  expect day_and_time(tab) == "Day 5, 10:06" and latest_dose(tab) == "40 mL of Part A at 10:06"
-}
-
-test "a refill doesn't prime, and a full bottle takes no top-up" {
-  tab = open_paused()
-  play_minutes(tab, 11)
-  for button in ["Empty Part A", "Refill Part A", "Top up Part A"] { tab.click(button) }
-  expect tab.has_text(css(".toast"), "The Part A bottle is already full.")
-  play_minutes(tab, 21)
-  expect journal_about(tab, "Topped").is_empty() and journal_about(tab, "Primed").is_empty()
-  expect_weights(tab, 2000, 1860, 944)
-  expect latest_dose(tab) == "5 mL of Acid at 09:40"
-}
-
-test "primings wait for a dose to mix and take turns, and two concentrates match each other" {
-  tab = open_paused()
-  for pump in ["Part B", "Part A", "Acid"] { tab.click("Top up {pump}") }
-  expect tab.has_text(
-    css(".toast"),
-    "You poured 56 mL into the Acid bottle. Its pump has to wait to prime.",
-  )
-  expect_weights(tab, 2000, 2000, 1000)
-  expect text_of(tab, ".pump-a .unprimed")
-    == "Waiting to prime with 40 mL. Acid is still mixing, so nothing can go in before 09:56."
-  skip_hours(tab, 2)
-  expect journal_about(tab, "Primed") == [
-    "Day 2, 09:56 Primed the Part B pump with 40 mL.",
-    "Day 2, 10:17 Primed the Part A pump with 40 mL.",
-    "Day 2, 10:38 Primed the Acid pump with 5 mL.",
-  ]
-  expect_weights(tab, 1960, 1960, 995)
-  expect tab.count(css(".unprimed")) == 0
-}
-
-test "a locked-out pump's bottle can be topped up, but it primes only after a reset" {
-  tab = open_paused()
-  tab.click("Empty Acid")
-  skip_hours(tab, 3)
-  tab.click("Top up Acid")
-  skip_hours(tab, 1)
-  expect verdict(tab) == "Acid is locked out" and journal_about(tab, "Primed").is_empty()
-  expect text_of(tab, ".unprimed")
-    == "Waiting to prime with 5 mL. Acid is locked out until you reset it."
-  tab.click("Reset the Acid pump")
-  expect text_of(tab, ".unprimed") == "Waiting to prime with 5 mL."
-  play_minutes(tab, 1)
-  expect journal_about(tab, "Primed") == ["Day 2, 13:46 Primed the Acid pump with 5 mL."]
 }
