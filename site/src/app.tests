@@ -40,6 +40,19 @@ test "the picture opens on a sunny morning, with acid spreading through the tank
   expect tab.count(css(".plume")) == 0
 }
 
+test "the lettuce yellows and then wilts, once Part A has run out" {
+  tab = open_paused()
+  tab.click("Empty Part A")
+  for (hours, time, state) in [
+    (30, "15:45", "thriving"), (1, "16:45", "yellowing"), (6, "22:45", "yellowing"),
+    (1, "23:45", "wilting"),
+  ] {
+    skip_hours(tab, hours)
+    expect day_and_time(tab) == "Day 3, {time}"
+      and text_of(tab, ".crop") == "The lettuce is {state}"
+  }
+}
+
 // A liter is 0.55 units tall above the floor at 318, and a full bottle is 60.
 test "the picture draws the tank and each bottle at its own level" {
   tab = open_paused()

@@ -1,6 +1,6 @@
 import test_tabs { BrowserTab, css, wait }
 import ./farm { Farm }
-import ./helpers { open_paused, play_minutes, skip_hours, text_of, verdict }
+import ./helpers { journal_about, open_paused, play_minutes, skip_hours, text_of, verdict }
 
 with test_tabs
 
@@ -61,6 +61,21 @@ test "a pen that catches a probe out early convinces the controller" {
     == "10:45 Pen 5.94, probe 6.09. The controller hadn't found this."
   expect verdict(tab) == "The pH probe is drifting"
   expect check_by_hand(tab, :ph_drift) == "10:45 Pen 5.94, probe 6.09. Diagnosis confirmed."
+}
+
+// The film adds 0.125, which is the pen's margin, at 10:35. The pen's rounding does the rest.
+test "a second dip of the pen can clear a probe whose film is near the margin" {
+  tab = open_paused()
+  tab.click("Foul pH probe")
+  play_minutes(tab, 48)
+  expect check_by_hand(tab, :ph_drift)
+    == "10:33 Pen 5.93, probe 6.06. The controller hadn't found this."
+  expect text_of(tab, ".pump-acid .doing") == "Held: its probe is in doubt"
+  play_minutes(tab, 3)
+  expect check_by_hand(tab, :ph_drift)
+    == "10:36 Pen 5.94, probe 6.06. That contradicts the diagnosis."
+  expect journal_about(tab, "trusted") == ["Day 2, 10:36 The pH probe is trusted again."]
+  expect verdict(tab) == "Nothing found"
 }
 
 test "from a trouble's start until after its end, a check says it was missed only before it's found" {

@@ -66,6 +66,15 @@ pub fn misses(tab: BrowserTab) -> Text {
   tab.texts(css(".misses")).map(text => text.first_bytes(1)).join(" ")
 }
 
+// Weighs the bottles, and expects them to hold these many milliliters.
+pub fn expect_weights(tab: BrowserTab, a: Int, b: Int, acid: Int) {
+  tab.click("Weigh the bottles")
+  expect tab.has_text(
+    css(".suspect-bottles .checked"),
+    "Part A {a} mL, Part B {b} mL, Acid {acid} mL.",
+  )
+}
+
 pub fn verdict(tab: BrowserTab) -> Text { text_of(tab, ".verdict strong") }
 
 pub fn warnings_shown(tab: BrowserTab) -> List<Text> { tab.texts(css(".verdict .bad-water")) }

@@ -1,7 +1,8 @@
 // Three misses lock a pump out, until the grower resets that very pump.
 import test_tabs { BrowserTab, css, wait }
 import ../helpers {
-  allowances, has_style, misses, open_paused, play_minutes, skip_hours, text_of, verdict,
+  allowances, expect_weights, has_style, journal_about, misses, open_paused, play_minutes,
+  skip_hours, text_of, verdict,
 }
 
 with test_tabs
@@ -65,6 +66,22 @@ test "each reset button frees its own pump, and no other" {
   expect misses(tab) == left
 }
 
+test "a reset clears its pump's misses, and mends nothing" {
+  button = each("Reset the Acid pump", "Reset Acid")
+  tab = open_paused()
+  for trouble in ["Open a leak", "Foul EC probe", "Empty Acid"] { tab.click(trouble) }
+  skip_hours(tab, 4)
+  tab.click(button)
+  expect text_of(tab, ".pump-acid .misses") == "0 of 3 misses"
+  expect tab.texts(css(".faulty")) == ["Patch the leak", "Clean EC probe", "Refill Acid"]
+  for check in ["Hold a cup under", "Dip the EC pen"] { tab.click(check) }
+  expect tab.texts(css(".checked")) == [
+    "13:45 The cup caught 140 mL in a minute. Diagnosis confirmed.",
+    "13:45 Pen 1.37, probe 1.17. Diagnosis confirmed.",
+  ]
+  expect_weights(tab, 1773, 1820, 0)
+}
+
 test "Part A can be locked out by hand while Part B is, and each needs its own reset" {
   tab = lock_two_pumps_out()
   tab.click("Empty Part A")
@@ -101,10 +118,16 @@ test "a lockout lasts, and nothing is dosed or mended, however long the page is 
   tab = open_paused()
   tab.click("Empty Acid")
   skip_hours(tab, 3)
-  wait(11m)
-  expect text_of(tab, ".pump-acid .misses") == "3 of 3 misses"
-  records = css(".misses, .used, .journal .event")
+  records = css(".pump-card, .journal li")
   left = tab.texts(records)
-  wait(24h * 365)
-  expect tab.texts(records) == left
+  for pause in [11m, 24h * 365] {
+    wait(pause)
+    expect tab.texts(records) == left
+  }
+
+  expect text_of(tab, ".pump-acid .misses") == "3 of 3 misses"
+  expect allowances(tab)[2] == "54 of 80 mL in 24 hours"
+  expect journal_about(tab, "Day").last() == "Day 2, 12:09 Acid is locked out."
+  tab.click("Weigh the bottles")
+  expect tab.has_text(css(".checked"), "Acid 0 mL.")
 }

@@ -1,19 +1,11 @@
 // A top-up fills a bottle, and its pump then primes as soon as it may.
-import test_tabs { BrowserTab, css }
+import test_tabs { css }
 import ../helpers {
-  allowances, day_and_time, journal_about, latest_dose, open_paused, play_minutes, reads_about,
-  skip_hours, text_of, verdict,
+  allowances, day_and_time, expect_weights, journal_about, latest_dose, open_paused, play_minutes,
+  reads_about, skip_hours, text_of, verdict,
 }
 
 with test_tabs
-
-fn expect_weights(tab: BrowserTab, a: Int, b: Int, acid: Int) {
-  tab.click("Weigh the bottles")
-  expect tab.has_text(
-    css(".suspect-bottles .checked"),
-    "Part A {a} mL, Part B {b} mL, Acid {acid} mL.",
-  )
-}
 
 test "a top-up fills Part A and primes its pump, which Part B then matches" {
   tab = open_paused()
@@ -117,4 +109,32 @@ test "a locked-out pump's bottle can be topped up, but it primes only after a re
   expect text_of(tab, ".unprimed") == "Waiting to prime with 5 mL."
   play_minutes(tab, 1)
   expect journal_about(tab, "Primed") == ["Day 2, 13:46 Primed the Acid pump with 5 mL."]
+}
+
+test "a second press tops up what the first priming took, and primes again" {
+  tab = open_paused()
+  play_minutes(tab, 11)
+  for ml in [140, 40] {
+    tab.click("Top up Part A")
+    expect tab.has_text(css(".toast"), "You poured {ml} mL into the Part A bottle.")
+  }
+
+  skip_hours(tab, 1)
+  expect journal_about(tab, "Primed") == [
+    "Day 2, 09:56 Primed the Part A pump with 40 mL.",
+    "Day 2, 10:17 Primed the Part A pump with 40 mL.",
+  ]
+  expect day_and_time(tab) == "Day 2, 10:56" and latest_dose(tab) == "60 mL of Part B at 10:38"
+}
+
+test "a priming that a reset frees waits for the next minute, so a top-up before then goes first" {
+  tab = open_paused()
+  tab.click("Empty Acid")
+  skip_hours(tab, 3)
+  for button in ["Top up Acid", "Reset the Acid pump", "Top up Part A"] { tab.click(button) }
+  skip_hours(tab, 1)
+  expect journal_about(tab, "Primed") == [
+    "Day 2, 12:45 Primed the Part A pump with 40 mL.",
+    "Day 2, 13:06 Primed the Acid pump with 5 mL.",
+  ]
 }

@@ -186,6 +186,21 @@ test "a film that starts in a downpour is still found within four hours" {
   expect tab.has_text(css(".suspect-ec_drift .checked"), "Diagnosis confirmed.")
 }
 
+test "what's firm of a gap fades during rain, so a film under two downpours is found later" {
+  set_time_limit(120s)
+  tab = open_paused()
+  skip_hours(tab, 51)
+  for button in ["Foul EC probe", "Call a downpour"] { tab.click(button) }
+  skip_hours(tab, 1)
+  tab.click("Call a downpour")
+  skip_hours(tab, 2)
+  expect day_and_time(tab) == "Day 4, 15:45" and journal_about(tab, "drifting").is_empty()
+  expect text_of(tab, ".suspect-ec_drift .evidence")
+    == "The probe reads 0.12 lower than it should, but rain or a bottle's last drops could explain that."
+  skip_hours(tab, 1)
+  expect journal_about(tab, "drifting") == ["Day 4, 16:31 The EC probe is drifting."]
+}
+
 const leak_advice = "Nutrients are running onto the roof, so patch the leak."
 
 fn verdict_lines(tab: BrowserTab) -> List<Text> { tab.texts(css(".verdict p:not(.bad-water)")) }

@@ -47,6 +47,20 @@ test "a doubt withdraws a warning without saying that the water recovered, and a
   expect journal_about(tab, "sour enough")[2..] == ["Day 2, 19:45 {warning}."]
 }
 
+// The page opens with two rows, for the start and the end of yesterday's storm.
+test "the journal keeps its latest 200 rows" {
+  set_time_limit(120s)
+  tab = open_paused()
+  for (readings, oldest) in [
+    (199, "The rain has stopped."),
+    (1, "The gauge is dry. All clear, as diagnosed."),
+  ] {
+    for _ in 0..readings { tab.click("Read the gauge") }
+    rows = tab.texts(css(".journal .event"))
+    expect rows.size == 200 and rows.last() == oldest
+  }
+}
+
 test "the table has each dose once it has been judged, newest first" {
   tab = open_paused()
   tab.click("Doses")
