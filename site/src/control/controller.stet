@@ -10,6 +10,7 @@ import ../rules/pumps { Pump }
 import ../rules/trouble { Trouble, troubles }
 import ./drift { Drift }
 import ./firm_gap { FirmGap }
+import ./observation { Observation }
 import ./planner { Plan, Situation }
 import ./trial { Trial }
 import ./warnings { Warning }
@@ -114,23 +115,17 @@ pub fn Controller.observe(edit self, reading: Reading) {
 
   @earlier_warnings = @warnings()
   leaked = @books.enter(@reading, reading)
-  measured_leak = if @books.is_dry() { leaked } else { 0.0 }
+  minute = Observation { before: @reading, after: reading, leaked, is_dry: @books.is_dry() }
   @firm_gap.fade()
 
   // Rain can hide a leak or its patching, so only a dry minute is firm. It takes the last reading
   // at its word, since the rest of the gap may be a mistake.
-  if @books.is_dry() {
-    @firm_gap.follow(Drift(:ec).surprise(@reading, reading, leaked), @trial)
-  }
+  if minute.is_dry { @firm_gap.follow(minute.surprise_at_face_value(:ec), @trial) }
 
   for probe in Probe.all {
-    var surprise = @drift.of(probe).surprise(@reading, reading, leaked)
+    var surprise = minute.surprise(probe, @drift.of(probe).gap)
     if edit @trial is some(trial) and trial.probe() == probe {
-      // A leak that's only assumed, or a narrowing gap, could look like the dose's effect even if
-      // its bottle was empty. So those parts of the surprise are left for the probe's gap.
-      moved = @drift.of(probe).surprise(@reading, reading, measured_leak)
-        - (@drift.of(probe).narrowing(@reading, reading, measured_leak) else 0.0)
-      seen = if trial.is_arriving() { moved } else { 0.0 }
+      seen = if trial.is_arriving() { @drift.of(probe).credit_to_dose(minute) } else { 0.0 }
       trial.follow(seen, reading.is_spilling)
       surprise -= seen
     }
