@@ -69,8 +69,11 @@ fn of_drift(sums: Drift) -> (F64, Text) {
   share = sums.gap.abs() / drift.threshold(sums.probe)
   if share < 0.2 { return (0.0, "The probe follows the weather and the doses.") }
   side = if sums.gap < 0.0 { "lower" } else { "higher" }
-  is_excused = sums.is_wide() and not sums.is_suspected
-  excuse = if is_excused { ", but rain or a bottle's last drops could explain that" } else { "" }
+  excuse = match sums.standing {
+    :excused => ", but rain or a bottle's last drops could explain that"
+    :trusted | :doubted => ""
+  }
+
   (share, "The probe reads {sums.gap.abs().to_fixed(2)} {side} than it should{excuse}.")
 }
 

@@ -169,7 +169,7 @@ fn Farm.step(edit self) {
     @controller.ledger.misses == old @controller.ledger.misses and identical(@trials, old @trials)
   }
 
-  // The overflow that excuses a dose is a real one.
+  // The overflow that hides a dose is a real one.
   claim @controller.reading.is_spilling == @rooftop.tank.is_spilling
 
   // A dose that's due is given that minute, unless another is still mixing.

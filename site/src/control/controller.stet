@@ -9,10 +9,9 @@ import ../rules/probes { PerProbe, Probe, Reading }
 import ../rules/pumps { Pump }
 import ../rules/trouble { Trouble, troubles }
 import ./drift { Drift }
-import ./firm_gap { FirmGap }
 import ./observation { Observation }
 import ./planner { Plan, Situation }
-import ./trial { Trial }
+import ./trial { Arrival, Trial }
 import ./warnings { Warning }
 import ./water_books { WaterBooks }
 
@@ -21,7 +20,6 @@ pub type Controller {
   pub readonly ledger: Ledger,
   pub readonly books: WaterBooks,
   pub readonly drift: PerProbe<Drift>,
-  pub readonly firm_gap: FirmGap = FirmGap(0.0),
   pub readonly trial: Trial? = none,
   // How many more milliliters of Part A than of Part B are thought to have gone in.
   part_a_lead: Int = 0,
@@ -41,7 +39,7 @@ pub type Controller {
   // Only the grower can put a doubt about a probe to rest.
   claim every method except [hear_measurement, hear_of_cleaning, correct] {
     every probe: Probe {
-      if old @drift.of(probe).is_suspected { @drift.of(probe).is_suspected }
+      if old @drift.of(probe).is_doubted() { @drift.of(probe).is_doubted() }
     }
   }
 
@@ -108,7 +106,7 @@ pub fn Controller.observe(edit self, reading: Reading) {
     @warns(warning) == is_warning_due(self, warning, old @warns(warning))
   }
 
-  // Only an overflow excuses a dose, and then only a concentrate's.
+  // Only an overflow hides a dose, and then only a concentrate's.
   claim if old @trial is some(was) and @trial is some(trial) {
     trial.is_spoiled == (was.is_spoiled or (reading.is_spilling and was.dose.pump != :acid))
   }
@@ -116,29 +114,22 @@ pub fn Controller.observe(edit self, reading: Reading) {
   @earlier_warnings = @warnings()
   leaked = @books.enter(@reading, reading)
   minute = Observation { before: @reading, after: reading, leaked, is_dry: @books.is_dry() }
-  @firm_gap.fade()
-
-  // Rain can hide a leak or its patching, so only a dry minute is firm. It takes the last reading
-  // at its word, since the rest of the gap may be a mistake.
-  if minute.is_dry { @firm_gap.follow(minute.surprise_at_face_value(:ec), @trial) }
-
   for probe in Probe.all {
-    var surprise = minute.surprise(probe, @drift.of(probe).gap)
+    arrival = @arrival(probe, minute)
+    @drift.of(probe).observe(minute, arrival)
     if edit @trial is some(trial) and trial.probe() == probe {
-      seen = if trial.is_arriving() { @drift.of(probe).credit_to_dose(minute) } else { 0.0 }
-      trial.follow(seen, reading.is_spilling)
-      surprise -= seen
+      trial.follow(arrival?.seen else 0.0, reading.is_spilling)
     }
-
-    @add_to_gap(probe, surprise)
   }
 
   @reading = reading
 }
 
-fn Controller.add_to_gap(edit self, probe: Probe, surprise: F64) {
-  is_excused = probe == :ec and not @firm_gap.is_enough()
-  @drift.of(probe).add(surprise, is_excused)
+// The pending dose's part in a minute, or none if it isn't arriving at this probe.
+fn Controller.arrival(self, probe: Probe, minute: Observation) -> Arrival? {
+  trial = try @trial
+  if trial.probe() != probe or not trial.is_arriving() { return none }
+  Arrival { expected: trial.arriving(), seen: @drift.of(probe).credit_to_dose(minute) }
 }
 
 // Judges the pending dose if its mixing time is over, and returns its trial.
@@ -158,8 +149,7 @@ pub fn Controller.conclude(edit self, now: Minute) -> Trial? {
   response = trial.response()
   @trial = none
   @ledger.judge(response)
-  @firm_gap.conclude(trial)
-  @add_to_gap(trial.probe(), trial.unexplained(@corrected_at))
+  @drift.of(trial.probe()).conclude(trial, @corrected_at)
   if response != :no_effect { @part_a_lead += side(trial.dose.pump) * trial.dose.ml }
   trial
 }
@@ -226,7 +216,7 @@ pub fn Controller.plan(self, pump: Pump, now: Minute) -> Plan {
     behind: -side(pump) * @part_a_lead,
     is_partner_locked_out: pump != :acid
       and @ledger.is_locked_out(if pump == :a { :b } else { :a }),
-    is_probe_suspected: @drift.of(probe).is_suspected,
+    is_probe_suspected: @drift.of(probe).is_doubted(),
     is_raining: @books.is_raining(),
     is_changing_water: @ledger.open_change(now) is not none,
   })
@@ -261,7 +251,7 @@ pub fn Controller.suspects(self, trouble: Trouble) -> Bool {
   match trouble {
     :rain => @books.is_raining()
     :leak => @books.is_leaking
-    :fouled(probe) => @drift.of(probe).is_suspected
+    :fouled(probe) => @drift.of(probe).is_doubted()
     :empty(pump) => @ledger.is_locked_out(pump)
   }
 }
@@ -281,7 +271,7 @@ pub fn Controller.warns(self, warning: Warning) -> Bool {
     not result
   }
 
-  if @drift.of(warning.probe).is_suspected { return false }
+  if @drift.of(warning.probe).is_doubted() { return false }
 
   // The owner has decided that warnings go by three places, though refusals don't.
   reading = @reading.probes.of(warning.probe).round_to(3)
@@ -318,6 +308,5 @@ pub fn Controller.hear_of_cleaning(edit self, probe: Probe, fresh_reading: F64) 
 
 fn Controller.correct(edit self, probe: Probe, measured_gap: F64) {
   @drift.of(probe).correct(measured_gap)
-  if probe == :ec { @firm_gap = FirmGap(measured_gap) }
   if @trial is some(trial) and trial.probe() == probe { @corrected_at = trial.minutes() }
 }

@@ -2,7 +2,6 @@
 // film from a bottle's last drops or from a leak under rain, so the probe isn't doubted until
 // there's enough of this too.
 import ../rules/pumps { PerPump }
-import ./drift { fading_minutes }
 import ./trial { Trial }
 
 // The breeze and the noise can give a clean probe about 0.03.
@@ -22,15 +21,12 @@ pub fn FirmGap.new(measured_gap: F64) -> FirmGap { FirmGap { size: max(-measured
 
 pub fn FirmGap.is_enough(self) -> Bool { @size >= least_firm_gap }
 
-pub fn FirmGap.fade(edit self) { @size -= @size / fading_minutes }
+pub fn FirmGap.fade(edit self, fading_minutes: F64) { @size -= @size / fading_minutes }
 
-// Takes in a dry minute's surprise, before any trial has followed that minute.
-pub fn FirmGap.follow(edit self, surprise: F64, pending: Trial?) {
-  if pending is some(trial) and trial.probe() == :ec and trial.is_arriving() {
-    @shortfall += trial.arriving() - surprise
-  } else {
-    @add(-surprise)
-  }
+// Takes in a dry minute's surprise. If a concentrate is arriving, `from_dose` is how far it should
+// have moved the probe.
+pub fn FirmGap.add_minute(edit self, surprise: F64, from_dose: F64?) {
+  if from_dose is some(expected) { @shortfall += expected - surprise } else { @add(-surprise) }
 }
 
 // A film dulls every dose, but a bottle has its last drops only once. So a dose's shortfall counts

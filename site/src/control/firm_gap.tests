@@ -6,7 +6,7 @@ fn see_through(edit firm: FirmGap, pump: Pump, share: F64) {
   var trial = Trial(Dose { pump, ml: 40, at: 0 }, 200.0)
   while trial.minutes() < trial.dose.mixed_at() {
     surprise = share * trial.arriving()
-    firm.follow(surprise, trial)
+    firm.add_minute(surprise, if trial.is_arriving() { trial.arriving() } else { none })
     trial.follow(surprise, false)
   }
 
@@ -35,8 +35,8 @@ test "the misses that follow a bottle's last drops don't count against the probe
 
 test "a probe that reads high earns no credit against a later film" {
   var firm = FirmGap(0.03)
-  for surprise in [0.03, -0.039] { firm.follow(surprise, none) }
+  for surprise in [0.03, -0.039] { firm.add_minute(surprise, none) }
   expect not firm.is_enough()
-  firm.follow(-0.002, none)
+  firm.add_minute(-0.002, none)
   expect firm.is_enough()
 }

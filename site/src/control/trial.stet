@@ -7,6 +7,10 @@ import ../rules/probes { Probe }
 // A dose has worked if at least this much of its expected effect was seen.
 pub const passing_share = 0.35
 
+// One minute of a dose's arrival: how far it should have moved its probe, and how far it's credited
+// with moving it.
+pub data Arrival { expected: F64, seen: F64 }
+
 pub type Trial {
   pub readonly dose: Dose,
   pub readonly expected: F64,
