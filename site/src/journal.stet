@@ -30,8 +30,10 @@ pub data Entry { key number: Int, at: Minute, event: Event }
 
 pub type Journal {
   pub readonly entries: List<Entry> = [],
-  diagnosis: List<Trouble> = [],
-  warnings: List<Warning> = [],
+  // What the entries so far leave standing. The controller says what holds now, and these are only
+  // compared with that, to find what's still to be written.
+  written_diagnosis: List<Trouble> = [],
+  written_warnings: List<Warning> = [],
 }
 
 pub fn Journal.new() -> Journal { Journal {} }
@@ -43,7 +45,7 @@ pub fn Journal.write(edit self, at: Minute, take event: Event) {
 
 // Writes down whatever has changed since the last diagnosis.
 pub fn Journal.follow(edit self, at: Minute, take diagnosis: List<Trouble>) {
-  earlier = replace(edit @diagnosis, copy diagnosis)
+  earlier = replace(edit @written_diagnosis, copy diagnosis)
   for trouble in earlier {
     if not diagnosis.has(trouble) { @write(at, :cleared(trouble)) }
   }
@@ -59,8 +61,8 @@ pub fn Journal.follow_warnings(edit self, at: Minute, controller: Controller) {
     if event is :recovered(warning, _) { not controller.suspects(:fouled(warning.probe)) }
   }
 
-  showing = controller.warnings()
-  earlier = replace(edit @warnings, copy showing)
+  showing = controller.warnings
+  earlier = replace(edit @written_warnings, copy showing)
   readings = controller.reading.probes
   for warning in earlier.filter(it => not showing.has(it)) {
     if controller.suspects(:fouled(warning.probe)) {

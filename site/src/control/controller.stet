@@ -26,8 +26,9 @@ pub type Controller {
   // The minute of the trial at which the grower last measured or cleaned its probe. The probe's gap
   // already has all that the trial saw until then.
   corrected_at: Int = 0,
-  // The warnings that were showing before the latest reading, pen or cleaning.
-  earlier_warnings: List<Warning> = [],
+  // The warnings that are showing now. They're kept, since one lasts past the reading that starts
+  // it.
+  pub readonly warnings: List<Warning>,
 }
   claim @drift.ec.probe == :ec and @drift.ph.probe == :ph
   // Every dose is on trial until it has been judged.
@@ -41,6 +42,14 @@ pub type Controller {
     every probe: Probe {
       if old @drift.of(probe).is_doubted() { @drift.of(probe).is_doubted() }
     }
+  }
+  // The warnings are up to date, and each call moves them on from those that it found. So a method
+  // that changes a reading or a doubt, and forgets the warnings, can't be proved.
+  claim are_warnings_due(self, @warnings)
+  claim every method { are_warnings_due(self, old @warnings) }
+  // A probe in doubt has no warning.
+  claim every warning in @warnings {
+    not @suspects(:fouled(if warning is :too_weak | :too_strong { :ec } else { :ph }))
   }
 
 // Whether a dose may start, whoever asks for it.
@@ -77,7 +86,13 @@ spec fn is_free(controller: Controller, pump: Pump, ml: Int, now: Minute) -> Boo
     and is_within_limit(controller.ledger, Dose { pump, ml, at: now })
 }
 
-// Whether a warning should show, given whether it did before the latest reading.
+spec fn are_warnings_due(controller: Controller, earlier: [Warning]) -> Bool {
+  every warning: Warning {
+    controller.warnings.has(warning) == is_warning_due(controller, warning, earlier.has(warning))
+  }
+}
+
+// Whether a warning should show, given whether it was showing.
 spec fn is_warning_due(controller: Controller, warning: Warning, was_showing: Bool) -> Bool {
   (ec, ph) = (controller.reading.probes.ec.round_to(3), controller.reading.probes.ph.round_to(3))
   trusts_ec = not controller.suspects(:fouled(:ec))
@@ -94,7 +109,8 @@ pub fn Controller.new(reading: Reading) -> Controller {
   claim result.ledger.doses.is_empty() and result.ledger.changes.is_empty()
 
   drift = PerProbe { ec: Drift(:ec), ph: Drift(:ph) }
-  Controller { reading, ledger: Ledger(), books: WaterBooks(), drift }
+  showing = warnings.showing_at(reading, drift, [])
+  Controller { reading, ledger: Ledger(), books: WaterBooks(), drift, warnings: showing }
 }
 
 // Takes in one minute's readings.
@@ -102,20 +118,15 @@ pub fn Controller.observe(edit self, reading: Reading) {
   claim identical(@reading, reading)
   claim if reading.is_spilling { @books.is_spilling() and @suspects(:rain) }
 
-  claim every warning: Warning {
-    @warns(warning) == is_warning_due(self, warning, old @warns(warning))
-  }
-
   // Only an overflow hides a dose, and then only a concentrate's.
   claim if old @trial is some(was) and @trial is some(trial) {
     trial.is_spoiled == (was.is_spoiled or (reading.is_spilling and was.dose.pump != :acid))
   }
 
-  @earlier_warnings = @warnings()
   leaked = @books.enter(@reading, reading)
   minute = Observation { before: @reading, after: reading, leaked, is_dry: @books.is_dry() }
   for probe in Probe.all {
-    arrival = @arrival(probe, minute)
+    arrival = arrival_at(@drift.of(probe), minute, @trial)
     @drift.of(probe).observe(minute, arrival)
     if edit @trial is some(trial) and trial.probe() == probe {
       trial.follow(arrival?.seen else 0.0, reading.is_spilling)
@@ -123,13 +134,14 @@ pub fn Controller.observe(edit self, reading: Reading) {
   }
 
   @reading = reading
+  @warnings = warnings.showing_at(@reading, @drift, @warnings)
 }
 
-// The pending dose's part in a minute, or none if it isn't arriving at this probe.
-fn Controller.arrival(self, probe: Probe, minute: Observation) -> Arrival? {
-  trial = try @trial
-  if trial.probe() != probe or not trial.is_arriving() { return none }
-  Arrival { expected: trial.arriving(), seen: @drift.of(probe).credit_to_dose(minute) }
+// The pending dose's part in a minute, or none if it isn't arriving at this drift's probe.
+fn arrival_at(drift: Drift, minute: Observation, pending: Trial?) -> Arrival? {
+  trial = try pending
+  if trial.probe() != drift.probe or not trial.is_arriving() { return none }
+  Arrival { expected: trial.arriving(), seen: drift.credit_to_dose(minute) }
 }
 
 // Judges the pending dose if its mixing time is over, and returns its trial.
@@ -150,6 +162,7 @@ pub fn Controller.conclude(edit self, now: Minute) -> Trial? {
   @trial = none
   @ledger.judge(response)
   @drift.of(trial.probe()).conclude(trial, @corrected_at)
+  @warnings = warnings.showing_at(@reading, @drift, @warnings)
   if response != :no_effect { @part_a_lead += side(trial.dose.pump) * trial.dose.ml }
   trial
 }
@@ -260,24 +273,6 @@ pub fn Controller.diagnosis(self) -> List<Trouble> {
   troubles.filter(trouble => @suspects(trouble))
 }
 
-pub fn Controller.warnings(self) -> List<Warning> {
-  claim every warning: Warning { result.has(warning) == @warns(warning) }
-
-  Warning.all.filter(warning => @warns(warning))
-}
-
-pub fn Controller.warns(self, warning: Warning) -> Bool {
-  claim if @suspects(:fouled(if warning is :too_weak | :too_strong { :ec } else { :ph })) {
-    not result
-  }
-
-  if @drift.of(warning.probe).is_doubted() { return false }
-
-  // The owner has decided that warnings go by three places, though refusals don't.
-  reading = @reading.probes.of(warning.probe).round_to(3)
-  if @earlier_warnings.has(warning) { warning.lasts(reading) } else { warning.starts(reading) }
-}
-
 pub fn Controller.reset_pump(edit self, pump: Pump) {
   claim @ledger.doses == old @ledger.doses
   claim is_reset_alone(pump, old @ledger.misses, @ledger.misses)
@@ -291,8 +286,7 @@ pub fn Controller.hear_measurement(edit self, probe: Probe, measured: F64) {
     other == probe or identical(@drift.of(other), old @drift.of(other))
   }
 
-  @earlier_warnings = @warnings()
-  @correct(probe, @reading.probes.of(probe) - measured)
+  @correct(probe, @reading.probes.of(probe), measured)
 }
 
 // A cleaned probe's reading jumps, which mustn't be taken for drift or for a dose's effect.
@@ -301,12 +295,13 @@ pub fn Controller.hear_of_cleaning(edit self, probe: Probe, fresh_reading: F64) 
     other == probe or identical(@drift.of(other), old @drift.of(other))
   }
 
-  @earlier_warnings = @warnings()
-  @reading.probes.of(probe) = fresh_reading
-  @correct(probe, 0.0)
+  @correct(probe, fresh_reading, fresh_reading)
 }
 
-fn Controller.correct(edit self, probe: Probe, measured_gap: F64) {
-  @drift.of(probe).correct(measured_gap)
+// Takes in what a probe reads now, and what the water is known to be.
+fn Controller.correct(edit self, probe: Probe, reads: F64, truth: F64) {
+  @reading.probes.of(probe) = reads
+  @drift.of(probe).correct(reads - truth)
+  @warnings = warnings.showing_at(@reading, @drift, @warnings)
   if @trial is some(trial) and trial.probe() == probe { @corrected_at = trial.minutes() }
 }

@@ -129,7 +129,7 @@ fn warnings_at(edit controller: Controller, probe: Probe, value: F64) -> List<Wa
   water.probes.of(probe) = value
   controller.observe(water)
   controller.hear_measurement(probe, value)
-  controller.warnings()
+  controller.warnings
 }
 
 test "a warning starts at the edge of the range, and ends 0.02 inside it" {
@@ -154,13 +154,13 @@ test "a warning starts at the edge of the range, and ends 0.02 inside it" {
 test "a doubt silences only its own probe's warning, which then has to start afresh" {
   var controller = Controller(reading(1.19, ph: 6.5))
   controller.observe(reading(1.21, ph: 6.5))
-  expect controller.warnings() == [:too_weak, :not_sour_enough]
+  expect controller.warnings == [:too_weak, :not_sour_enough]
   controller.hear_measurement(:ec, 1.4)
-  expect controller.warnings() == [:not_sour_enough]
+  expect controller.warnings == [:not_sour_enough]
   controller.hear_measurement(:ec, 1.21)
-  expect controller.diagnosis().is_empty() and controller.warnings() == [:not_sour_enough]
+  expect controller.diagnosis().is_empty() and controller.warnings == [:not_sour_enough]
   controller.hear_of_cleaning(:ec, 1.7)
-  expect controller.warnings() == [:too_strong, :not_sour_enough]
+  expect controller.warnings == [:too_strong, :not_sour_enough]
 }
 
 test "a change holds every pump that isn't locked out, and is the reason for every refusal" {
@@ -191,4 +191,20 @@ test "after a change, neither concentrate matches what its partner gave before i
   controller.book_change(21)
   controller.finish_change()
   expect controller.next_dose(81) is none
+}
+
+test "a doubt that's raised as a dose is judged withdraws a warning for good" {
+  var controller = Controller(reading(1.4, ph: 6.5))
+  controller.begin(Dose { pump: :acid, ml: 5, at: 0 })
+
+  // The dose misses, and the probe strays by more than 0.25 while it's arriving.
+  for minute in 0..16 {
+    controller.observe(reading(1.4, ph: if minute < 8 { 6.5 } else { 6.8 }))
+  }
+
+  expect controller.warnings == [:not_sour_enough]
+  expect controller.conclude(16)?.response() == :no_effect
+  expect controller.diagnosis() == [:fouled(:ph)] and controller.warnings.is_empty()
+  controller.hear_of_cleaning(:ph, 6.39)
+  expect controller.warnings.is_empty()
 }

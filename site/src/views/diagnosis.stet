@@ -23,7 +23,7 @@ pub view Diagnosis() {
 view Verdict() {
   live found = session.farm.controller.diagnosis()
   live locked_out = Pump.all.filter(it => @found.has(:empty(it)))
-  live warned = session.farm.controller.warnings()
+  live warned = session.farm.controller.warnings
 
   <div
     class="verdict"
