@@ -1,30 +1,11 @@
-// Puts the controller's reasoning into words.
+// Puts the controller's evidence against each suspect into words.
 import ./control/controller { Controller }
 import ./control/drift { Drift }
 import ./control/water_books { WaterBooks, leak_threshold, rain_threshold, rain_window }
 import ./rules/ledger { Ledger, misses_to_lock_out }
 import ./rules/probes { Probe, Reading }
 import ./rules/pumps { Pump }
-import ./rules/trouble { Trouble }
-
-// The lines of inquiry. Each has its own evidence, and its own way to be checked by hand.
-pub table Suspect | label: Str     | hand_check: Str {
-  rain            | "Rain"         | "Read the gauge"
-  leak            | "Leak"         | "Hold a cup under"
-  ec_drift        | "EC drift"     | "Dip the EC pen"
-  ph_drift        | "pH drift"     | "Dip the pH pen"
-  bottles         | "Empty bottle" | "Weigh the bottles"
-}
-
-pub fn Suspect.troubles(self) -> List<Trouble> {
-  match self {
-    :rain => [:rain]
-    :leak => [:leak]
-    :ec_drift => [:fouled(:ec)]
-    :ph_drift => [:fouled(:ph)]
-    :bottles => [:empty(:a), :empty(:b), :empty(:acid)]
-  }
-}
+import ./suspect { Suspect }
 
 // The strength goes from 0 to 100, and is 100 once the controller is convinced.
 pub data Evidence { strength: Int, words: Text }
@@ -84,22 +65,3 @@ fn of_misses(ledger: Ledger) -> (F64, Text) {
   words = "{worst.label} has had no effect {if misses == 1 { "once" } else { "{misses} times in a row" }}."
   (F64(misses) / F64(misses_to_lock_out), words)
 }
-
-pub fn headline(trouble: Trouble) -> Text {
-  match trouble {
-    :rain => "Rain is diluting the tank"
-    :leak => "The tank is leaking"
-    :fouled(probe) => "The {probe.label} probe is drifting"
-    :empty(pump) => "{pump.label} is locked out"
-  }
-}
-
-pub table advice(trouble: Trouble) -> Str {
-  :rain      => "Nothing is broken. Dosing waits until the rain has passed."
-  :leak      => "Nutrients are running onto the roof, so patch the leak."
-  :fouled(_) => "The water didn't change as the probe says it did, so no dose relies on it now."
-  :empty(_)  => "Its doses did nothing, so its bottle may be empty. Refill it, and reset the pump."
-}
-
-// This is for a lockout that's listed beneath some other trouble.
-pub const lockout_advice = "A locked-out pump's bottle may be empty. Refill it, and reset the pump."

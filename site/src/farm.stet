@@ -1,7 +1,6 @@
 // Joins the controller to the rooftop. Readings go one way, and doses the other.
 import ./control/controller { Controller, is_allowed, is_dose_due, is_held }
 import ./control/trial { Trial }
-import ./evidence { Suspect }
 import ./hand_check { HandCheck }
 import ./history { History }
 import ./journal { Event, Journal }
@@ -14,6 +13,7 @@ import ./rules/ledger {
 import ./rules/probes { Probe }
 import ./rules/pumps { Pump }
 import ./rules/trouble { Trouble }
+import ./suspect { Suspect }
 import ./world/rooftop { Rooftop }
 import ./world/tank { bottle_size }
 

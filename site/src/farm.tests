@@ -1,4 +1,5 @@
 import random { Rng }
+import ./evidence
 import ./rules/clock { minutes_a_day }
 import ./rules/probes { Probe }
 import ./rules/pumps { PerPump }

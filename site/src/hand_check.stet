@@ -1,11 +1,11 @@
 // Measurements by hand. They go to the rooftop itself, so they can show the controller to be wrong.
 import ./control/controller { Controller }
 import ./control/drift
-import ./evidence { Suspect }
 import ./rules/clock { Minute }
 import ./rules/probes { Probe }
 import ./rules/pumps { Pump }
 import ./rules/trouble { Trouble }
+import ./suspect { Suspect }
 import ./world/rooftop { Rooftop }
 import ./world/tank { leak_liters_a_minute }
 

@@ -1,12 +1,12 @@
 // What the grower did and what the controller concluded, so that the two can be compared.
 import ./control/controller { Controller }
 import ./control/warnings { Warning }
-import ./evidence
 import ./hand_check { HandCheck }
 import ./recent
 import ./rules/clock { Minute }
 import ./rules/pumps { Pump }
 import ./rules/trouble { Trouble }
+import ./verdict_words
 
 const most_entries = 200
 
@@ -98,7 +98,7 @@ pub fn Event.words(self) -> Text {
     :began_change => "Began to change the water."
     :finished_change => "Finished changing the water."
     :checked(made) => "{made.measured} {made.outcome.words}"
-    :found(trouble) => "{evidence.headline(trouble)}."
+    :found(trouble) => "{verdict_words.headline(trouble)}."
     :cleared(:rain) => "The rain has stopped."
     :cleared(:leak) => "The leak has stopped."
     :cleared(:fouled(probe)) => "The {probe.label} probe is trusted again."

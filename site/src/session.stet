@@ -2,12 +2,12 @@
 import widgets/toasts
 import ./change_words
 import ./dose_words
-import ./evidence { Suspect }
 import ./farm { Farm }
 import ./mystery { Mystery, Solution }
 import ./rules/clock { minutes_a_day }
 import ./rules/pumps { Pump }
 import ./rules/trouble { Trouble }
+import ./suspect { Suspect }
 
 pub table Speed | label: Str | minutes_a_second: Int {
   slow          | "Slow"     | 1

@@ -1,10 +1,12 @@
 // What the controller thinks is going on, and its evidence against each suspect.
 import icons { Icon }
 import ../control/warnings { Warning }
-import ../evidence { Suspect }
+import ../evidence
 import ../rules/clock
 import ../rules/pumps { Pump }
 import ../session
+import ../suspect { Suspect }
+import ../verdict_words
 import ./changing { Changing }
 
 const minutes_a_check_is_shown = 180
@@ -21,45 +23,30 @@ pub view Diagnosis() {
 }
 
 view Verdict() {
-  live found = session.farm.controller.diagnosis()
-  live locked_out = Pump.all.filter(it => @found.has(:empty(it)))
-  live warned = session.farm.controller.warnings
+  live verdict = verdict_words.of(session.farm.controller)
 
-  <div
-    class="verdict"
-    role="status"
-    class.warned={@found.is_empty() and not @warned.is_empty()}
-    class.wet={@found == [:rain]}
-    class.bad={@found.any(it => it != :rain)}
-  >
-    if @found.first() is some(first) {
-      <Icon name={if first == :rain { icons.cloud_rain } else { icons.triangle_alert }}/>
-      <div>
-        <strong>{evidence.headline(first)}</strong>
-        <p>{evidence.advice(first)}</p>
-        for other in @found[1..].map(evidence.headline) { <p class="also">"{other}, too."</p> }
-        if first is not :empty(_) and not @locked_out.is_empty() {
-          <p>{evidence.lockout_advice}</p>
+  <div class="verdict {@verdict.tone.name}" role="status">
+    <Icon
+      name={match @verdict.tone {
+        :calm => icons.circle_check
+        :wet => icons.cloud_rain
+        :warned | :bad => icons.triangle_alert
+      }}
+    />
+    <div>
+      match @verdict.head {
+        :words(words) => <strong>{words}</strong>
+        :bad_water(warning) => <strong class="bad-water"><BadWater warning={warning}/></strong>
+      }
+      for line in @verdict.lines key line {
+        match line {
+          :advice(words) => <p>{words}</p>
+          :also(words) => <p class="also">{words}</p>
+          :reset(pump) => <ResetButton pump={pump}/>
+          :bad_water(warning) => <p class="bad-water"><BadWater warning={warning}/></p>
         }
-        for pump in @locked_out { <ResetButton pump={pump}/> }
-        for warning in @warned { <p class="bad-water"><BadWater warning={warning}/></p> }
-      </div>
-    } else if @warned.first() is some(first) {
-      <Icon name={icons.triangle_alert}/>
-      <div>
-        <strong class="bad-water"><BadWater warning={first}/></strong>
-        for warning in @warned[1..] { <p class="bad-water"><BadWater warning={warning}/></p> }
-        <p>"The controller has found no fault, but lettuce does badly in this water."</p>
-      </div>
-    } else {
-      <Icon name={icons.circle_check}/>
-      <div>
-        <strong>"Nothing found"</strong>
-        <p>
-          "It has no rain gauge and can't see the roof. It works everything out from its readings."
-        </p>
-      </div>
-    }
+      }
+    </div>
   </div>
 }
 

@@ -205,6 +205,52 @@ const leak_advice = "Nutrients are running onto the roof, so patch the leak."
 
 fn verdict_lines(tab: BrowserTab) -> List<Text> { tab.texts(css(".verdict p:not(.bad-water)")) }
 
+test "the verdict takes its color and its first advice from whatever heads it" {
+  (button, minutes, tone, advice) = each(
+    (
+      "Read the gauge",
+      1,
+      "calm",
+      "It has no rain gauge and can't see the roof. It works everything out from its readings.",
+    ),
+    ("Call a downpour", 45, "wet", "Nothing is broken. Dosing waits until the rain has passed."),
+    (
+      "Call a downpour",
+      55,
+      "warned",
+      "The controller has found no fault, but lettuce does badly in this water.",
+    ),
+    (
+      "Foul pH probe",
+      120,
+      "bad",
+      "The water didn't change as the probe says it did, so no dose relies on it now.",
+    ),
+    (
+      "Empty Acid",
+      180,
+      "bad",
+      "Its doses did nothing, so its bottle may be empty. Refill it, and reset the pump.",
+    ),
+  )
+
+  tab = open_paused()
+  tab.click(button)
+  play_minutes(tab, minutes)
+  expect tab.count(css(".verdict.{tone}")) == 1 and verdict_lines(tab) == [advice]
+}
+
+test "a reset button keeps the focus while lines come and go above it" {
+  tab = open_paused()
+  tab.click("Empty Acid")
+  skip_hours(tab, 3)
+  for button in ["Foul pH probe", "Fast"] { tab.click(button) }
+  tab.focus("Reset Acid")
+  expect verdict(tab) == "Acid is locked out"
+  wait(5s)
+  expect verdict(tab) == "The pH probe is drifting" and tab.is_focused("Reset Acid")
+}
+
 test "beneath a leak, the verdict says once what to do about the pumps that are locked out" {
   tab = open_paused()
   for button in ["Open a leak", "Empty Part A", "Empty Acid"] { tab.click(button) }
