@@ -26,7 +26,7 @@ claim never uses Farm.give except [Farm.run, PumpCard]
 claim never uses Farm.top_up except [PumpCard]
 
 // The water is changed only by way of the ledger, and only from the button for that.
-claim never uses Tank.start_change except [farm.follow_change]
+claim never uses Tank.start_change except [farm.start_or_finish_change]
 claim never uses Ledger.book_change except [changing.Changing]
 
 // A pump is reset only from its card's button, the verdict's, or the dialog that ends a mystery.

@@ -64,7 +64,7 @@ pub type Farm {
   claim if @rooftop.tank.changing_for is not none {
     @rooftop.tank.plumes.is_empty() and @controller.trial is none
   }
-  claim every method except [change_water] {
+  claim every method except [ask_for_change] {
     @controller.ledger.changes == old @controller.ledger.changes
   }
   // The controller knows of an overflow in the minute that it starts.
@@ -193,10 +193,13 @@ fn Farm.step(edit self) {
     recent.push(edit @trials, trial, most_trials)
   }
 
-  follow_change(edit @rooftop, edit @controller, edit @journal)
+  start_or_finish_change(edit @rooftop, edit @controller, edit @journal)
   @update_records()
   if @unprimed.first_where(pump => @priming_refusal(pump) is none) is some(pump) { @prime(pump) }
-  if @controller.next_dose(@now()) is some(dose) { @give_planned(dose) }
+  if @controller.next_dose(@now()) is some(dose) {
+    @give_planned(dose)
+    prove @controller.ledger.is_waiting  // So no other dose is due, and no priming could run.
+  }
 }
 
 // The claims in `run` know the controller's own doses by this.
@@ -211,6 +214,7 @@ pub fn Farm.give(edit self, pump: Pump, ml: Int) {
     @rooftop.tank.runs == old @rooftop.tank.runs + [Dose { pump, ml, at: @now() }]
   }
 
+  claim if succeeds { @controller.ledger.is_waiting }
   claim if fails { identical(self, old self) }
 
   // Whoever asks, no concentrate starts while the tank really overflows, or is said to.
@@ -261,7 +265,7 @@ pub fn Farm.top_up(edit self, pump: Pump) -> Int {
 
   ml = bottle_size(pump) - @rooftop.tank.bottles.of(pump)
   if ml == 0 { fail AlreadyFull {} }
-  @rooftop.mend(:empty(pump))
+  @rooftop.refill_bottle(pump)
   if not @unprimed.has(pump) { @unprimed.push(pump) }
   @note(:topped_up(pump, ml))
   if @priming_refusal(pump) is none { @prime(pump) }
@@ -281,11 +285,15 @@ fn Farm.prime(edit self, pump: Pump) {
 
   @give(pump, pump.priming_ml) catch refusal { panic("a priming was refused: {refusal.name}") }
   @unprimed.retain(other => other != pump)
+
+  // This needs no `note`. Both callers have just brought the records up to date, and starting a
+  // dose changes no reading or finding.
   @journal.write(@now(), :primed(pump))
 }
 
-// Changes the water, now or once the dose that's mixing is judged. Fails if the barrel isn't ready.
-pub fn Farm.change_water(edit self) {
+// Books a change of water, which starts now or once the dose that's mixing is judged. Fails if the
+// barrel isn't ready.
+pub fn Farm.ask_for_change(edit self) {
   // Nothing but the barrel can stop it.
   claim succeeds == is_barrel_ready(old @controller.ledger, @now())
   claim if succeeds {
@@ -295,11 +303,17 @@ pub fn Farm.change_water(edit self) {
   claim if fails { identical(self, old self) }
 
   @controller.book_change(@now())
-  follow_change(edit @rooftop, edit @controller, edit @journal)
+  start_or_finish_change(edit @rooftop, edit @controller, edit @journal)
 }
 
-// Starts or finishes the latest change of water, if this is its minute.
-fn follow_change(edit rooftop: Rooftop, edit controller: Controller, edit journal: Journal) {
+// Starts or finishes the latest change of water, if this is its minute. This can't be a method,
+// which would need the farm's claims to hold already: until it has run, the ledger may have a
+// change under way that the tank hasn't begun.
+fn start_or_finish_change(
+  edit rooftop: Rooftop,
+  edit controller: Controller,
+  edit journal: Journal,
+) {
   change = controller.ledger.changes.last() else return
   if rooftop.now == change.at {
     rooftop.start_change()
@@ -378,6 +392,6 @@ fn Farm.note(edit self, take event: Event) {
 
 fn Farm.update_records(edit self) {
   @history.record(@rooftop, @controller)
-  @journal.follow(@now(), @controller.diagnosis())
-  @journal.follow_warnings(@now(), @controller)
+  @journal.write_diagnosis(@now(), @controller.diagnosis())
+  @journal.write_warnings(@now(), @controller)
 }

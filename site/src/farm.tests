@@ -215,7 +215,7 @@ test "nor does rain on a fouled EC probe that's still given the benefit of the d
   rain_to_the_brim(edit farm)
   farm.cause(:fouled(:ec))
   for minute in 0..540 {
-    if minute == 480 { farm.change_water() }
+    if minute == 480 { farm.ask_for_change() }
     farm.cause(:rain)
     farm.run(1)
   }
@@ -259,7 +259,7 @@ test "a film on the EC probe doesn't get a sound pump locked out" {
 // When a fault comes and goes, as seen from a dose.
 type Course = absent | old | new | just_mended | starts_midway | mended_midway
 
-fn follow_course(edit farm: Farm, trouble: Trouble, course: Course, is_midway: Bool) {
+fn cause_or_mend(edit farm: Farm, trouble: Trouble, course: Course, is_midway: Bool) {
   match (course, is_midway) {
     (:new, false) | (:starts_midway, true) => farm.cause(trouble)
     (:just_mended, false) | (:mended_midway, true) => farm.mend(trouble)
@@ -286,7 +286,7 @@ test "however troubles overlap, a dry dose shows next to nothing, and a full one
       if is_dry { farm.cause(:empty(pump)) }
       for is_midway in [false, true] {
         for (trouble, course) in courses + [(Trouble.rain, rain)] {
-          follow_course(edit farm, trouble, course, is_midway)
+          cause_or_mend(edit farm, trouble, course, is_midway)
         }
 
         if not is_midway { farm.give(pump, pump.smallest_dose) }
@@ -407,7 +407,7 @@ test "at any hour, a change is never taken for rain, a leak or drift, and the fo
   }
 
   var unchanged = copy farm
-  farm.change_water()
+  farm.ask_for_change()
   for _ in 0..180 {
     farm.run(1)
     unchanged.run(1)
@@ -431,7 +431,7 @@ test "trouble that comes to a head during a change is found no later than withou
   for head_start in [15, 30, 50] {
     var farm = copy start
     farm.run(unchanged.now() - farm.now() - head_start)
-    farm.change_water()
+    farm.ask_for_change()
 
     // An EC film takes a share of the reading, so it shows later if the new water is weaker.
     farm.run(unchanged.now() - farm.now() + (if trouble == :fouled(:ec) { 20 } else { 0 }))
@@ -452,7 +452,7 @@ test "a change in a long storm that hides a leak, or its patching, isn't taken f
   pressed_at = each(0, 45, 90)
   for minute in 0..300 {
     if minute < 150 { farm.cause(:rain) }
-    if minute == pressed_at { farm.change_water() }
+    if minute == pressed_at { farm.ask_for_change() }
     farm.run(1)
     expect faults_found(farm).all(found => found == :leak)
   }
@@ -487,7 +487,7 @@ test "however rain, a leak, top-ups and a change fall together, a clean probe is
     (rains_for, changes_at, top_ups) = (rng.below(240), rng.below(120), 0.05 * rng.float())
     for minute in 0..360 {
       if minute <= rains_for { farm.cause(:rain) }
-      if minute == changes_at { farm.change_water() }
+      if minute == changes_at { farm.ask_for_change() }
       if rng.chance(top_ups) {
         _ = farm.top_up(Pump.all[rng.below(3)]) catch _ {}
       }
@@ -509,7 +509,7 @@ test "at any hour, a priming is never taken for drift, and the forecast follows 
     :storm => start.cause(:rain)
     :overflow => rain_to_the_brim(edit start)
     :leak => start.cause(:leak)
-    :change => start.change_water()
+    :change => start.ask_for_change()
   }
 
   for pumps in [[Pump.a, :b, :acid], [Pump.acid, :b, :a]] {
@@ -709,14 +709,14 @@ fn Notebook.top_up(edit self, edit farm: Farm, pump: Pump) {
   expect farm.rooftop.tank.bottles == bottles
 }
 
-fn Notebook.change_water(edit self, edit farm: Farm) {
+fn Notebook.ask_for_change(edit self, edit farm: Farm) {
   if @drains_at is some(start) and farm.now() < start + 24 * 60 {
-    expect farm.change_water() fails _
+    expect farm.ask_for_change() fails _
     @seen.add("no barrel")
     return
   }
 
-  farm.change_water()
+  farm.ask_for_change()
   mixing = @doses.first_where(dose => farm.now() < mixed_by(dose))
   @drains_at = mixing.map(mixed_by) else farm.now()
   @seen.add(if mixing is none { "changed at once" } else { "change waited" })
@@ -761,7 +761,7 @@ test "the farm still agrees with the notebook when the grower keeps asking to ch
   seed = each(0..4)
   var farm = Farm(seed), notebook = Notebook {}, rng = random.new(seed)
   while farm.now() < 14 * minutes_a_day {
-    if rng.chance(0.2) { notebook.change_water(edit farm) }
+    if rng.chance(0.2) { notebook.ask_for_change(edit farm) }
     notebook.do_something(edit farm, edit rng)
     expect farm.rooftop.tank.runs == notebook.doses
     expect farm.controller.ledger.misses == notebook.misses
@@ -778,7 +778,7 @@ test "the farm still agrees with the notebook when the grower keeps topping up" 
   var farm = Farm(seed), notebook = Notebook {}, rng = random.new(seed)
   while farm.now() < 14 * minutes_a_day {
     if rng.chance(0.15) { notebook.top_up(edit farm, Pump.all[rng.below(3)]) }
-    if rng.chance(0.005) { notebook.change_water(edit farm) }
+    if rng.chance(0.005) { notebook.ask_for_change(edit farm) }
     notebook.do_something(edit farm, edit rng)
     expect farm.rooftop.tank.runs == notebook.doses and farm.unprimed == notebook.to_prime
     expect farm.controller.ledger.misses == notebook.misses

@@ -44,7 +44,7 @@ pub fn Journal.write(edit self, at: Minute, take event: Event) {
 }
 
 // Writes down whatever has changed since the last diagnosis.
-pub fn Journal.follow(edit self, at: Minute, take diagnosis: List<Trouble>) {
+pub fn Journal.write_diagnosis(edit self, at: Minute, take diagnosis: List<Trouble>) {
   earlier = replace(edit @written_diagnosis, copy diagnosis)
   for trouble in earlier {
     if not diagnosis.has(trouble) { @write(at, :cleared(trouble)) }
@@ -56,7 +56,7 @@ pub fn Journal.follow(edit self, at: Minute, take diagnosis: List<Trouble>) {
 }
 
 // A warning that ends because its probe is in doubt says nothing about the water.
-pub fn Journal.follow_warnings(edit self, at: Minute, controller: Controller) {
+pub fn Journal.write_warnings(edit self, at: Minute, controller: Controller) {
   claim before Journal.write(_, _, event) {
     if event is :recovered(warning, _) { not controller.suspects(:fouled(warning.probe)) }
   }
@@ -113,9 +113,9 @@ pub fn Event.words(self) -> Text {
 
 test "a diagnosis is written once when it's made, and once when it ends" {
   var journal = Journal()
-  journal.follow(1, [:rain])
-  journal.follow(2, [:rain])
-  journal.follow(3, [:leak])
+  journal.write_diagnosis(1, [:rain])
+  journal.write_diagnosis(2, [:rain])
+  journal.write_diagnosis(3, [:leak])
   expect journal.entries.map(entry => (entry.at, entry.event))
     == [(1, :found(:rain)), (3, :cleared(:rain)), (3, :found(:leak))]
 }

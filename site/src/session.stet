@@ -109,8 +109,8 @@ pub fn top_up(pump: Pump) {
   )
 }
 
-pub fn change_water() {
-  @farm.change_water() catch why {
+pub fn ask_for_change() {
+  @farm.ask_for_change() catch why {
     toasts.show(change_words.refusal(why.used_by, @farm.now()), kind: :warning)
   }
 }

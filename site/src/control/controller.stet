@@ -3,7 +3,7 @@ import ../rules/clock { Minute }
 import ../rules/handbook
 import ../rules/ledger {
   Dose, Ledger, Refusal, are_changes_over, is_counted, is_reset_alone, is_settled, is_within_limit,
-  keeps_the_rules, safe_from,
+  fits_the_ledger, safe_from,
 }
 import ../rules/probes { PerProbe, Probe, Reading }
 import ../rules/pumps { Pump }
@@ -60,7 +60,7 @@ pub spec fn is_allowed(controller: Controller, dose: Dose) -> Bool {
     :a | :b => reading.ec >= 1.6 or controller.books.is_spilling()
   }
 
-  keeps_the_rules(controller.ledger, dose) and not can_only_harm
+  fits_the_ledger(controller.ledger, dose) and not can_only_harm
 }
 
 // Whether the controller has to leave a pump alone. This names each pump's probe and partner again,
@@ -129,7 +129,7 @@ pub fn Controller.observe(edit self, reading: Reading) {
     arrival = arrival_at(@drift.of(probe), minute, @trial)
     @drift.of(probe).observe(minute, arrival)
     if edit @trial is some(trial) and trial.probe() == probe {
-      trial.follow(arrival?.seen else 0.0, reading.is_spilling)
+      trial.add_minute(arrival?.seen else 0.0, reading.is_spilling)
     }
   }
 

@@ -109,7 +109,7 @@ test "a dose is refused from the very edge of its own probe's range, whether or 
     == ["given", "given", "too_sour"]
 }
 
-test "acid goes before nutrients" {
+test "acid goes before the concentrates" {
   expect Controller(reading(1.0, ph: 6.14)).next_dose(0) == Dose { pump: :acid, ml: 7, at: 0 }
 }
 

@@ -7,7 +7,7 @@ fn see_through(edit firm: FirmGap, pump: Pump, share: F64) {
   while trial.minutes() < trial.dose.mixed_at() {
     surprise = share * trial.arriving()
     firm.add_minute(surprise, if trial.is_arriving() { trial.arriving() } else { none })
-    trial.follow(surprise, false)
+    trial.add_minute(surprise, false)
   }
 
   firm.conclude(trial)

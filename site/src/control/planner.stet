@@ -1,4 +1,5 @@
-// Decides what each pump should do next. It only proposes, and the ledger has the last word.
+// Decides what each pump should do next. It only proposes, and `Controller.refusal` has the last
+// word.
 import ../rules/handbook
 import ../rules/ledger { misses_to_lock_out }
 import ../rules/probes { Probe }
@@ -41,7 +42,7 @@ pub fn plan(situation: Situation) -> Plan {
   // Nothing is dosed on the word of a probe that's in doubt, or into rain.
   claim if situation.is_probe_suspected or situation.is_raining { result is not :dose(_) }
 
-  // Water that reads too strong gets no nutrient, and water that reads too sour gets no acid.
+  // Water that reads too strong gets no concentrate, and water that reads too sour gets no acid.
   claim if situation.pump != :acid and situation.reading >= 1.6 { result is not :dose(_) }
   claim if situation.pump == :acid and situation.reading <= 5.6 { result is not :dose(_) }
 
@@ -50,7 +51,7 @@ pub fn plan(situation: Situation) -> Plan {
   if situation.is_probe_suspected { return :hold(:probe_suspected) }
   if situation.is_partner_locked_out { return :hold(:partner_locked_out) }
   if situation.is_raining { return :hold(:raining) }
-  wish = if situation.pump == :acid { acid_wish(situation) } else { nutrient_wish(situation) }
+  wish = if situation.pump == :acid { acid_wish(situation) } else { concentrate_wish(situation) }
   :dose(wanted) = wish else return wish
   pump = situation.pump
   if situation.allowance_left < pump.smallest_dose { return :hold(:at_limit) }
@@ -64,7 +65,7 @@ fn acid_wish(situation: Situation) -> Plan {
 }
 
 // Lettuce needs both concentrates alike, so Part A leads and Part B matches it.
-fn nutrient_wish(situation: Situation) -> Plan {
+fn concentrate_wish(situation: Situation) -> Plan {
   if situation.reading >= strong_ec { return :rest }
   if situation.behind >= situation.pump.smallest_dose { return :dose(situation.behind) }
   if situation.reading >= weak_ec { return retest(situation) }

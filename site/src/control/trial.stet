@@ -17,7 +17,7 @@ pub type Trial {
   // For each minute so far, how far the probe has moved beyond what the weather explains, while the
   // dose was arriving.
   pub readonly trace: List<F64> = [0.0],
-  // The overflow ran during the trial, and took an unknown amount of the nutrient with it.
+  // The overflow ran during the trial, and took an unknown amount of the concentrate with it.
   pub readonly is_spoiled: Bool = false,
 }
   claim not @trace.is_empty()
@@ -48,7 +48,7 @@ pub fn Trial.arriving(self) -> F64 {
 // movement is drift, and a growing film would only take it off the dose's effect.
 pub fn Trial.is_arriving(self) -> Bool { @arriving() != 0.0 }
 
-pub fn Trial.follow(edit self, surprise: F64, is_spilling: Bool) {
+pub fn Trial.add_minute(edit self, surprise: F64, is_spilling: Bool) {
   claim @is_spoiled == (old @is_spoiled or (is_spilling and @dose.pump != :acid))
 
   @trace.push(@seen() + surprise)

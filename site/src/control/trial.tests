@@ -2,9 +2,9 @@ import ../rules/pumps { Pump }
 
 fn trial_that_saw(pump: Pump, moved: F64, is_spilling: Bool = false) -> Trial {
   var trial = Trial(Dose { pump, ml: pump.smallest_dose, at: 0 }, 200.0)
-  trial.follow(moved / 2.0, is_spilling)
-  trial.follow(moved / 2.0, false)
-  while trial.minutes() < trial.dose.mixed_at() { trial.follow(0.0, false) }
+  trial.add_minute(moved / 2.0, is_spilling)
+  trial.add_minute(moved / 2.0, false)
+  while trial.minutes() < trial.dose.mixed_at() { trial.add_minute(0.0, false) }
   trial
 }
 
@@ -19,7 +19,7 @@ test "a dose had no effect if the probe stayed put, or went the wrong way" {
   expect trial_that_saw(:acid, each(-0.034, 0.0, 0.1)).response() == :no_effect
 }
 
-test "an overflow spoils the trial of a nutrient, but not of acid" {
+test "an overflow spoils the trial of a concentrate, but not of acid" {
   expect trial_that_saw(:a, 0.0, is_spilling: true).response() == :unclear
   expect trial_that_saw(:acid, 0.0, is_spilling: true).response() == :no_effect
 }
@@ -39,6 +39,6 @@ test "a dose arrives from 4 minutes after it began until 3 before it's judged" {
   var trial = Trial(Dose { pump, ml: pump.smallest_dose, at: 0 }, 200.0)
   for minute in 0..trial.dose.mixed_at() {
     expect trial.is_arriving() == (4 <= minute < last)
-    trial.follow(0.0, false)
+    trial.add_minute(0.0, false)
   }
 }

@@ -1,4 +1,6 @@
-// The ledger has every dose and every change of water, and refuses any that would break a rule.
+// The ledger has every dose and every change of water. It keeps the rules that need no reading: the
+// mixing times, lockouts, daily limits, sizes of dose and the timing of changes. The rules about
+// the overflow and the probes' readings are kept by `Controller.refusal`.
 import ./clock { Minute, minutes_a_day }
 import ./pumps { PerPump, Pump }
 import ./water_change { Change }
@@ -101,7 +103,8 @@ pub spec fn is_barrel_ready(ledger: Ledger, at: Int) -> Bool {
   every change in ledger.changes { change.at + 24 * 60 <= at }
 }
 
-pub spec fn keeps_the_rules(ledger: Ledger, dose: Dose) -> Bool {
+// Whether a dose keeps the ledger's own rules. `controller.is_allowed` adds the rest.
+pub spec fn fits_the_ledger(ledger: Ledger, dose: Dose) -> Bool {
   ledger.misses.of(dose.pump) < 3
     and is_right_size(dose)
     and is_within_limit(ledger, dose)
@@ -206,10 +209,10 @@ pub fn Ledger.next_fit(self, pump: Pump, now: Minute) -> Minute {
   at
 }
 
-// Says why a dose can't be given, or returns none if it can. Mixing comes last, since it's the
-// reason that will be over soonest.
+// Says why the ledger can't take a dose, or returns none if it can. Mixing comes last, since it's
+// the reason that will be over soonest.
 pub fn Ledger.refusal(self, dose: Dose) -> Refusal? {
-  claim (result is none) == keeps_the_rules(self, dose)
+  claim (result is none) == fits_the_ledger(self, dose)
 
   // The reason that the grower is given is a true one.
   claim (result == :changing_water) == not are_changes_over(self, dose.at)
@@ -229,8 +232,8 @@ pub fn Ledger.refusal(self, dose: Dose) -> Refusal? {
 }
 
 pub fn Ledger.give(edit self, dose: Dose) {
-  // A dose that keeps every rule is given, and no other is.
-  claim succeeds == keeps_the_rules(old self, dose)
+  // A dose that keeps the ledger's rules is given, and no other is.
+  claim succeeds == fits_the_ledger(old self, dose)
   claim if succeeds {
     @doses == old @doses + [dose] and @is_waiting and @misses == old @misses
   }

@@ -1,4 +1,7 @@
 // The three pumps, and the limits that each is held to. Amounts are in whole milliliters.
+//
+// The code calls Parts A and B the concentrates, and keeps "nutrient" for what's dissolved in the
+// water. Only the page's own words call a part a nutrient.
 
 pub table Pump | label: Str | smallest_dose: Int | largest_dose: Int | daily_limit: Int
     | mixing_minutes: Int | priming_ml: Int {

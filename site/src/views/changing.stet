@@ -8,7 +8,7 @@ pub view Changing() {
     class="changing"
     class.open={session.farm.controller.ledger.open_change(session.farm.now()) is not none}
   >
-    <button aria-describedby="change-status" on.click={session.change_water()}>
+    <button aria-describedby="change-status" on.click={session.ask_for_change()}>
       <Icon name={icons.refresh_cw}/>"Change the water"
     </button>
     <p id="change-status">

@@ -4,6 +4,7 @@ import ../recent
 import ../rules/clock { Minute }
 import ../rules/ledger { Dose }
 import ../rules/probes { Probe, Reading }
+import ../rules/pumps { Pump }
 import ../rules/trouble { Trouble }
 import ./sensors { Sensors }
 import ./tank { Sky, Tank }
@@ -57,6 +58,8 @@ pub fn Rooftop.run_pump(edit self, dose: Dose) {
 }
 
 pub fn Rooftop.start_change(edit self) { @tank.start_change() }
+
+pub fn Rooftop.refill_bottle(edit self, pump: Pump) { @tank.refill_bottle(pump) }
 
 pub fn Rooftop.has(self, trouble: Trouble) -> Bool {
   match trouble {

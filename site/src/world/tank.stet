@@ -107,15 +107,15 @@ pub fn Tank.step(edit self, sky: Sky) {
   @liters += @tap_liters + sky.rain_liters - handbook.evaporation(sky.sun) * sky.breeze
   @water.ec = salt / @liters
   @water.ph += handbook.ph_rise(@water.ph, sky.sun, @tap_liters / @liters)
-  @change_water(liters_before)
+  @drain_or_fill(liters_before)
   @is_spilling = @liters > overflow_liters
   @liters = min(@liters, overflow_liters)
   @mix()
 }
 
-// The drain and the barrel make up for the weather and any leak, so the level moves evenly from
-// where it was a minute ago.
-fn Tank.change_water(edit self, liters_before: F64) {
+// One minute of any change that's under way. The drain and the barrel make up for the weather and
+// any leak, so the level moves evenly from where it was a minute ago.
+fn Tank.drain_or_fill(edit self, liters_before: F64) {
   @drain_liters = 0.0
   @barrel_liters = 0.0
   elapsed = @changing_for else return
