@@ -5,7 +5,7 @@ import ./hand_check { HandCheck }
 import ./history { History }
 import ./journal { Event, Journal }
 import ./recent
-import ./rules/clock { Minute }
+import ./rules/clock { Minute, minutes_a_day }
 import ./rules/ledger {
   Dose, Ledger, Refusal, are_changes_over, is_barrel_ready, is_counted, is_reset_alone, is_settled,
   safe_from,
@@ -119,6 +119,14 @@ pub fn Farm.new(seed: Int) -> Farm {
   var rooftop = Rooftop(seed)
   reading = rooftop.read()
   Farm { rooftop, controller: Controller(reading) }
+}
+
+// The page opens on day 2 at 09:45, in the sun, with a dose mixing and yesterday's storm on the
+// charts.
+pub fn Farm.at_opening() -> Farm {
+  var opening = Farm(4)
+  opening.run(minutes_a_day + 9 * 60 + 45)
+  opening
 }
 
 pub fn Farm.now(self) -> Minute { @rooftop.now }

@@ -1,31 +1,13 @@
 import random { Rng }
 import ./evidence
+import ./farm_tests/helpers {
+  farm_at_some_hour, faults_found, first_faults_found, is_forecast_true, let_dose_mix,
+  rain_to_the_brim,
+}
 import ./rules/clock { minutes_a_day }
 import ./rules/probes { Probe }
 import ./rules/pumps { PerPump }
 import ./rules/trouble { troubles }
-
-// What the controller blames, apart from the rain, which comes when it likes.
-fn faults_found(farm: Farm) -> List<Trouble> {
-  farm.controller.diagnosis().filter(found => found != :rain)
-}
-
-// Runs until something is blamed, or the time is up.
-fn first_faults_found(edit farm: Farm, minutes: Int) -> List<Trouble> {
-  for _ in 0..minutes {
-    farm.run(1)
-    if not faults_found(farm).is_empty() { break }
-  }
-
-  faults_found(farm)
-}
-
-// Each number gives different weather, and a different hour of the day.
-fn farm_at_some_hour(number: Int) -> Farm {
-  var farm = Farm(number)
-  farm.run(600 + 97 * number)
-  farm
-}
 
 test "a healthy farm stays near its targets for a week, with no false alarm" {
   var farm = Farm(each(0..4))
@@ -201,7 +183,12 @@ test "rain on a fouled EC probe doesn't pass for a dose from an empty bottle" {
   var farm = farm_at_some_hour(each(0..4))
   farm.cause(:fouled(:ec))
   farm.run(600)
-  while farm.controller.ledger.is_waiting or farm.rooftop.tank.liters > 215.0 { farm.run(1) }
+  let_dose_mix(edit farm)
+  while farm.rooftop.tank.liters > 215.0 {
+    farm.run(1)
+    let_dose_mix(edit farm)
+  }
+
   farm.cause(:empty(:a))
   farm.cause(:rain)
   farm.give(:a, 40)
@@ -221,7 +208,7 @@ test "nor does rain on a fouled EC probe that's still given the benefit of the d
   }
 
   expect farm.controller.drift.ec.is_wide() and not farm.controller.suspects(:fouled(:ec))
-  while farm.controller.ledger.is_waiting { farm.run(1) }
+  let_dose_mix(edit farm)
   farm.cause(:empty(:a))
   farm.give(:a, 40)
   farm.run(21)
@@ -230,8 +217,7 @@ test "nor does rain on a fouled EC probe that's still given the benefit of the d
 }
 
 test "a leak that's patched in the rain doesn't pass for a dose from an empty bottle" {
-  var farm = Farm(4)
-  farm.run(2025)
+  var farm = Farm.at_opening()
   farm.cause(:leak)
   farm.run(40)
   farm.mend(:leak)
@@ -243,12 +229,11 @@ test "a leak that's patched in the rain doesn't pass for a dose from an empty bo
 }
 
 test "a film on the EC probe doesn't get a sound pump locked out" {
-  var farm = Farm(4)
-  farm.run(2025)
+  var farm = Farm.at_opening()
   farm.cause(:fouled(:ec))
   farm.run(375)
   for _ in 0..4 {
-    while farm.controller.ledger.is_waiting { farm.run(1) }
+    let_dose_mix(edit farm)
     farm.give(:a, 40)
     farm.run(21)
   }
@@ -279,7 +264,7 @@ test "however troubles overlap, a dry dose shows next to nothing, and a full one
   }
 
   start.run(180)
-  while start.controller.ledger.is_waiting { start.run(1) }
+  let_dose_mix(edit start)
   for rain in [Course.absent, :new, :starts_midway] {
     for is_dry in [true, false] {
       var farm = copy start
@@ -315,7 +300,7 @@ test "at any age of a film, a run of full doses by hand costs its pump one miss 
     fouled.run(45)
     var farm = copy fouled, misses = 0
     for _ in 0..5 {
-      while farm.controller.ledger.is_waiting { farm.run(1) }
+      let_dose_mix(edit farm)
       farm.give(pump, pump.smallest_dose) catch :over_limit { break }
       farm.run(pump.mixing_minutes + 1)
       if farm.trials.last()?.response() == :no_effect { misses += 1 }
@@ -326,11 +311,10 @@ test "at any age of a film, a run of full doses by hand costs its pump one miss 
 }
 
 test "a probe that's cleaned while a dose mixes isn't blamed for its old film" {
-  var farm = Farm(4)
-  farm.run(2025)
+  var farm = Farm.at_opening()
   farm.cause(:fouled(:ec))
   farm.run(360)
-  while farm.controller.ledger.is_waiting { farm.run(1) }
+  let_dose_mix(edit farm)
   farm.give(:a, 40)
   farm.run(20)
   farm.mend(:fouled(:ec))
@@ -339,20 +323,8 @@ test "a probe that's cleaned while a dose mixes isn't blamed for its old film" {
     == "The probe follows the weather and the doses."
 }
 
-// Keeps a storm going, and stops in the last minute before the tank overflows.
-fn rain_to_the_brim(edit farm: Farm) {
-  loop {
-    farm.cause(:rain)
-    var later = copy farm
-    later.run(1)
-    if later.rooftop.tank.is_spilling { return }
-    farm = later
-  }
-}
-
 test "a dose that the overflow hides isn't forecast twice" {
-  var farm = Farm(4)
-  farm.run(2025)
+  var farm = Farm.at_opening()
   rain_to_the_brim(edit farm)
   farm.give(:a, 40)
   farm.run(20)
@@ -361,12 +333,6 @@ test "a dose that the overflow hides isn't forecast twice" {
 }
 
 type Attention = pen_on_a_film | cleaning | pen_in_an_overflow
-
-// The pen rounds to 0.01, and the probes have noise.
-fn is_forecast_true(farm: Farm, probe: Probe) -> Bool {
-  margin = if probe == :ec { 0.012 } else { 0.02 }
-  farm.controller.expected(probe).is_near(farm.rooftop.tank.water.of(probe), margin)
-}
 
 test "a pen or a cleaning at any minute of a dose makes the forecast true, and judging it keeps that" {
   set_time_limit(120s)
@@ -381,7 +347,7 @@ test "a pen or a cleaning at any minute of a dose makes the forecast true, and j
     mixing.run(360)
   }
 
-  while mixing.controller.ledger.is_waiting { mixing.run(1) }
+  let_dose_mix(edit mixing)
   if is_dry { mixing.cause(:empty(pump)) }
   mixing.give(pump, pump.smallest_dose)
   for minutes_left in reverse 1..=pump.mixing_minutes + 1 {
@@ -534,20 +500,21 @@ test "at any hour, a priming is never taken for drift, and the forecast follows 
 
 test "a priming whose bottle was emptied while it waited is a miss, and isn't taken for drift" {
   pump = each(Pump.all)
-  var farm = Farm(4)
-  farm.run(2025)
+  var farm = Farm.at_opening()
   _ = farm.top_up(pump)
   farm.cause(:empty(pump))
+
+  // The farm opens with some acid that has 11 minutes left to mix.
+  primes_at = farm.now() + 11
   farm.run(11 + pump.mixing_minutes + 1)
-  expect farm.trials.last()?.dose == Dose { pump, ml: pump.priming_ml, at: 2036 }
+  expect farm.trials.last()?.dose == Dose { pump, ml: pump.priming_ml, at: primes_at }
   expect farm.controller.ledger.misses.of(pump) == 1 and farm.unprimed.is_empty()
   expect Probe.all.all(probe => is_forecast_true(farm, probe))
 }
 
 test "a daily round of top-ups keeps the bottles from running dry for a month, with no false alarm" {
   set_time_limit(120s)
-  var farm = Farm(4)
-  farm.run(2025)
+  var farm = Farm.at_opening()
   for _ in 0..30 {
     for pump in Pump.all { _ = farm.top_up(pump) }
     expect first_faults_found(edit farm, minutes_a_day).is_empty()

@@ -4,7 +4,6 @@ import ./change_words
 import ./dose_words
 import ./farm { Farm }
 import ./mystery { Mystery, Solution }
-import ./rules/clock { minutes_a_day }
 import ./rules/pumps { Pump }
 import ./rules/trouble { Trouble }
 import ./suspect { Suspect }
@@ -15,7 +14,7 @@ pub table Speed | label: Str | minutes_a_second: Int {
   fast          | "Fast"     | 30
 }
 
-pub var farm = opening_farm()
+pub var farm = Farm.at_opening()
 pub var speed = Speed.normal
 pub var is_paused = false
 pub var solution: Solution? = none
@@ -23,13 +22,6 @@ pub var solution: Solution? = none
 var unsolved: Mystery? = none
 
 pub live is_guessing = @unsolved is not none
-
-// The page opens on a sunny morning, with a dose mixing and yesterday's storm on the charts.
-fn opening_farm() -> Farm {
-  var opening = Farm(4)
-  opening.run(minutes_a_day + 9 * 60 + 45)
-  opening
-}
 
 task keep_time {
   run while not @is_paused
