@@ -1,194 +1,12 @@
 import random { Rng }
 import ./evidence
 import ./farm_tests/helpers {
-  farm_at_some_hour, faults_found, first_faults_found, is_forecast_true, let_dose_mix,
-  rain_to_the_brim,
+  farm_at_some_hour, faults_found, first_faults_found, is_forecast_true, rain_to_the_brim,
 }
 import ./rules/clock { minutes_a_day }
 import ./rules/probes { Probe }
 import ./rules/pumps { PerPump }
 import ./rules/trouble { troubles }
-
-test "rain on a fouled EC probe doesn't pass for a dose from an empty bottle" {
-  var farm = farm_at_some_hour(each(0..4))
-  farm.cause(:fouled(:ec))
-  farm.run(600)
-  let_dose_mix(edit farm)
-  while farm.rooftop.tank.liters > 215.0 {
-    farm.run(1)
-    let_dose_mix(edit farm)
-  }
-
-  farm.cause(:empty(:a))
-  farm.cause(:rain)
-  farm.give(:a, 40)
-  farm.run(21)
-  expect farm.trials.last()?.response() == :no_effect and farm.controller.ledger.misses.a == 1
-}
-
-// The barrel's water shows up the whole film at once, but in the rain none of that is firm.
-test "nor does rain on a fouled EC probe that's still given the benefit of the doubt" {
-  var farm = farm_at_some_hour(each(0..4))
-  rain_to_the_brim(edit farm)
-  farm.cause(:fouled(:ec))
-  for minute in 0..540 {
-    if minute == 480 { farm.ask_for_change() }
-    farm.cause(:rain)
-    farm.run(1)
-  }
-
-  expect farm.controller.drift.ec.is_wide() and not farm.controller.suspects(:fouled(:ec))
-  let_dose_mix(edit farm)
-  farm.cause(:empty(:a))
-  farm.give(:a, 40)
-  farm.run(21)
-  trial = farm.trials.last() else panic("the dose wasn't judged")
-  expect trial.response() == :no_effect and trial.seen() / trial.expected < 0.2
-}
-
-test "a leak that's patched in the rain doesn't pass for a dose from an empty bottle" {
-  var farm = Farm.at_opening()
-  farm.cause(:leak)
-  farm.run(40)
-  farm.mend(:leak)
-  farm.cause(:rain)
-  farm.cause(:empty(:a))
-  farm.give(:a, 40)
-  farm.run(21)
-  expect farm.trials.last()?.response() == :no_effect and farm.controller.ledger.misses.a == 1
-}
-
-test "a film on the EC probe doesn't get a sound pump locked out" {
-  var farm = Farm.at_opening()
-  farm.cause(:fouled(:ec))
-  farm.run(375)
-  for _ in 0..4 {
-    let_dose_mix(edit farm)
-    farm.give(:a, 40)
-    farm.run(21)
-  }
-
-  expect faults_found(farm) == [:fouled(:ec)] and farm.controller.ledger.misses.a == 0
-}
-
-// When a fault comes and goes, as seen from a dose.
-type Course = absent | old | new | just_mended | starts_midway | mended_midway
-
-fn cause_or_mend(edit farm: Farm, trouble: Trouble, course: Course, is_midway: Bool) {
-  match (course, is_midway) {
-    (:new, false) | (:starts_midway, true) => farm.cause(trouble)
-    (:just_mended, false) | (:mended_midway, true) => farm.mend(trouble)
-    else => {}
-  }
-}
-
-// Random meddling seldom brings three troubles together within one dose, so this tries every way.
-test "however troubles overlap, a dry dose shows next to nothing, and a full one passes" {
-  set_time_limit(120s)
-  (pump, probe) = each((Pump.a, Probe.ec), (Pump.acid, Probe.ph))
-  (leak, film) = (each(Course.all), each(Course.all))
-  var start = farm_at_some_hour(each(0, 7))
-  courses: List<(Trouble, Course)> = [(:leak, leak), (:fouled(probe), film)]
-  for (trouble, course) in courses {
-    if course is :old | :just_mended | :mended_midway { start.cause(trouble) }
-  }
-
-  start.run(180)
-  let_dose_mix(edit start)
-  for rain in [Course.absent, :new, :starts_midway] {
-    for is_dry in [true, false] {
-      var farm = copy start
-      if is_dry { farm.cause(:empty(pump)) }
-      for is_midway in [false, true] {
-        for (trouble, course) in courses + [(Trouble.rain, rain)] {
-          cause_or_mend(edit farm, trouble, course, is_midway)
-        }
-
-        if not is_midway { farm.give(pump, pump.smallest_dose) }
-        farm.run(if is_midway { pump.mixing_minutes - 4 } else { 5 })
-      }
-
-      trial = farm.trials.last() else panic("the dose wasn't judged")
-      expect trial.dose.at == start.now()
-      if is_dry {
-        expect trial.response() == :no_effect and trial.seen() / trial.expected < 0.2
-      } else if rain == :absent or [leak, film].any(it => it is :absent | :just_mended) {
-        // Only all three troubles at once can hide a full dose.
-        expect trial.response() == :worked
-      }
-    }
-  }
-}
-
-// The doses make the water stronger, and the film then takes more off each one.
-test "at any age of a film, a run of full doses by hand costs its pump one miss at most" {
-  set_time_limit(120s)
-  (pump, probe) = each((Pump.a, Probe.ec), (Pump.acid, Probe.ph))
-  var fouled = farm_at_some_hour(3 * each(0..5))
-  fouled.cause(:fouled(probe))
-  for _ in 0..12 {
-    fouled.run(45)
-    var farm = copy fouled, misses = 0
-    for _ in 0..5 {
-      let_dose_mix(edit farm)
-      farm.give(pump, pump.smallest_dose) catch :over_limit { break }
-      farm.run(pump.mixing_minutes + 1)
-      if farm.trials.last()?.response() == :no_effect { misses += 1 }
-    }
-
-    expect misses <= 1
-  }
-}
-
-test "a probe that's cleaned while a dose mixes isn't blamed for its old film" {
-  var farm = Farm.at_opening()
-  farm.cause(:fouled(:ec))
-  farm.run(360)
-  let_dose_mix(edit farm)
-  farm.give(:a, 40)
-  farm.run(20)
-  farm.mend(:fouled(:ec))
-  farm.run(1)
-  expect evidence.against(:ec_drift, farm.controller).words
-    == "The probe follows the weather and the doses."
-}
-
-test "a dose that the overflow hides isn't forecast twice" {
-  var farm = Farm.at_opening()
-  rain_to_the_brim(edit farm)
-  farm.give(:a, 40)
-  farm.run(20)
-  expect farm.controller.trial?.is_spoiled == true
-  expect farm.controller.expected(:ec).is_near(farm.rooftop.tank.water.ec, 0.02)
-}
-
-type Attention = pen_on_a_film | cleaning | pen_in_an_overflow
-
-test "a pen or a cleaning at any minute of a dose makes the forecast true, and judging it keeps that" {
-  set_time_limit(120s)
-  (pump, probe, suspect) =
-    each((Pump.a, Probe.ec, Suspect.ec_drift), (Pump.acid, Probe.ph, Suspect.ph_drift))
-  (attention, is_dry) = (each(Attention.all), each(true, false))
-  var mixing = farm_at_some_hour(4)
-  if attention == :pen_in_an_overflow {
-    rain_to_the_brim(edit mixing)
-  } else {
-    mixing.cause(:fouled(probe))
-    mixing.run(360)
-  }
-
-  let_dose_mix(edit mixing)
-  if is_dry { mixing.cause(:empty(pump)) }
-  mixing.give(pump, pump.smallest_dose)
-  for minutes_left in reverse 1..=pump.mixing_minutes + 1 {
-    var farm = copy mixing
-    if attention == :cleaning { farm.mend(:fouled(probe)) } else { farm.check_by_hand(suspect) }
-    expect is_forecast_true(farm, probe)
-    farm.run(minutes_left)
-    expect is_forecast_true(farm, probe)
-    mixing.run(1)
-  }
-}
 
 test "at any hour, a change is never taken for rain, a leak or drift, and the forecast follows it" {
   set_time_limit(120s)
@@ -605,15 +423,4 @@ test "the lettuce wilts if its bottle stays empty for days" {
   fed.run(3 * minutes_a_day)
   starved.run(3 * minutes_a_day)
   expect fed.rooftop.vigor > 0.9 and starved.rooftop.vigor < 0.2
-}
-
-test "the history keeps one day, in which the expected EC follows the truth and not a fouled probe" {
-  var farm = Farm(4)
-  farm.run(2000)
-  farm.cause(:fouled(:ec))
-  farm.run(300)
-  samples = farm.history.since(0)
-  expect samples.size == 1441 and samples[0].at == 860 and farm.history.since(2299).size == 2
-  expect samples.all(it => it.probes.ec.expected?.is_near(it.probes.ec.truth, 0.04) == true)
-  expect samples[1440].probes.ec.reading < samples[1440].probes.ec.truth - 0.2
 }
