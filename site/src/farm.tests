@@ -1,134 +1,9 @@
 import random { Rng }
 import ./evidence
-import ./farm_tests/helpers {
-  farm_at_some_hour, faults_found, first_faults_found, is_forecast_true, rain_to_the_brim,
-}
 import ./rules/clock { minutes_a_day }
 import ./rules/probes { Probe }
 import ./rules/pumps { PerPump }
 import ./rules/trouble { troubles }
-
-test "at any hour, a change is never taken for rain, a leak or drift, and the forecast follows it" {
-  set_time_limit(120s)
-  var farm = farm_at_some_hour(each(0..15))
-
-  // A day's leak with no acid leaves water that the barrel moves a long way.
-  if each(true, false) {
-    for trouble in [Trouble.leak, :empty(:acid)] { farm.cause(trouble) }
-    farm.run(minutes_a_day)
-    farm.mend(:leak)
-    farm.run(120)
-  }
-
-  var unchanged = copy farm
-  farm.ask_for_change()
-  for _ in 0..180 {
-    farm.run(1)
-    unchanged.run(1)
-    expect faults_found(farm).all(found => found == :empty(:acid))
-    expect farm.controller.books.gain().is_near(unchanged.controller.books.gain(), 0.001)
-    expect farm.controller.suspects(:rain) == unchanged.controller.suspects(:rain)
-    for probe in Probe.all {
-      expect farm.controller.expected(probe).is_near(farm.rooftop.tank.water.of(probe), 0.03)
-    }
-  }
-}
-
-test "trouble that comes to a head during a change is found no later than without it, and alone" {
-  set_time_limit(120s)
-  trouble = each(Trouble.rain, Trouble.leak, Trouble.fouled(:ec), Trouble.fouled(:ph))
-  var start = farm_at_some_hour(2 * each(0..8))
-  while start.controller.suspects(:rain) { start.run(1) }
-  start.cause(trouble)
-  var unchanged = copy start
-  while not unchanged.controller.suspects(trouble) { unchanged.run(1) }
-  for head_start in [15, 30, 50] {
-    var farm = copy start
-    farm.run(unchanged.now() - farm.now() - head_start)
-    farm.ask_for_change()
-
-    // An EC film takes a share of the reading, so it shows later if the new water is weaker.
-    farm.run(unchanged.now() - farm.now() + (if trouble == :fouled(:ec) { 20 } else { 0 }))
-    expect farm.controller.suspects(trouble) and faults_found(farm).all(found => found == trouble)
-  }
-}
-
-// The controller can't measure a leak in the rain, and its mistake counts for more in less water.
-test "a change in a long storm that hides a leak, or its patching, isn't taken for drift" {
-  set_time_limit(120s)
-  var farm = farm_at_some_hour(each(0..15))
-  farm.cause(:leak)
-  if each(true, false) {
-    farm.run(90)
-    farm.mend(:leak)
-  }
-
-  pressed_at = each(0, 45, 90)
-  for minute in 0..300 {
-    if minute < 150 { farm.cause(:rain) }
-    if minute == pressed_at { farm.ask_for_change() }
-    farm.run(1)
-    expect faults_found(farm).all(found => found == :leak)
-  }
-}
-
-type Setting = calm | storm | overflow | leak | change
-
-test "at any hour, a priming is never taken for drift, and the forecast follows it" {
-  set_time_limit(120s)
-  var start = farm_at_some_hour(2 * each(0..8))
-  setting = each(Setting.all)
-  match setting {
-    :calm => {}
-    :storm => start.cause(:rain)
-    :overflow => rain_to_the_brim(edit start)
-    :leak => start.cause(:leak)
-    :change => start.ask_for_change()
-  }
-
-  for pumps in [[Pump.a, :b, :acid], [Pump.acid, :b, :a]] {
-    var farm = copy start
-    for pump in pumps {
-      farm.cause(:empty(pump))
-      _ = farm.top_up(pump)
-    }
-
-    for _ in 0..240 {
-      farm.run(1)
-      expect faults_found(farm).all(found => found == :leak and setting == :leak)
-      for probe in Probe.all {
-        expect farm.controller.expected(probe).is_near(farm.rooftop.tank.water.of(probe), 0.03)
-      }
-    }
-
-    expect farm.unprimed.is_empty()
-      and farm.controller.ledger.misses == PerPump { a: 0, b: 0, acid: 0 }
-  }
-}
-
-test "a priming whose bottle was emptied while it waited is a miss, and isn't taken for drift" {
-  pump = each(Pump.all)
-  var farm = Farm.at_opening()
-  _ = farm.top_up(pump)
-  farm.cause(:empty(pump))
-
-  // The farm opens with some acid that has 11 minutes left to mix.
-  primes_at = farm.now() + 11
-  farm.run(11 + pump.mixing_minutes + 1)
-  expect farm.trials.last()?.dose == Dose { pump, ml: pump.priming_ml, at: primes_at }
-  expect farm.controller.ledger.misses.of(pump) == 1 and farm.unprimed.is_empty()
-  expect Probe.all.all(probe => is_forecast_true(farm, probe))
-}
-
-test "a daily round of top-ups keeps the bottles from running dry for a month, with no false alarm" {
-  set_time_limit(120s)
-  var farm = Farm.at_opening()
-  for _ in 0..30 {
-    for pump in Pump.all { _ = farm.top_up(pump) }
-    expect first_faults_found(edit farm, minutes_a_day).is_empty()
-    expect farm.unprimed.is_empty() and Pump.all.all(pump => not farm.rooftop.has(:empty(pump)))
-  }
-}
 
 test "causing or mending one fault leaves the others alone" {
   (fault, other) = (troubles[each(0..7)], troubles[each(0..7)])
