@@ -1,8 +1,4 @@
-import random { Rng }
-import ./evidence
-import ./rules/clock { minutes_a_day }
-import ./rules/probes { Probe }
-import ./rules/pumps { PerPump }
+// The tests that run the farm to try one of its jobs are in farm_tests/.
 import ./rules/trouble { troubles }
 
 test "causing or mending one fault leaves the others alone" {

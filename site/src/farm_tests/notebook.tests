@@ -172,50 +172,54 @@ fn Notebook.do_something(edit self, edit farm: Farm, edit rng: Rng) {
   }
 }
 
-test "through two weeks of meddling, the farm agrees with a notebook of the rules" {
-  set_time_limit(120s)
-  seed = each(0..4)
+// What the grower keeps doing, besides her random meddling.
+type Habit = nothing_more | changing_water | topping_up
+
+// Returns what the two weeks came across.
+fn meddle_for_two_weeks(seed: Int, habit: Habit) -> Set<Text> {
   var farm = Farm(seed), notebook = Notebook {}, rng = random.new(seed)
   while farm.now() < 14 * minutes_a_day {
-    notebook.do_something(edit farm, edit rng)
-    expect farm.rooftop.tank.runs == notebook.doses
-    expect farm.controller.ledger.misses == notebook.misses
-  }
+    match habit {
+      :nothing_more => {}
+      :changing_water => if rng.chance(0.2) { notebook.ask_for_change(edit farm) }
+      :topping_up => {
+        if rng.chance(0.15) { notebook.top_up(edit farm, Pump.all[rng.below(3)]) }
+        if rng.chance(0.005) { notebook.ask_for_change(edit farm) }
+      }
+    }
 
-  // That's three responses, a dose by hand and every refusal but two, which tests below reach.
-  expect notebook.seen.size == 10 and not notebook.seen.has("too_strong")
-}
-
-test "the farm still agrees with the notebook when the grower keeps asking to change the water" {
-  set_time_limit(120s)
-  seed = each(0..4)
-  var farm = Farm(seed), notebook = Notebook {}, rng = random.new(seed)
-  while farm.now() < 14 * minutes_a_day {
-    if rng.chance(0.2) { notebook.ask_for_change(edit farm) }
-    notebook.do_something(edit farm, edit rng)
-    expect farm.rooftop.tank.runs == notebook.doses
-    expect farm.controller.ledger.misses == notebook.misses
-  }
-
-  for sight in ["changed at once", "change waited", "no barrel", "changing_water"] {
-    expect notebook.seen.has(sight)
-  }
-}
-
-test "the farm still agrees with the notebook when the grower keeps topping up" {
-  set_time_limit(120s)
-  seed = each(0..4)
-  var farm = Farm(seed), notebook = Notebook {}, rng = random.new(seed)
-  while farm.now() < 14 * minutes_a_day {
-    if rng.chance(0.15) { notebook.top_up(edit farm, Pump.all[rng.below(3)]) }
-    if rng.chance(0.005) { notebook.ask_for_change(edit farm) }
     notebook.do_something(edit farm, edit rng)
     expect farm.rooftop.tank.runs == notebook.doses and farm.unprimed == notebook.to_prime
     expect farm.controller.ledger.misses == notebook.misses
   }
 
+  notebook.seen
+}
+
+// Tests below reach the two refusals that this doesn't, changing_water and too_strong.
+test "through two weeks of meddling, the farm agrees with a notebook of the rules" {
+  set_time_limit(120s)
+  responses: List<Text> = ["worked", "no_effect", "unclear"]
+  doses_by_hand: List<Text> = [
+    "given", "locked_out", "still_mixing", "wrong_size", "over_limit", "overflowing", "too_sour",
+  ]
+
+  expect meddle_for_two_weeks(each(0..4), :nothing_more) == Set.of(responses + doses_by_hand)
+}
+
+test "the farm still agrees with the notebook when the grower keeps asking to change the water" {
+  set_time_limit(120s)
+  seen = meddle_for_two_weeks(each(0..4), :changing_water)
+  for sight in ["changed at once", "change waited", "no barrel", "changing_water"] {
+    expect seen.has(sight)
+  }
+}
+
+test "the farm still agrees with the notebook when the grower keeps topping up" {
+  set_time_limit(120s)
+  seen = meddle_for_two_weeks(each(0..4), :topping_up)
   for outcome in ["full", "given", "still_mixing", "over_limit", "changing_water", "overflowing"] {
-    expect notebook.seen.has("top-up: {outcome}")
+    expect seen.has("top-up: {outcome}")
   }
 }
 
@@ -231,34 +235,40 @@ test "at each minute of a long storm and after it, a dose by hand is taken just 
   expect notebook.seen.has("overflowing") and notebook.seen.has("given")
 }
 
-test "a grower who presses every minute is stopped once the water reads too sour or too strong" {
-  set_time_limit(120s)
-  (pumps, refusal) = each(([Pump.acid, :acid], "too_sour"), ([Pump.a, :b], "too_strong"))
-  var farm = Farm(each(0..3)), notebook = Notebook {}
+type Button = dose | top_up
+
+// Presses a button every minute for eight hours, on each of `pumps` in turn. Returns what that came
+// across.
+fn press_every_minute(seed: Int, button: Button, pumps: [Pump]) -> Set<Text> {
+  var farm = Farm(seed), notebook = Notebook {}
   for minute in 0..480 {
-    pump = pumps[minute % 2]
-    notebook.dose_by_hand(edit farm, pump, pump.smallest_dose)
+    pump = pumps[minute % pumps.size]
+    match button {
+      :dose => notebook.dose_by_hand(edit farm, pump, pump.smallest_dose)
+      :top_up => {
+        farm.cause(:empty(pump))  // A full bottle would take no top-up.
+        notebook.top_up(edit farm, pump)
+      }
+    }
+
     notebook.watch_a_minute(edit farm)
-    notebook.try_every_pump(farm)
+    if button == :dose { notebook.try_every_pump(farm) }
 
     // The water goes past its range by one dose at most.
     expect farm.rooftop.tank.water.ph > 5.49 and farm.rooftop.tank.water.ec < 1.66
   }
 
-  expect notebook.seen.has(refusal)
+  notebook.seen
+}
+
+test "a grower who presses every minute is stopped once the water reads too sour or too strong" {
+  set_time_limit(120s)
+  (pumps, refusal) = each(([Pump.acid, :acid], "too_sour"), ([Pump.a, :b], "too_strong"))
+  expect press_every_minute(each(0..3), :dose, pumps).has(refusal)
 }
 
 test "a grower who tops up every minute is left waiting once the water reads too sour or too strong" {
   set_time_limit(120s)
   (pumps, refusal) = each(([Pump.acid, :acid], "too_sour"), ([Pump.a, :b], "too_strong"))
-  var farm = Farm(each(0..3)), notebook = Notebook {}
-  for minute in 0..480 {
-    pump = pumps[minute % 2]
-    farm.cause(:empty(pump))
-    notebook.top_up(edit farm, pump)
-    notebook.watch_a_minute(edit farm)
-    expect farm.rooftop.tank.water.ph > 5.49 and farm.rooftop.tank.water.ec < 1.66
-  }
-
-  expect notebook.seen.has("top-up: {refusal}")
+  expect press_every_minute(each(0..3), :top_up, pumps).has("top-up: {refusal}")
 }
