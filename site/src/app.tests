@@ -1,7 +1,21 @@
 import test_tabs { css, open_tab, wait }
-import ./helpers { day_and_time, number_of, open_paused, play_minutes, skip_hours, text_of }
+import ./helpers {
+  day_and_time, number_of, open_paused, play_minutes, skip_hours, text_of, verdict,
+}
 
 with test_tabs
+
+// A newcomer takes a moment to pause, and the page opens at four minutes a second.
+test "the README's example runs as shown" {
+  tab = open_paused()
+  play_minutes(tab, each(0, 10, 60))
+  for button in ["Open a leak", "Skip an hour"] { tab.click(button) }
+  expect verdict(tab) == "The tank is leaking"
+  tab.click("Hold a cup under")
+  expect tab.has_text(css(".checked"), "The cup caught 140 mL in a minute. Diagnosis confirmed.")
+  for button in ["Patch the leak", "Skip an hour"] { tab.click(button) }
+  expect verdict(tab) == "Nothing found"
+}
 
 test "time stands still while paused, and runs at the speed that's chosen" {
   tab = open_paused()
