@@ -204,14 +204,13 @@ fn Farm.step(edit self) {
   start_or_finish_change(edit @rooftop, edit @controller, edit @journal)
   @update_records()
   if @unprimed.first_where(pump => @priming_refusal(pump) is none) is some(pump) { @prime(pump) }
-  if @controller.next_dose(@now()) is some(dose) {
-    @give_planned(dose)
-    prove @controller.ledger.is_waiting  // So no other dose is due, and no priming could run.
-  }
+  if @controller.next_dose(@now()) is some(dose) { @give_planned(dose) }
 }
 
 // The claims in `run` know the controller's own doses by this.
 fn Farm.give_planned(edit self, dose: Dose) {
+  claim @controller.ledger.is_waiting  // So no other dose is due, and no priming could run.
+
   @give(dose.pump, dose.ml) catch refusal { panic("the plan was refused: {refusal.name}") }
 }
 
@@ -290,6 +289,12 @@ fn Farm.prime(edit self, pump: Pump) {
   // A pump primes only for a top-up, and only once.
   proved require @unprimed.has(pump)
   claim not @unprimed.has(pump)
+  claim @rooftop.tank.runs == old @rooftop.tank.runs + [priming_of(pump, @now())]
+  claim every other: Pump {
+    other == pump
+      or (@rooftop.tank.bottles.of(other) == old @rooftop.tank.bottles.of(other)
+        and @unprimed.has(other) == old @unprimed.has(other))
+  }
 
   @give(pump, pump.priming_ml) catch refusal { panic("a priming was refused: {refusal.name}") }
   @unprimed.retain(other => other != pump)
